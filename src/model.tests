@@ -1,0 +1,82 @@
+// A slow and obvious version of SPEC.md, and suburbs to compare the program with it on. It uses the
+// program's records, but none of its functions.
+import random
+import ./suburb { Border, Community, Distance, Neighborhood, Suburb, Tolerance, WardCount }
+
+fn has(area: u32, place: Int) -> Bool { (area >> place) % 2 == 1 }
+
+fn members(suburb: Suburb, area: u32) -> List<Int> {
+  List.filled_by(suburb.neighborhoods.size, place => place).filter(place => has(area, place))
+}
+
+fn is_connected(suburb: Suburb, ward: u32) -> Bool {
+  inside = members(suburb, ward)
+  var reached: List<Int> = [inside.first() else return false]
+  for _ in inside {
+    for border in suburb.borders {
+      if border.length == 0 { continue }
+      if reached.has(border.a) and inside.has(border.b) { reached.push_unique(border.b) }
+      if reached.has(border.b) and inside.has(border.a) { reached.push_unique(border.a) }
+    }
+  }
+
+  reached.size == inside.size
+}
+
+fn is_balanced(suburb: Suburb, ward: u32) -> Bool {
+  people = members(suburb, ward).sum(place => suburb.neighborhoods[place].population)
+  total = suburb.neighborhoods.sum(each => each.population)
+  (people * suburb.ward_count - total).abs() * 10_000 <= total * suburb.tolerance.units
+}
+
+pub fn valid_wards(suburb: Suburb) -> List<u32> {
+  List
+    .filled_by(1 << suburb.neighborhoods.size, area => u32(area))
+    .filter(area => is_balanced(suburb, area) and is_connected(suburb, area))
+}
+
+// Has up to 8 neighborhoods, and often islands, corners, ties and neighborhoods with nobody in
+// them.
+pub fn random_suburb(seed: u64) -> Suburb {
+  var rng = random.new(seed)
+  size = 8 - min(rng.below(8), rng.below(8))
+  spread = [1, 3, 10, 1000][rng.below(4)]
+  density = 3 + rng.below(8)
+  tolerances: [Tolerance; 7] = [0, 10, 25, 33.33, 50, 100, 400]
+
+  var neighborhoods = List<Neighborhood>(), borders = List<Border>()
+  for b in 0..size {
+    neighborhoods.push(Neighborhood { name: "N{b}", population: rng.below(spread + 1) })
+    for a in 0..b {
+      if rng.below(10) < density {
+        borders.push(Border { a, b, length: Distance.units(rng.below(spread + 3)) })
+      }
+    }
+  }
+
+  var communities = List<Community>()
+  for index in 0..rng.below(5) {
+    first = rng.below(1 << size) & rng.below(1 << size)
+    communities.push(Community { name: "C{index}", members: u32(first | (1 << rng.below(size))) })
+  }
+
+  ward_count = 1 + rng.below(6)
+  Suburb { neighborhoods, borders, communities, ward_count, tolerance: tolerances[rng.below(7)] }
+}
+
+// Equal squares, with borders of length 1 and their corners listed too.
+pub fn grid(width: Int, height: Int, ward_count: WardCount, tolerance: Tolerance) -> Suburb {
+  var neighborhoods = List<Neighborhood>(), borders = List<Border>()
+  for b in 0..width * height {
+    neighborhoods.push(Neighborhood { name: "N{b.zero_pad(2)}", population: 100 })
+    for a in 0..b {
+      match ((a % width - b % width).abs(), b / width - a / width) {
+        (1, 0) | (0, 1) => borders.push(Border { a, b, length: 1 })
+        (1, 1) => borders.push(Border { a, b, length: 0 })
+        else => {}
+      }
+    }
+  }
+
+  Suburb { neighborhoods, borders, communities: [], ward_count, tolerance }
+}

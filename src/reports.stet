@@ -1,0 +1,34 @@
+// The words and tables that the commands print.
+import ./suburb { Suburb }
+import ./terrain
+
+fn heading(suburb: Suburb) -> Text {
+  limits = suburb.limits()
+  neighborhoods = suburb.neighborhoods.size.with_noun("neighborhood")
+  tolerance = suburb.tolerance.text().without_trailing_zeros()
+  sizes = if limits.fewest <= limits.most {
+    "A ward needs {limits.fewest.with_commas()} to {people(limits.most)}, to be"
+  } else {
+    "No whole number of people is"
+  }
+
+  "{neighborhoods}, {people(suburb.total_population())}, {suburb.ward_count.with_noun("ward")}.\n"
+    + "{sizes} within {tolerance}% of an equal share.\n"
+}
+
+fn people(count: Int) -> Text { count.with_noun("person", "people") }
+
+// There can be millions of wards, so each line is passed on as it's made.
+pub fn list<E>(suburb: Suburb, print: fn([u8]) fails E) {
+  width = max(suburb.total_population().with_commas().size, "People".size)
+  print("{heading(suburb)}\n{"People".pad_start(width)}  Neighborhoods\n")
+
+  var count = 0
+  terrain.each_valid_ward(suburb, ward => {
+    population = suburb.population(ward).with_commas().pad_start(width)
+    print("{population}  {suburb.names(ward).join(", ")}\n")
+    count += 1
+  })
+
+  print("\n{count.with_noun("valid ward")}.\n")
+}

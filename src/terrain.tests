@@ -1,0 +1,22 @@
+import ./model
+
+fn valid_wards(suburb: Suburb) -> List<Area> {
+  var found = List<Area>()
+  each_valid_ward(suburb, ward => found.push(ward))
+  found.sorted()
+}
+
+test "the valid wards are the model's, each once" (seed: u64) {
+  suburb = model.random_suburb(seed)
+  expect valid_wards(suburb) == model.valid_wards(suburb)
+}
+
+test "squares that touch at a corner aren't a ward" {
+  expect valid_wards(model.grid(2, 2, 2, 0)) == [0b0011, 0b0101, 0b1010, 0b1100]
+}
+
+// The number of connected subgraphs of a grid is sequence A059525 in the OEIS.
+test "with no population limits, a grid has the published number of connected areas" {
+  expect valid_wards(model.grid(3, 3, 1, 100)).size == 218
+  expect valid_wards(model.grid(4, 4, 1, 100)).size == 11_506
+}
