@@ -2,6 +2,7 @@
 import cli
 import io
 import system
+import ./atlas { Atlas }
 import ./reports
 import ./rows { Mistake }
 import ./suburb { Suburb }
@@ -9,7 +10,8 @@ import ./suburb_file
 
 // Counts every way to divide a suburb into connected wards of similar population.
 type Command =
-  | list(suburb: cli.File)  // list the valid wards
+  | count(suburb: cli.File)  // count the valid wards and maps
+  | list(suburb: cli.File)   // list the valid wards
 
 Command is cli.Cli
 
@@ -26,8 +28,18 @@ fn read_file<T: Owned>(file: cli.File, parse: fn(Str) -> T fails Mistake) -> T {
 
 fn read_suburb(file: cli.File) -> Suburb { read_file(file, text => suburb_file.read(text)) }
 
+fn find_maps(suburb: Suburb) -> Atlas {
+  Atlas.new(suburb) catch _ {
+    fail Problem { message: "there are more than {Int.max_value().with_commas()} maps" }
+  }
+}
+
 fn run(command: Command, print: fn([u8]) fails io.Error) {
   match command {
+    :count(file) => {
+      suburb = read_suburb(file)
+      print(reports.count(suburb, find_maps(suburb)))
+    }
     :list(file) => reports.list(read_suburb(file), print)
   }
 }

@@ -33,6 +33,32 @@ fn problem(message: Str) -> CommandResult {
   CommandResult { exit_code: 2, stderr: "wards: {message}\n" }
 }
 
+test "count prints the numbers of wards and maps" with scenarios {
+  with_tool(() => {
+    expect run_command("count square") == printed("""
+      {heading}
+
+      Valid wards: 4
+      Wards that fit into a map: 4
+      Maps: 2
+      """)
+  })
+}
+
+test "a tolerance that nobody can meet gives no maps" with scenarios {
+  with_tool(() => {
+    write_file("thirds", square.replace("wards,2", "wards,3").replace("10%", "0%"))
+    expect run_command("count thirds") == printed("""
+      4 neighborhoods, 4,000 people, 3 wards.
+      No whole number of people is within 0% of an equal share.
+
+      Valid wards: 0
+      Wards that fit into a map: 0
+      Maps: 0
+      """)
+  })
+}
+
 test "list prints each valid ward" with scenarios {
   with_tool(() => {
     expect run_command("list square") == printed("""

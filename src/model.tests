@@ -35,6 +35,33 @@ pub fn valid_wards(suburb: Suburb) -> List<u32> {
     .filter(area => is_balanced(suburb, area) and is_connected(suburb, area))
 }
 
+// Returns every way to sort the neighborhoods into unnamed groups, in which no group is empty.
+pub fn divisions(suburb: Suburb) -> List<List<u32>> {
+  var found: List<List<u32>> = [[]]
+  for place in 0..suburb.neighborhoods.size {
+    var longer = List<List<u32>>()
+    for groups in found {
+      longer.push(groups + [u32(1 << place)])
+      for index in 0..groups.size {
+        var joined = copy groups
+        joined[index] += u32(1 << place)
+        longer.push(joined.sorted())
+      }
+    }
+
+    found = longer
+  }
+
+  found
+}
+
+// Each map's wards are sorted.
+pub fn valid_maps(suburb: Suburb) -> List<List<u32>> {
+  wards = Set.of(valid_wards(suburb))
+  divisions(suburb)
+    .filter(map => map.size == suburb.ward_count and map.all(ward => wards.has(ward)))
+}
+
 // Has up to 8 neighborhoods, and often islands, corners, ties and neighborhoods with nobody in
 // them.
 pub fn random_suburb(seed: u64) -> Suburb {

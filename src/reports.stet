@@ -1,4 +1,5 @@
 // The words and tables that the commands print.
+import ./atlas { Atlas }
 import ./suburb { Suburb }
 import ./terrain
 
@@ -18,17 +19,29 @@ fn heading(suburb: Suburb) -> Text {
 
 fn people(count: Int) -> Text { count.with_noun("person", "people") }
 
+pub fn count(suburb: Suburb, atlas: Atlas) -> Text {
+  var valid = 0
+  terrain.each_valid_ward(suburb, _ => valid += 1)
+  """
+    {heading(suburb)}
+    Valid wards: {valid.with_commas()}
+    Wards that fit into a map: {atlas.wards.size.with_commas()}
+    Maps: {atlas.map_count().with_commas()}
+
+    """
+}
+
 // There can be millions of wards, so each line is passed on as it's made.
 pub fn list<E>(suburb: Suburb, print: fn([u8]) fails E) {
   width = max(suburb.total_population().with_commas().size, "People".size)
   print("{heading(suburb)}\n{"People".pad_start(width)}  Neighborhoods\n")
 
-  var count = 0
+  var listed = 0
   terrain.each_valid_ward(suburb, ward => {
     population = suburb.population(ward).with_commas().pad_start(width)
     print("{population}  {suburb.names(ward).join(", ")}\n")
-    count += 1
+    listed += 1
   })
 
-  print("\n{count.with_noun("valid ward")}.\n")
+  print("\n{listed.with_noun("valid ward")}.\n")
 }

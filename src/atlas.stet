@@ -1,0 +1,79 @@
+// All of a suburb's valid maps, stored so that maps share the work that they have in common.
+//
+// A map is drawn one ward at a time, and the next ward is always the one that has the first open
+// neighborhood. So each map can be drawn in only one order, and wards have no names to swap. How a
+// map can be finished depends only on what's open and how many wards are left, which is a *stage*.
+// The maps are then the paths from the first stage to the last.
+import ./areas { Area }
+import ./suburb { Limits, Suburb }
+import ./terrain { Terrain }
+
+// Drawing `wards[ward]` leads to the stage at position `next` in the layer below.
+pub data Step { ward: u32, next: u32 }
+
+// `maps` is the number of ways to finish from here, which is never 0.
+pub data Stage { maps: Int, steps: List<Step> }
+
+pub type Atlas {
+  pub readonly wards: List<Area>,          // Each is in at least one map.
+  pub readonly layers: List<List<Stage>>,  // `layers[n]` has the stages with n wards left to draw.
+}
+
+// The count doesn't fit in an Int. That takes more than 25 neighborhoods, since 25 things can only
+// be divided in 4.7e18 ways.
+pub data TooManyMaps {}
+
+pub fn Atlas.new(suburb: Suburb) -> Atlas {
+  var search = Search {
+    terrain: Terrain.new(suburb),
+    limits: suburb.limits(),
+    layers: List.filled(suburb.ward_count + 1, List<Stage>()),
+    visited: List.filled(suburb.ward_count + 1, Map<Area, u32?>()),
+  }
+
+  search.layers[0].push(Stage { maps: 1, steps: [] })
+  _ = search.find_stage(suburb.everywhere(), suburb.ward_count)
+  Atlas { wards: search.ward_positions.keys(), layers: take search.layers }
+}
+
+pub fn Atlas.ward_count(self) -> Int { @layers.size - 1 }
+
+pub fn Atlas.map_count(self) -> Int { @layers[@ward_count()].sum(stage => stage.maps) }
+
+type Search {
+  terrain: Terrain,
+  limits: Limits,
+  layers: List<List<Stage>>,
+  visited: List<Map<Area, u32?>>,  // For each layer, the answers that `find_stage` has given.
+  ward_positions: Map<Area, u32> = Map(),
+}
+
+// Returns the position in its layer of the stage that divides `open` into `wards_left` wards, or
+// none if that can't be done.
+fn Search.find_stage(edit self, open: Area, wards_left: Int) -> u32? {
+  if open == 0 or wards_left == 0 {
+    return if open == 0 and wards_left == 0 { 0 } else { none }
+  }
+
+  if @visited[wards_left].get(open) is some(known) { return known }
+
+  var stage = Stage { maps: 0, steps: [] }
+  for ward in @next_wards(open) {
+    next = @find_stage(open ^ ward, wards_left - 1) else continue
+    maps = @layers[wards_left - 1][next].maps
+    stage.maps = stage.maps.checked_add(maps) else fail TooManyMaps {}
+    unused = u32(@ward_positions.size)
+    stage.steps.push(Step { ward: @ward_positions.get_or_insert(ward, unused), next })
+  }
+
+  position: u32? = if stage.maps > 0 { u32(@layers[wards_left].size) } else { none }
+  if position is not none { @layers[wards_left].push(stage) }
+  @visited[wards_left][open] = position
+  position
+}
+
+fn Search.next_wards(self, open: Area) -> List<Area> {
+  var found = List<Area>()
+  @terrain.each_ward(areas.lowest(open), open, @limits, ward => found.push(ward))
+  found
+}
