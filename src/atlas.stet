@@ -1,12 +1,12 @@
 // All of a suburb's valid maps, stored so that maps share the work that they have in common.
 //
-// A map is drawn one ward at a time, and the next ward is always the one that has the first open
-// neighborhood. So each map can be drawn in only one order, and wards have no names to swap. How a
-// map can be finished depends only on what's open and how many wards are left, which is a *stage*.
-// The maps are then the paths from the first stage to the last.
+// A map is drawn one ward at a time, and the next ward is always the one that has the most remote
+// open neighborhood. So each map can be drawn in only one order, and wards have no names to swap.
+// How a map can be finished depends only on what's open and how many wards are left, which is a
+// *stage*. The maps are then the paths from the first stage to the last.
 import ./areas { Area }
 import ./suburb { Limits, Suburb }
-import ./terrain { Terrain }
+import ./terrain { Draft, Terrain }
 
 // Drawing `wards[ward]` leads to the stage at position `next` in the layer below.
 pub data Step { ward: u32, next: u32 }
@@ -58,7 +58,7 @@ fn Search.find_stage(edit self, open: Area, wards_left: Int) -> u32? {
   if @visited[wards_left].get(open) is some(known) { return known }
 
   var stage = Stage { maps: 0, steps: [] }
-  for ward in @next_wards(open) {
+  for ward in @next_wards(open, wards_left) {
     next = @find_stage(open ^ ward, wards_left - 1) else continue
     maps = @layers[wards_left - 1][next].maps
     stage.maps = stage.maps.checked_add(maps) else fail TooManyMaps {}
@@ -72,8 +72,66 @@ fn Search.find_stage(edit self, open: Area, wards_left: Int) -> u32? {
   position
 }
 
-fn Search.next_wards(self, open: Area) -> List<Area> {
+// Returns the wards that may come next. It leaves out most of those that can't be part of a map.
+fn Search.next_wards(self, open: Area, wards_left: Int) -> List<Area> {
+  if wards_left == 1 {
+    return if @may_divide(open, 1) { [open] } else { [] }
+  }
+
+  // This ward has to leave neither too many people for the others, nor too few.
+  others = wards_left - 1
+  people = @terrain.population(open)
+  limits = Limits {
+    fewest: max(@limits.fewest, people - others * @limits.most),
+    most: min(@limits.most, people - others * @limits.fewest),
+  }
+
   var found = List<Area>()
-  @terrain.each_ward(areas.lowest(open), open, @limits, ward => found.push(ward))
+  seed = @terrain.most_remote(open)
+  @terrain.each_ward(
+    seed,
+    open,
+    limits,
+    draft => @leaves_room(draft, open, others),
+    ward => {
+      if @may_divide(open ^ ward, others) { found.push(ward) }
+    },
+  )
+
   found
+}
+
+// As a draft grows, the pieces around it can only shrink or split. So each piece that has a place
+// that's left out will need one of the `others` wards, and enough people for it.
+fn Search.leaves_room(self, draft: Draft, open: Area, others: Int) -> Bool {
+  var left_out = draft.left_out, pieces = 0
+  while left_out != 0 {
+    piece = @terrain.piece(areas.lowest(left_out), open ^ draft.ward)
+    pieces += 1
+    if pieces > others or @terrain.population(piece) < @limits.fewest { return false }
+    left_out &= ~piece
+  }
+
+  true
+}
+
+// No ward spans two pieces, so each piece takes a whole number of the wards. A false is always
+// right. A true is certain only for one ward, and otherwise means that it's worth searching.
+fn Search.may_divide(self, open: Area, wards: Int) -> Bool {
+  if @terrain.population(open) > wards * @limits.most { return false }
+
+  var rest = open, needed = 0, possible = 0
+  while rest != 0 {
+    piece = @terrain.piece(areas.lowest(rest), rest)
+    people = @terrain.population(piece)
+    var at_least = 1, at_most = piece.count_ones()
+    if people > @limits.most { at_least = people.ceil_div(@limits.most) }
+    if @limits.fewest > 0 { at_most = min(at_most, people / @limits.fewest) }
+    if at_least > at_most { return false }
+    needed += at_least
+    possible += at_most
+    rest ^= piece
+  }
+
+  needed <= wards <= possible
 }

@@ -19,11 +19,22 @@ test "square grids have the published numbers of equal maps" {
 
 // The ways to divide a grid into any number of connected parts are A145835.
 test "with no population limits, a grid has the published number of maps" {
+  (side, published) = each((3, 1434), (4, 1_691_690))
   var maps = 0
-  for wards in 1..=9 { maps += Atlas.new(model.grid(3, 3, wards, 1000)).map_count() }
-  expect maps == 1434
+  for wards in 1..=side * side {
+    maps += Atlas.new(model.grid(side, side, wards, 10_000)).map_count()
+  }
+
+  expect maps == published
 }
 
 test "the last of 32 places counts too" {
   expect Atlas.new(model.grid(2, 16, 16, 0)).map_count() == 1597  // A Fibonacci number.
+}
+
+test "a suburb with fewer people than wards has no maps" {
+  var suburb = model.grid(2, 2, 3, 100)
+  for place, edit neighborhood in suburb.neighborhoods { neighborhood.population = Int(place == 3) }
+
+  expect Atlas.new(suburb).map_count() == 0
 }

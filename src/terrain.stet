@@ -43,14 +43,46 @@ pub fn Terrain.around(self, area: Area) -> Area {
   found
 }
 
+// Returns all that can be reached from `seed` without leaving `open`.
+pub fn Terrain.piece(self, seed: Area, open: Area) -> Area {
+  var piece = seed
+  loop {
+    grown = piece | (@around(piece) & open)
+    if grown == piece { return piece }
+    piece = grown
+  }
+}
+
+// Returns the place that has the fewest neighbors in `open`, and the first of them in a tie.
+// Starting each ward there keeps what's open compact, so that many maps share it.
+pub fn Terrain.most_remote(self, open: Area) -> Area {
+  var best: Area = 0, fewest = Int.max_value(), rest = open
+  while rest != 0 {
+    place = areas.lowest(rest)
+    neighbors = (@around(place) & open).count_ones()
+    if neighbors < fewest { (best, fewest) = (place, neighbors) }
+    rest ^= place
+  }
+
+  best
+}
+
 // Visits each connected area within `open` that has the single place `seed` and meets the limits.
 //
 // Each is visited once, because a place that one branch adds is left out of all the later ones.
-pub fn Terrain.each_ward<E>(self, seed: Area, open: Area, limits: Limits, visit: fn(Area) fails E) {
+// A draft that isn't promising is dropped, with all that could grow from it.
+pub fn Terrain.each_ward<E>(
+  self,
+  seed: Area,
+  open: Area,
+  limits: Limits,
+  is_promising: fn(Draft) -> Bool,
+  visit: fn(Area) fails E,
+) {
   var drafts: List<Draft> = [Draft { ward: seed, left_out: 0 }]
   while drafts.pop() is some(draft) {
     people = @population(draft.ward)
-    if people > limits.most { continue }
+    if people > limits.most or not is_promising(draft) { continue }
     if people >= limits.fewest { visit(draft.ward) }
 
     var left_out = draft.left_out, choices = @around(draft.ward) & open & ~draft.ward & ~left_out
@@ -70,7 +102,7 @@ pub fn each_valid_ward<E>(suburb: Suburb, visit: fn(Area) fails E) {
   var open = suburb.everywhere()
   while open != 0 {
     seed = areas.lowest(open)
-    terrain.each_ward(seed, open, limits, visit)
+    terrain.each_ward(seed, open, limits, _ => true, visit)
     open ^= seed
   }
 }
