@@ -21,7 +21,13 @@ pub fn has(area: Area, place: Place) -> Bool { (area & only(place)) != 0 }
 
 pub fn overlap(a: Area, b: Area) -> Bool { (a & b) != 0 }
 
-pub fn is_within(inner: Area, outer: Area) -> Bool { (inner & ~outer) == 0 }
+pub fn is_within(inner: Area, outer: Area) -> Bool {
+  claim result == every place in 0..32 {
+    if has(inner, place) { has(outer, place) }
+  }
+
+  (inner & ~outer) == 0
+}
 
 // Returns the area's first place by itself, or nothing if the area is empty.
 pub fn lowest(area: Area) -> Area { area & (0 -% area) }

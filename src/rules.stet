@@ -1,0 +1,196 @@
+// Decides whether some wards are a valid map. This doesn't use the search's code, so it also checks
+// the search's answers.
+import ./areas { Area, Place }
+import ./suburb { Border, Suburb }
+
+// `ward` is a position in the list of wards that was judged.
+pub type Fault =
+  | wrong_ward_count
+  | in_no_ward(place: Place)
+  | in_several_wards(place: Place)
+  | empty(ward: Size)
+  | in_pieces(ward: Size)
+  | unbalanced(ward: Size)
+
+pub data Refusal { faults: List<Fault> }
+
+// Only `approve` makes one of these.
+pub type ValidMap { pub readonly wards: List<Area> }
+
+// A border leads out of `part` if it's more than a corner, and has one end in `part` and the other
+// in the rest of `ward`.
+pub spec fn leads_out(border: Border, part: Area, ward: Area) -> Bool {
+  border.length > 0
+    and areas.has(ward, border.a)
+    and areas.has(ward, border.b)
+    and areas.has(part, border.a) != areas.has(part, border.b)
+}
+
+pub spec fn is_cut_off(borders: [Border], part: Area, ward: Area) -> Bool {
+  every border in borders { not leads_out(border, part, ward) }
+}
+
+// However the ward is divided in two, a border joins the two parts.
+pub spec fn is_connected(borders: [Border], ward: Area) -> Bool {
+  every part: Area {
+    if part != 0 and areas.is_within(part, ward) and is_cut_off(borders, part, ward) {
+      part == ward
+    }
+  }
+}
+
+pub spec fn is_valid_ward(suburb: Suburb, ward: Area) -> Bool {
+  ward != 0
+    and is_connected(suburb.borders, ward)
+    and suburb.is_within_tolerance(suburb.residents(ward))
+}
+
+pub spec fn is_placed_once(suburb: Suburb, wards: [Area]) -> Bool {
+  every place in 0..suburb.neighborhoods.size { wards.count(ward => areas.has(ward, place)) == 1 }
+}
+
+pub spec fn is_valid_map(suburb: Suburb, wards: [Area]) -> Bool {
+  wards.size == suburb.ward_count
+    and is_placed_once(suburb, wards)
+    and every ward in wards { is_valid_ward(suburb, ward) }
+}
+
+pub spec fn is_true_of(fault: Fault, suburb: Suburb, wards: [Area]) -> Bool {
+  match fault {
+    :wrong_ward_count => wards.size != suburb.ward_count
+    :in_no_ward(place) => wards.count(ward => areas.has(ward, place)) == 0
+    :in_several_wards(place) => wards.count(ward => areas.has(ward, place)) > 1
+    :empty(index) => index < wards.size and wards[index] == 0
+    :in_pieces(index) => index < wards.size and not is_connected(suburb.borders, wards[index])
+    :unbalanced(index) =>
+      index < wards.size and not suburb.is_within_tolerance(suburb.residents(wards[index]))
+  }
+}
+
+pub fn approve(suburb: Suburb, wards: [Area]) -> ValidMap {
+  require wards.all(ward => areas.is_within(ward, suburb.everywhere()))
+  claim succeeds == is_valid_map(suburb, wards)
+  claim if succeeds { result.wards == wards }
+
+  faults = find_faults(suburb, wards)
+  if not faults.is_empty() { fail Refusal { faults } }
+  ValidMap { wards: copy wards }
+}
+
+// Corners alone never hold a neighborhood in its ward. Unless it's the whole ward, it shares a
+// border of some length with another neighborhood there.
+pub proof fn nobody_is_stranded(suburb: Suburb, ward: Area, place: Place) {
+  require is_valid_ward(suburb, ward), areas.has(ward, place), ward != areas.only(place)
+  claim any border in suburb.borders {
+    border.length > 0
+      and (border.a == place) != (border.b == place)
+      and areas.has(ward, border.a)
+      and areas.has(ward, border.b)
+  }
+
+  prove not is_cut_off(suburb.borders, areas.only(place), ward)
+}
+
+fn find_faults(suburb: Suburb, wards: [Area]) -> List<Fault> {
+  claim result.is_empty() == is_valid_map(suburb, wards)
+  claim every fault in result { is_true_of(fault, suburb, wards) }
+
+  var faults = List<Fault>()
+  if wards.size != suburb.ward_count { faults.push(:wrong_ward_count) }
+  faults + placement_faults(suburb, wards) + ward_faults(suburb, wards)
+}
+
+fn placement_faults(suburb: Suburb, wards: [Area]) -> List<Fault> {
+  claim result.is_empty() == is_placed_once(suburb, wards)
+  claim every fault in result { is_true_of(fault, suburb, wards) }
+
+  var faults = List<Fault>()
+  for place in 0..suburb.neighborhoods.size {
+    invariant faults.is_empty()
+      == every earlier in 0..place { wards.count(ward => areas.has(ward, earlier)) == 1 }
+
+    homes = wards.count(ward => areas.has(ward, place))
+    if homes == 0 { faults.push(:in_no_ward(place)) }
+    if homes > 1 { faults.push(:in_several_wards(place)) }
+  }
+
+  faults
+}
+
+fn ward_faults(suburb: Suburb, wards: [Area]) -> List<Fault> {
+  claim result.is_empty() == every ward in wards { is_valid_ward(suburb, ward) }
+  claim every fault in result { is_true_of(fault, suburb, wards) }
+
+  var faults = List<Fault>()
+  for index, ward in wards {
+    invariant faults.is_empty()
+      == every earlier in wards[..index] { is_valid_ward(suburb, earlier) }
+
+    if ward == 0 {
+      faults.push(:empty(index))
+    } else {
+      if not is_in_one_piece(suburb.borders, ward) { faults.push(:in_pieces(index)) }
+      if not is_balanced(suburb, ward) { faults.push(:unbalanced(index)) }
+    }
+  }
+
+  faults
+}
+
+fn is_balanced(suburb: Suburb, ward: Area) -> Bool {
+  claim result == suburb.is_within_tolerance(suburb.residents(ward))
+
+  limits = suburb.limits()
+  limits.fewest <= suburb.population(ward) <= limits.most
+}
+
+fn is_in_one_piece(borders: [Border], ward: Area) -> Bool {
+  require ward != 0
+  claim result == is_connected(borders, ward)
+
+  first_piece(borders, ward) == ward
+}
+
+// Returns all of the ward that can be reached from its first neighborhood.
+pub fn first_piece(borders: [Border], ward: Area) -> Area {
+  require ward != 0
+  claim result != 0 and areas.is_within(result, ward) and is_cut_off(borders, result, ward)
+  claim every part: Area {
+    if is_cut_off(borders, part, ward) { not divides(part, result) }
+  }
+
+  var piece = areas.lowest(ward)
+  loop {
+    invariant piece != 0 and areas.is_within(piece, ward)
+    invariant every part: Area {
+      if is_cut_off(borders, part, ward) { not divides(part, piece) }
+    }
+
+    border = borders.first_where(each => is_exit(each, piece, ward)) else return piece
+    proof growing_keeps_whole(border, piece, ward)
+    piece |= border.ends()
+  }
+}
+
+spec fn divides(part: Area, piece: Area) -> Bool {
+  areas.overlap(piece, part) and not areas.is_within(piece, part)
+}
+
+proof fn growing_keeps_whole(border: Border, piece: Area, ward: Area) {
+  require leads_out(border, piece, ward)
+  claim every part: Area {
+    if not leads_out(border, part, ward) and not divides(part, piece) {
+      not divides(part, piece | border.ends())
+    }
+  }
+}
+
+fn is_exit(border: Border, piece: Area, ward: Area) -> Bool {
+  claim result == leads_out(border, piece, ward)
+
+  ends = border.ends()
+  not border.is_corner()
+    and areas.is_within(ends, ward)
+    and areas.overlap(ends, piece)
+    and not areas.is_within(ends, piece)
+}
