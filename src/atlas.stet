@@ -40,6 +40,43 @@ pub fn Atlas.ward_count(self) -> Int { @layers.size - 1 }
 
 pub fn Atlas.map_count(self) -> Int { @layers[@ward_count()].sum(stage => stage.maps) }
 
+// Maps are numbered from 1, in the order of their steps. Returns none if no map has the number. The
+// wards come in the order of their first neighborhoods.
+pub fn Atlas.map_numbered(self, number: Int) -> List<Area>? {
+  if not (1 <= number <= @map_count()) { return none }
+
+  var wards = List<Area>(), position = 0, to_skip = number - 1
+  for left in reverse 1..=@ward_count() {
+    for step in @layers[left][position].steps {
+      maps = @layers[left - 1][step.next].maps
+      if to_skip < maps {
+        wards.push(@wards[step.ward])
+        position = step.next
+        break
+      }
+
+      to_skip -= maps
+    }
+  }
+
+  wards.sorted_by(ward => areas.lowest(ward))
+}
+
+// Returns the number of the map that has these wards in any order, or none if there's no such map.
+pub fn Atlas.number_of(self, wards: [Area]) -> Int? {
+  if wards.size != @ward_count() or @map_count() == 0 { return none }
+
+  var number = 1, position = 0
+  for left in reverse 1..=@ward_count() {
+    steps = @layers[left][position].steps
+    taken = try steps.find_where(step => wards.has(@wards[step.ward]))
+    number += steps[..taken].sum(step => @layers[left - 1][step.next].maps)
+    position = steps[taken].next
+  }
+
+  number
+}
+
 type Search {
   terrain: Terrain,
   limits: Limits,

@@ -5,6 +5,29 @@ test "there are as many maps as the model finds" (seed: u64) {
   expect Atlas.new(suburb).map_count() == model.valid_maps(suburb).size
 }
 
+test "the numbers give each of the model's maps once" (seed: u64) {
+  suburb = model.random_suburb(seed)
+  atlas = Atlas.new(suburb)
+  numbered = List.filled_by(atlas.map_count(), index => {
+    (atlas.map_numbered(index + 1) else panic("the number is in range")).sorted()
+  })
+
+  expect numbered.sorted() == model.valid_maps(suburb).sorted()
+  expect atlas.map_numbered(0) is none and atlas.map_numbered(numbered.size + 1) is none
+}
+
+test "a map has the same number whatever the order of its wards" (seed: u64) {
+  suburb = model.random_suburb(seed)
+  atlas = Atlas.new(suburb)
+  valid = Set.of(model.valid_maps(suburb))
+  for wards in model.divisions(suburb) {
+    number = atlas.number_of(wards)
+    expect atlas.number_of(wards.reversed()) == number
+    expect (number is not none) == valid.has(wards)
+    if number is some(found) { expect atlas.map_numbered(found)?.sorted() == wards }
+  }
+}
+
 test "two ways to name the same wards are one map" {
   expect Atlas.new(model.grid(2, 1, 2, 0)).map_count() == 1
 }

@@ -5,13 +5,15 @@ import system
 import ./atlas { Atlas }
 import ./reports
 import ./rows { Mistake }
+import ./rules
 import ./suburb { Suburb }
 import ./suburb_file
 
 // Counts every way to divide a suburb into connected wards of similar population.
 type Command =
-  | count(suburb: cli.File)  // count the valid wards and maps
-  | list(suburb: cli.File)   // list the valid wards
+  | count(suburb: cli.File)              // count the valid wards and maps
+  | list(suburb: cli.File)               // list the valid wards
+  | map(suburb: cli.File, number: Text)  // show the map that has a number
 
 Command is cli.Cli
 
@@ -34,6 +36,25 @@ fn find_maps(suburb: Suburb) -> Atlas {
   }
 }
 
+// The number may have commas, since that's how it's printed.
+fn show_map(suburb: Suburb, typed: Str) -> Text {
+  number = typed.replace(",", "").to_int()
+    else fail Problem { message: "\"{typed}\" isn't a map's number" }
+  atlas = find_maps(suburb)
+  wards = atlas.map_numbered(number) else {
+    known = if atlas.map_count() == 0 {
+      "this suburb has no valid maps"
+    } else {
+      "the maps are numbered from 1 to {atlas.map_count().with_commas()}"
+    }
+
+    fail Problem { message: "there's no map {typed}: {known}" }
+  }
+
+  chosen = rules.approve(suburb, wards) catch _ { panic("the search only finds valid maps") }
+  reports.map(suburb, atlas, number, chosen)
+}
+
 fn run(command: Command, print: fn([u8]) fails io.Error) {
   match command {
     :count(file) => {
@@ -41,6 +62,7 @@ fn run(command: Command, print: fn([u8]) fails io.Error) {
       print(reports.count(suburb, find_maps(suburb)))
     }
     :list(file) => reports.list(read_suburb(file), print)
+    :map(file, number) => print(show_map(read_suburb(file), number))
   }
 }
 

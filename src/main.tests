@@ -75,6 +75,41 @@ test "list prints each valid ward" with scenarios {
   })
 }
 
+test "map shows a map and its scores" with scenarios {
+  with_tool(() => {
+    expect run_command("map square 1") == printed("""
+      Map 1 of 2
+
+      Ward  People  Neighborhoods
+      1      1,900  Ash, Cedar
+      2      2,100  Birch, Dale
+
+      Boundary length: 2.5
+      Communities split: 1 of 1 (North)
+      """)
+    expect run_command("map square 2").stdout.ends_with("4.25\nCommunities split: 0 of 1\n")
+  })
+}
+
+test "a number that no map has is refused" with scenarios {
+  with_tool(() => {
+    number = each("0", "-1", "3", "1,000")
+    expect run_command("map square {number}")
+      == problem("there's no map {number}: the maps are numbered from 1 to 2")
+    expect run_command("map square first") == problem(`"first" isn't a map's number`)
+
+    write_file("thirds", square.replace("wards,2", "wards,3"))
+    expect run_command("map thirds 1") == problem("there's no map 1: this suburb has no valid maps")
+  })
+}
+
+test "the order of the rows doesn't change a map's number" with scenarios {
+  with_tool(() => {
+    write_file("reversed", square.lines().reversed().join("\n"))
+    expect run_command("map reversed 1") == run_command("map square 1")
+  })
+}
+
 test "a file that can't be used is named, with the line if there is one" with scenarios {
   with_tool(() => {
     write_file("typo", square.replace("border,Cedar", "border,Ceder"))

@@ -62,6 +62,27 @@ pub fn valid_maps(suburb: Suburb) -> List<List<u32>> {
     .filter(map => map.size == suburb.ward_count and map.all(ward => wards.has(ward)))
 }
 
+fn ward_of(wards: [u32], place: Int) -> Int {
+  wards.find_where(ward => has(ward, place)) else panic("every neighborhood has a ward")
+}
+
+pub fn are_together(wards: [u32], a: Int, b: Int) -> Bool { ward_of(wards, a) == ward_of(wards, b) }
+
+// In thousandths.
+pub fn boundary_length(suburb: Suburb, wards: [u32]) -> Int {
+  suburb.borders.sum(each => if are_together(wards, each.a, each.b) {
+    0
+  } else {
+    each.length.units
+  })
+}
+
+pub fn communities_split(suburb: Suburb, wards: [u32]) -> Int {
+  suburb.communities.count(community => {
+    Set.of(members(suburb, community.members).map(place => ward_of(wards, place))).size > 1
+  })
+}
+
 // Has up to 8 neighborhoods, and often islands, corners, ties and neighborhoods with nobody in
 // them.
 pub fn random_suburb(seed: u64) -> Suburb {

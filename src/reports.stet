@@ -1,5 +1,8 @@
 // The words and tables that the commands print.
+import unicode
 import ./atlas { Atlas }
+import ./measures { Measure }
+import ./rules { ValidMap }
 import ./suburb { Suburb }
 import ./terrain
 
@@ -44,4 +47,33 @@ pub fn list<E>(suburb: Suburb, print: fn([u8]) fails E) {
   })
 
   print("\n{listed.with_noun("valid ward")}.\n")
+}
+
+pub fn map(suburb: Suburb, atlas: Atlas, number: Int, chosen: ValidMap) -> Text {
+  names = List.filled_by(chosen.wards.size, index => "{index + 1}")
+  var text = "Map {number.with_commas()} of {atlas.map_count().with_commas()}\n\n"
+  text.add("{ward_table(suburb, names, chosen)}\n")
+  for measure in Measure.all { text.add("{score_line(suburb, measure, chosen)}\n") }
+  text
+}
+
+fn ward_table(suburb: Suburb, names: [Text], chosen: ValidMap) -> Text {
+  var rows: List<List<Text>> = [["Ward", "People", "Neighborhoods"]]
+  for index, ward in chosen.wards {
+    rows.push([names[index], suburb.population(ward).with_commas(), suburb.names(ward).join(", ")])
+  }
+
+  unicode.format_table(rows, [:left, :right])
+}
+
+fn score_line(suburb: Suburb, measure: Measure, chosen: ValidMap) -> Text {
+  line = "{measure.title}: {measure.score_text(measure.score(suburb, chosen.wards))}"
+  match measure {
+    :boundary => line
+    :communities => {
+      split = suburb.communities.filter(each => measures.is_split(each.members, chosen.wards))
+      names = if split.is_empty() { "" } else { " ({split.map(each => each.name).join(", ")})" }
+      "{line} of {suburb.communities.size.with_commas()}{names}"
+    }
+  }
 }
