@@ -77,6 +77,26 @@ pub fn Atlas.number_of(self, wards: [Area]) -> Int? {
   number
 }
 
+// Returns how many maps have each of `wards`.
+pub fn Atlas.maps_per_ward(self) -> List<Int> {
+  var maps = List.filled(@wards.size, 0)
+  var ways_here = List.filled(@layers[@ward_count()].size, 1)
+  for left in reverse 1..=@ward_count() {
+    below = @layers[left - 1]
+    var ways_below = List.filled(below.size, 0)
+    for position, stage in @layers[left] {
+      for step in stage.steps {
+        maps[step.ward] += ways_here[position] * below[step.next].maps
+        ways_below[step.next] += ways_here[position]
+      }
+    }
+
+    ways_here = ways_below
+  }
+
+  maps
+}
+
 type Search {
   terrain: Terrain,
   limits: Limits,

@@ -28,6 +28,18 @@ test "a map has the same number whatever the order of its wards" (seed: u64) {
   }
 }
 
+test "each ward is in as many maps as in the model" (seed: u64) {
+  suburb = model.random_suburb(seed)
+  var expected = Map<Area, Int>()
+  for wards in model.valid_maps(suburb) {
+    for ward in wards { expected.increment(ward) }
+  }
+
+  atlas = Atlas.new(suburb)
+  expect atlas.wards.size == expected.size
+  for index, maps in atlas.maps_per_ward() { expect expected.get(atlas.wards[index]) == maps }
+}
+
 test "two ways to name the same wards are one map" {
   expect Atlas.new(model.grid(2, 1, 2, 0)).map_count() == 1
 }

@@ -12,7 +12,8 @@ import ./suburb_file
 // Counts every way to divide a suburb into connected wards of similar population.
 type Command =
   | count(suburb: cli.File)              // count the valid wards and maps
-  | list(suburb: cli.File)               // list the valid wards
+  | list(suburb: cli.File)               // list the valid wards, and how many maps have each
+  | pairs(suburb: cli.File)              // show how often each pair of neighborhoods stays together
   | map(suburb: cli.File, number: Text)  // show the map that has a number
 
 Command is cli.Cli
@@ -61,7 +62,14 @@ fn run(command: Command, print: fn([u8]) fails io.Error) {
       suburb = read_suburb(file)
       print(reports.count(suburb, find_maps(suburb)))
     }
-    :list(file) => reports.list(read_suburb(file), print)
+    :list(file) => {
+      suburb = read_suburb(file)
+      reports.list(suburb, find_maps(suburb), print)
+    }
+    :pairs(file) => {
+      suburb = read_suburb(file)
+      print(reports.pair_table(suburb, find_maps(suburb)))
+    }
     :map(file, number) => print(show_map(read_suburb(file), number))
   }
 }

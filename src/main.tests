@@ -64,14 +64,43 @@ test "list prints each valid ward" with scenarios {
     expect run_command("list square") == printed("""
       {heading}
 
-      People  Neighborhoods
-       1,900  Ash, Cedar
-       2,100  Ash, Birch
-       2,100  Birch, Dale
-       1,900  Cedar, Dale
+      People  Maps  Neighborhoods
+       1,900     1  Ash, Cedar
+       2,100     1  Ash, Birch
+       2,100     1  Birch, Dale
+       1,900     1  Cedar, Dale
 
-      4 valid wards.
+      4 valid wards, 2 maps.
       """)
+  })
+}
+
+test "a valid ward that would cut off the rest is listed, in no maps" with scenarios {
+  with_tool(() => {
+    write_file("chain", square.replace("border,Cedar,Dale,1", ""))
+    expect run_command("list chain").stdout.contains(" 2,100     0  Ash, Birch\n")
+    expect run_command("count chain").stdout.ends_with("3\nWards that fit into a map: 2\nMaps: 1\n")
+  })
+}
+
+test "pairs prints every pair, even those that are never together" with scenarios {
+  with_tool(() => {
+    expect run_command("pairs square") == printed("""
+      {heading}
+
+      How often each pair shares a ward, out of 2 maps:
+
+      Neighborhood  With   Maps  Share
+      Ash           Birch     1  50.0%
+      Ash           Cedar     1  50.0%
+      Birch         Dale      1  50.0%
+      Cedar         Dale      1  50.0%
+      Ash           Dale      0   0.0%
+      Birch         Cedar     0   0.0%
+      """)
+
+    write_file("thirds", square.replace("wards,2", "wards,3"))
+    expect run_command("pairs thirds").stdout.ends_with("no valid maps, so no pairs to count.\n")
   })
 }
 

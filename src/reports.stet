@@ -1,7 +1,9 @@
 // The words and tables that the commands print.
 import unicode
+import ./areas { Area }
 import ./atlas { Atlas }
 import ./measures { Measure }
+import ./pairs
 import ./rules { ValidMap }
 import ./suburb { Suburb }
 import ./terrain
@@ -22,6 +24,16 @@ fn heading(suburb: Suburb) -> Text {
 
 fn people(count: Int) -> Text { count.with_noun("person", "people") }
 
+// Rounding never makes "rarely" read as "never", or "nearly always" as "always".
+fn percent(part: Int, whole: Int) -> Text {
+  require 0 <= part <= whole, whole > 0
+
+  tenths = 1000.mul_div(part, whole, :half_up) else panic("a share is at most the whole")
+  if tenths == 0 and part > 0 { return "<0.1%" }
+  if tenths == 1000 and part < whole { return ">99.9%" }
+  "{tenths / 10}.{tenths % 10}%"
+}
+
 pub fn count(suburb: Suburb, atlas: Atlas) -> Text {
   var valid = 0
   terrain.each_valid_ward(suburb, _ => valid += 1)
@@ -35,18 +47,40 @@ pub fn count(suburb: Suburb, atlas: Atlas) -> Text {
 }
 
 // There can be millions of wards, so each line is passed on as it's made.
-pub fn list<E>(suburb: Suburb, print: fn([u8]) fails E) {
-  width = max(suburb.total_population().with_commas().size, "People".size)
-  print("{heading(suburb)}\n{"People".pad_start(width)}  Neighborhoods\n")
+pub fn list<E>(suburb: Suburb, atlas: Atlas, print: fn([u8]) fails E) {
+  var maps_with = Map<Area, Int>()
+  for index, maps in atlas.maps_per_ward() { maps_with[atlas.wards[index]] = maps }
+
+  people_width = max(suburb.total_population().with_commas().size, "People".size)
+  maps_width = max(atlas.map_count().with_commas().size, "Maps".size)
+  print("{heading(suburb)}\n")
+  print("{"People".pad_start(people_width)}  {"Maps".pad_start(maps_width)}  Neighborhoods\n")
 
   var listed = 0
   terrain.each_valid_ward(suburb, ward => {
-    population = suburb.population(ward).with_commas().pad_start(width)
-    print("{population}  {suburb.names(ward).join(", ")}\n")
+    population = suburb.population(ward).with_commas().pad_start(people_width)
+    maps = (maps_with.get(ward) else 0).with_commas().pad_start(maps_width)
+    print("{population}  {maps}  {suburb.names(ward).join(", ")}\n")
     listed += 1
   })
 
-  print("\n{listed.with_noun("valid ward")}.\n")
+  print("\n{listed.with_noun("valid ward")}, {atlas.map_count().with_noun("map")}.\n")
+}
+
+pub fn pair_table(suburb: Suburb, atlas: Atlas) -> Text {
+  total = atlas.map_count()
+  if total == 0 {
+    return "{heading(suburb)}\nThere are no valid maps, so no pairs to count.\n"
+  }
+
+  var rows: List<List<Text>> = [["Neighborhood", "With", "Maps", "Share"]]
+  for pair in pairs.find(suburb, atlas) {
+    (a, b) = (suburb.neighborhoods[pair.a], suburb.neighborhoods[pair.b])
+    rows.push([a.name, b.name, pair.maps.with_commas(), percent(pair.maps, total)])
+  }
+
+  "{heading(suburb)}\nHow often each pair shares a ward, out of {total.with_noun("map")}:\n\n"
+    + unicode.format_table(rows, [:left, :left, :right, :right])
 }
 
 pub fn map(suburb: Suburb, atlas: Atlas, number: Int, chosen: ValidMap) -> Text {
