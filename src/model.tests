@@ -1,6 +1,7 @@
 // A slow and obvious version of SPEC.md, and suburbs to compare the program with it on. It uses the
 // program's records, but none of its functions.
 import random
+import ./measures { Measure }
 import ./suburb { Border, Community, Distance, Neighborhood, Suburb, Tolerance, WardCount }
 
 fn has(area: u32, place: Int) -> Bool { (area >> place) % 2 == 1 }
@@ -81,6 +82,13 @@ pub fn communities_split(suburb: Suburb, wards: [u32]) -> Int {
   suburb.communities.count(community => {
     Set.of(members(suburb, community.members).map(place => ward_of(wards, place))).size > 1
   })
+}
+
+pub fn score(suburb: Suburb, wards: [u32], measure: Measure) -> Int {
+  match measure {
+    :boundary => boundary_length(suburb, wards)
+    :communities => communities_split(suburb, wards)
+  }
 }
 
 // Has up to 8 neighborhoods, and often islands, corners, ties and neighborhoods with nobody in

@@ -1,0 +1,163 @@
+// How the scores of all the maps are spread, worked out exactly without visiting each map.
+//
+// A map's score is the weight of all the bonds, less what each of its wards keeps whole. So it's a
+// sum along the map's path through the atlas. Lengths make nearly every sum different, so tallying
+// whole paths would take as long as listing the maps. Instead the paths are tallied from both ends,
+// as far as a layer in the middle, where the halves can be counted in pairs.
+import ./areas
+import ./atlas { Atlas, Stage }
+import ./measures { Bond }
+
+data Bucket { score: Int, paths: Int }
+
+// The scores rise, and there's at least one.
+type Tally = List<Bucket>
+
+// For each stage in the middle layer, the paths that lead to it and the paths that finish from it.
+pub type Spread { heads: List<Tally>, tails: List<Tally> }
+
+// Returns the weight that each of the atlas's wards keeps whole.
+fn savings_per_ward(atlas: Atlas, bonds: [Bond]) -> List<Int> {
+  atlas.wards.map(ward => bonds.sum(bond => Int(areas.is_within(bond.area, ward)) * bond.weight))
+}
+
+pub fn Spread.new(atlas: Atlas, bonds: [Bond]) -> Spread {
+  require atlas.map_count() > 0
+
+  savings = savings_per_ward(atlas, bonds)
+  var heads: List<Tally> = [[Bucket { score: bonds.sum(bond => bond.weight), paths: 1 }]]
+  var tails: List<Tally> = [[Bucket { score: 0, paths: 1 }]]
+  var top = atlas.ward_count(), bottom = 0
+  while top > bottom {
+    upper = atlas.layers[top]
+    lower = atlas.layers[bottom + 1]
+    if work_to_extend_heads(heads, upper) < work_to_extend_tails(tails, lower) {
+      top -= 1
+      heads = extend_heads(heads, upper, atlas.layers[top].size, savings)
+    } else {
+      bottom += 1
+      tails = extend_tails(tails, lower, savings)
+    }
+  }
+
+  Spread { heads, tails }
+}
+
+fn work_to_extend_heads(heads: [Tally], layer: [Stage]) -> Int {
+  var work = 0
+  for position, stage in layer { work += heads[position].size * stage.steps.size }
+  work
+}
+
+fn work_to_extend_tails(tails: [Tally], layer: [Stage]) -> Int {
+  layer.sum(stage => stage.steps.sum(step => tails[step.next].size))
+}
+
+fn extend_heads(heads: [Tally], layer: [Stage], stages_below: Size, savings: [Int]) -> List<Tally> {
+  var arrivals = List.filled(stages_below, List<(u32, u32)>())
+  for position, stage in layer {
+    for step in stage.steps { arrivals[step.next].push((u32(position), step.ward)) }
+  }
+
+  arrivals.map(steps => {
+    var buckets = List<Bucket>()
+    for (from, ward) in steps { add_paths(edit buckets, heads[from], savings[ward]) }
+    tally_of(buckets)
+  })
+}
+
+fn extend_tails(tails: [Tally], layer: [Stage], savings: [Int]) -> List<Tally> {
+  layer.map(stage => {
+    var buckets = List<Bucket>()
+    for step in stage.steps {
+      add_paths(edit buckets, tails[step.next], savings[step.ward])
+    }
+
+    tally_of(buckets)
+  })
+}
+
+fn add_paths(edit buckets: List<Bucket>, tally: Tally, saving: Int) {
+  for bucket in tally {
+    buckets.push(Bucket { ..bucket, score: bucket.score - saving })
+  }
+}
+
+fn tally_of(take buckets: List<Bucket>) -> Tally {
+  buckets.sort_by_int(bucket => bucket.score)
+  var tally = List<Bucket>()
+  for bucket in buckets {
+    if edit tally.last() is some(last) and last.score == bucket.score {
+      last.paths += bucket.paths
+    } else {
+      tally.push(bucket)
+    }
+  }
+
+  tally
+}
+
+pub fn Spread.lowest(self) -> Int {
+  var lowest = Int.max_value()
+  for at, head in @heads { lowest = min(lowest, head[0].score + @tails[at][0].score) }
+  lowest
+}
+
+pub fn Spread.highest(self) -> Int {
+  var highest = 0
+  for at, head in @heads {
+    tail = @tails[at]
+    highest = max(highest, head[head.size - 1].score + tail[tail.size - 1].score)
+  }
+
+  highest
+}
+
+pub fn Spread.maps_below(self, score: Int) -> Int {
+  var maps = 0
+  for at, head in @heads {
+    tail = @tails[at]
+
+    // As the first half's score falls, more of the second halves are low enough.
+    var included = 0, paths = 0
+    for first in reverse head {
+      while included < tail.size and first.score + tail[included].score < score {
+        paths += tail[included].paths
+        included += 1
+      }
+
+      maps += first.paths * paths
+    }
+  }
+
+  maps
+}
+
+// Returns the lowest number of any map that has the lowest score.
+pub fn best_map(atlas: Atlas, bonds: [Bond]) -> Int {
+  require atlas.map_count() > 0
+
+  savings = savings_per_ward(atlas, bonds)
+  var bests: List<Best> = [Best { saving: 0, maps_before: 0 }]
+  for left in 1..=atlas.ward_count() {
+    bests = atlas.layers[left].map(stage => {
+      var best = Best { saving: -1, maps_before: 0 }, skipped = 0
+      for step in stage.steps {
+        rest = bests[step.next]
+        saving = savings[step.ward] + rest.saving
+        if saving > best.saving {
+          best = Best { saving, maps_before: skipped + rest.maps_before }
+        }
+
+        skipped += atlas.layers[left - 1][step.next].maps
+      }
+
+      best
+    })
+  }
+
+  bests[0].maps_before + 1
+}
+
+// The best way to finish from a stage, and how many of the ways come before it.
+data Best { saving: Int, maps_before: Int }
