@@ -3,6 +3,7 @@ import cli
 import io
 import system
 import ./atlas { Atlas }
+import ./proposal { Proposal }
 import ./reports
 import ./rows { Mistake }
 import ./rules
@@ -11,9 +12,10 @@ import ./suburb_file
 
 // Counts every way to divide a suburb into connected wards of similar population.
 type Command =
-  | count(suburb: cli.File)              // count the valid wards and maps
-  | list(suburb: cli.File)               // list the valid wards, and how many maps have each
-  | pairs(suburb: cli.File)              // show how often each pair of neighborhoods stays together
+  | count(suburb: cli.File)  // count the valid wards and maps
+  | list(suburb: cli.File)  // list the valid wards, and how many maps have each
+  | pairs(suburb: cli.File)  // show how often each pair of neighborhoods stays together
+  | rank(suburb: cli.File, proposal: cli.File)  // rank a proposed map among all the valid ones
   | map(suburb: cli.File, number: Text)  // show the map that has a number
 
 Command is cli.Cli
@@ -56,7 +58,22 @@ fn show_map(suburb: Suburb, typed: Str) -> Text {
   reports.map(suburb, atlas, number, chosen)
 }
 
-fn run(command: Command, print: fn([u8]) fails io.Error) {
+// Returns the report and the exit code. A refusal doesn't wait for the search.
+fn rank(suburb: Suburb, proposed: Proposal) -> (Text, u8) {
+  claim if succeeds {
+    (result.1 == 0) == rules.is_valid_map(suburb, proposed.wards)
+  }
+
+  claim if not rules.is_valid_map(suburb, proposed.wards) { reports.ranking never called }
+
+  approved = rules.approve(suburb, proposed.wards) catch refusal {
+    return (reports.refusal(suburb, proposed, refusal.faults), 1)
+  }
+
+  (reports.ranking(suburb, find_maps(suburb), proposed.names, approved), 0)
+}
+
+fn run(command: Command, print: fn([u8]) fails io.Error) -> u8 {
   match command {
     :count(file) => {
       suburb = read_suburb(file)
@@ -70,18 +87,27 @@ fn run(command: Command, print: fn([u8]) fails io.Error) {
       suburb = read_suburb(file)
       print(reports.pair_table(suburb, find_maps(suburb)))
     }
+    :rank(file, proposal_file) => {
+      suburb = read_suburb(file)
+      (report, code) = rank(suburb, read_file(proposal_file, text => proposal.read(text, suburb)))
+      print(report)
+      return code
+    }
     :map(file, number) => print(show_map(read_suburb(file), number))
   }
+
+  0
 }
 
 fn main() -> u8 {
   command = cli.read<Command>("wards") catch e { return cli.report(e) }
-  io.with_stdout(print => run(command, print)) catch failure {
+  var code: u8 = 0
+  io.with_stdout(print => code = run(command, print)) catch failure {
     return match failure {
       Problem(problem) => io.report(2, "wards: {system.unquoted_line(problem.message)}")
       io.Error(reason) => io.report(3, "wards: the output is incomplete: {reason}")
     }
   }
 
-  0
+  code
 }

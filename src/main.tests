@@ -139,6 +139,53 @@ test "the order of the rows doesn't change a map's number" with scenarios {
   })
 }
 
+fn rank_proposal(text: Str) -> CommandResult {
+  write_file("proposal", text)
+  run_command("rank square proposal")
+}
+
+fn refused(reasons: [Str]) -> CommandResult {
+  lines = reasons.map(reason => "- {reason}\n").join("")
+  CommandResult {
+    exit_code: 1,
+    stdout: "The proposal isn't a valid map, so it has no ranking.\n{lines}",
+  }
+}
+
+test "a proposal is the same map whatever its wards are called" with scenarios {
+  with_tool(() => {
+    text = each("ward,1,Ash,Birch\nward,2,Cedar,Dale", "ward,Low,dale,cedar\nward,Top,Birch,Ash")
+    expect rank_proposal(text).stdout.starts_with("The proposal is valid. It's map 2 of 2.\n")
+  })
+}
+
+test "a proposal that breaks rules gets each reason, and no ranking" with scenarios {
+  with_tool(() => {
+    expect rank_proposal("ward,X,Ash,Dale\nward,Y,Birch,Cedar") == refused([
+      "Ward X isn't connected. Its pieces are (Ash) and (Dale). Ash and Dale only touch at a corner.",
+      "Ward Y isn't connected. Its pieces are (Birch) and (Cedar).",
+    ])
+    expect rank_proposal("ward,X,Ash\nward,Y,Birch,Cedar,Dale") == refused([
+      "Ward X has 1,000 people, which is 800 below the minimum of 1,800.",
+      "Ward Y has 3,000 people, which is 800 above the maximum of 2,200.",
+    ])
+    expect rank_proposal("ward,X,Ash,Birch\nward,Y,Ash,Cedar")
+      == refused(["Ash is in more than one ward: X, Y.", "Dale isn't in any ward."])
+    expect rank_proposal("ward,X,Ash,Birch\nward,Y,Cedar,Dale\nward,Z")
+      == refused(["It has 3 wards, and needs 2.", "Ward Z has no neighborhoods."])
+  })
+}
+
+test "a proposal that can't be read is a mistake in its file" with scenarios {
+  with_tool(() => {
+    expect rank_proposal("ward,X,Ash,Elm")
+      == problem(`proposal, line 1: the suburb has no neighborhood named "Elm"`)
+    expect rank_proposal("ward,X,Ash\nward,x,Birch")
+      == problem(`proposal, line 2: there's already a ward named "x"`)
+    expect rank_proposal(square) == problem("proposal, line 1: expected ward,NAME,NEIGHBORHOOD,...")
+  })
+}
+
 test "a file that can't be used is named, with the line if there is one" with scenarios {
   with_tool(() => {
     write_file("typo", square.replace("border,Cedar", "border,Ceder"))

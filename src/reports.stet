@@ -4,7 +4,8 @@ import ./areas { Area }
 import ./atlas { Atlas }
 import ./measures { Measure }
 import ./pairs
-import ./rules { ValidMap }
+import ./proposal { Proposal }
+import ./rules { Fault, ValidMap }
 import ./suburb { Suburb }
 import ./terrain
 
@@ -88,6 +89,20 @@ pub fn map(suburb: Suburb, atlas: Atlas, number: Int, chosen: ValidMap) -> Text 
   var text = "Map {number.with_commas()} of {atlas.map_count().with_commas()}\n\n"
   text.add("{ward_table(suburb, names, chosen)}\n")
   for measure in Measure.all { text.add("{score_line(suburb, measure, chosen)}\n") }
+  text
+}
+
+pub fn refusal(suburb: Suburb, proposed: Proposal, faults: [Fault]) -> Text {
+  var text = "The proposal isn't a valid map, so it has no ranking.\n"
+  for fault in faults { text.add("- {proposed.reason(suburb, fault)}\n") }
+  text
+}
+
+pub fn ranking(suburb: Suburb, atlas: Atlas, names: [Text], approved: ValidMap) -> Text {
+  number = atlas.number_of(approved.wards) else panic("the search finds every valid map")
+  total = atlas.map_count()
+  var text = "The proposal is valid. It's map {number.with_commas()} of {total.with_commas()}.\n\n"
+  text.add(ward_table(suburb, names, approved))
   text
 }
 
