@@ -152,6 +152,49 @@ fn refused(reasons: [Str]) -> CommandResult {
   }
 }
 
+test "rank says where a proposal stands by each measure" with scenarios {
+  with_tool(() => {
+    write_file("square", square.replace("2.25", "2").replace("1.5", "1"))
+    expect rank_proposal("ward,North,Ash,Birch\nward,South,Cedar,Dale") == printed("""
+      The proposal is valid. It's map 2 of 2.
+
+      Ward   People  Neighborhoods
+      North   2,100  Ash, Birch
+      South   1,900  Cedar, Dale
+
+      Boundary length: 4
+      Rank 2 of 2 maps:
+        1  50.0%  shorter
+        1  50.0%  tied, including the proposal
+        0   0.0%  longer
+      The maps range from 2 to 4. Map 1 has the lowest.
+
+        2  1  ##############################
+        3  0
+        4  1  ############################## <- the proposal
+
+      Communities split: 0 of 1
+      Rank 1 of 2 maps:
+        0   0.0%  fewer
+        1  50.0%  tied, including the proposal
+        1  50.0%  more
+      The maps range from 0 to 1. Map 2 has the lowest.
+
+        0  1  ############################## <- the proposal
+        1  1  ##############################
+      """)
+  })
+}
+
+test "the smallest suburb has one map, and no communities to rank by" with scenarios {
+  with_tool(() => {
+    write_file("square", "wards,1\ntolerance,0%\nneighborhood,Ash,0")
+    report = rank_proposal("ward,All,Ash").stdout
+    expect report.contains("Boundary length: 0\nRank 1 of 1 map:\n")
+    expect report.ends_with("\nCommunities split: 0 of 0\n")
+  })
+}
+
 test "a proposal is the same map whatever its wards are called" with scenarios {
   with_tool(() => {
     text = each("ward,1,Ash,Birch\nward,2,Cedar,Dale", "ward,Low,dale,cedar\nward,Top,Birch,Ash")

@@ -2,9 +2,9 @@
 import ./areas { Area }
 import ./suburb { Distance, Suburb }
 
-pub table Measure | title: Str {
-  boundary        | "Boundary length"
-  communities     | "Communities split"
+pub table Measure | title: Str          | better: Str | worse: Str {
+  boundary        | "Boundary length"   | "shorter"   | "longer"
+  communities     | "Communities split" | "fewer"     | "more"
 }
 
 // Neighborhoods that belong together, and what it adds to a map's score if no one ward has them

@@ -6,6 +6,7 @@ import ./measures { Measure }
 import ./pairs
 import ./proposal { Proposal }
 import ./rules { Fault, ValidMap }
+import ./standing { Band, Standing }
 import ./suburb { Suburb }
 import ./terrain
 
@@ -103,7 +104,53 @@ pub fn ranking(suburb: Suburb, atlas: Atlas, names: [Text], approved: ValidMap) 
   total = atlas.map_count()
   var text = "The proposal is valid. It's map {number.with_commas()} of {total.with_commas()}.\n\n"
   text.add(ward_table(suburb, names, approved))
+  for measure in Measure.all {
+    text.add("\n{score_line(suburb, measure, approved)}\n")
+    if measure is :communities and suburb.communities.is_empty() { continue }
+
+    score = measure.score(suburb, approved.wards)
+    standing = Standing.new(atlas, measure.bonds(suburb), score)
+    text.add("{standing_text(measure, standing, total)}\n{chart(measure, standing.bands, score)}")
+  }
+
   text
+}
+
+fn standing_text(measure: Measure, standing: Standing, total: Int) -> Text {
+  var rows = List<List<Text>>()
+  for (label, maps) in [
+    (measure.better, standing.better),
+    ("tied, including the proposal", standing.tied),
+    (measure.worse, standing.worse),
+  ] {
+    rows.push(["", maps.with_commas(), percent(maps, total), label])
+  }
+
+  range = "{measure.score_text(standing.lowest)} to {measure.score_text(standing.highest)}"
+  "Rank {standing.rank().with_commas()} of {total.with_noun("map")}:\n"
+    + unicode.format_table(rows, [:left, :right, :right])
+    + "The maps range from {range}. Map {standing.best_map.with_commas()} has the lowest.\n"
+}
+
+const longest_bar = 30
+
+// Bars are rounded up, so that only a band with no maps has no bar.
+fn chart(measure: Measure, bands: [Band], score: Int) -> Text {
+  fullest = bands.map(band => band.maps).max() else panic("there's at least one map")
+  rows = bands.map(band => {
+    var label = measure.score_text(band.low)
+    if band.high > band.low { label.add(" to {measure.score_text(band.high)}") }
+
+    length =
+      longest_bar.mul_div(band.maps, fullest, :ceiling) else panic("no band is above the fullest")
+    var bar = "#".repeat(length)
+    if band.low <= score <= band.high { bar.add(" <- the proposal") }
+
+    row: List<Text> = ["", label, band.maps.with_commas(), bar]
+    row
+  })
+
+  unicode.format_table(rows, [:left, :right, :right])
 }
 
 fn ward_table(suburb: Suburb, names: [Text], chosen: ValidMap) -> Text {
