@@ -23,6 +23,13 @@ examples=$(dirname "$0")/../examples
 expect_exit 0 "$PROGRAM" list "$examples/millbrook.csv"
 expect_text out 'Ashgrove, Beacon Hill, Elmstead, Juniper'
 
+expect_exit 0 "$PROGRAM" rank "$examples/millbrook.csv" "$examples/proposal.csv"
+expect_text out 'Rank 10 of 17 maps'
+
+sed '$d' "$examples/proposal.csv" > unfinished.csv
+expect_exit 1 "$PROGRAM" rank "$examples/millbrook.csv" unfinished.csv
+expect_text out "Juniper isn't in any ward."
+
 expect_exit 2 "$PROGRAM" list missing
 expect_text err 'no such file or folder'
 

@@ -1,0 +1,23 @@
+#!/bin/sh
+# With no population limits, a 5 by 5 grid's maps for every number of wards add up to a published
+# figure, A145835 in the OEIS. This takes about two minutes. Set PROGRAM to the built program.
+set -eu
+
+folder=$(mktemp -d)
+trap 'rm -r "$folder"' EXIT
+
+total=0
+for wards in $(seq 1 25); do
+  awk -v wards="$wards" 'BEGIN {
+    print "wards," wards "\ntolerance,10000%"
+    for (i = 0; i < 25; i++) {
+      printf "neighborhood,N%02d,100\n", i
+      if (i % 5 < 4) printf "border,N%02d,N%02d,1\n", i, i + 1
+      if (i < 20) printf "border,N%02d,N%02d,1\n", i, i + 5
+    }
+  }' > "$folder/grid.csv"
+  "$PROGRAM" count "$folder/grid.csv" > "$folder/count"
+  total=$((total + $(sed -n 's/^Maps: //p' "$folder/count" | tr -d ,)))
+done
+
+[ "$total" = 19719299768 ] || { echo "expected 19719299768 maps, but got $total"; exit 1; }
