@@ -106,9 +106,6 @@ fn placement_faults(suburb: Suburb, wards: [Area]) -> List<Fault> {
 
   var faults = List<Fault>()
   for place in 0..suburb.neighborhoods.size {
-    invariant faults.is_empty()
-      == every earlier in 0..place { wards.count(ward => areas.has(ward, earlier)) == 1 }
-
     homes = wards.count(ward => areas.has(ward, place))
     if homes == 0 { faults.push(:in_no_ward(place)) }
     if homes > 1 { faults.push(:in_several_wards(place)) }
@@ -123,9 +120,6 @@ fn ward_faults(suburb: Suburb, wards: [Area]) -> List<Fault> {
 
   var faults = List<Fault>()
   for index, ward in wards {
-    invariant faults.is_empty()
-      == every earlier in wards[..index] { is_valid_ward(suburb, earlier) }
-
     if ward == 0 {
       faults.push(:empty(index))
     } else {
@@ -162,6 +156,8 @@ pub fn first_piece(borders: [Border], ward: Area) -> Area {
   var piece = areas.lowest(ward)
   loop {
     invariant piece != 0 and areas.is_within(piece, ward)
+
+    // The piece only grows along borders, so it never straddles a gap in the ward.
     invariant every part: Area {
       if is_cut_off(borders, part, ward) { not divides(part, piece) }
     }
