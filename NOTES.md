@@ -16,3 +16,18 @@
 4. Every valid map is counted once and has one number. Renaming wards never makes another map.
 5. A proposal that breaks a rule is told why, and gets no ranking. One that breaks none is ranked.
 6. The counts for pairs and rankings are exact, and are taken over all of the valid maps.
+
+## Other rules
+- A map's number depends on the neighborhoods' names and populations, which of them share borders,
+  the number of wards and the tolerance. The order of the rows, the lengths of the borders and the
+  communities don't affect it. A lower number doesn't mean a better map.
+- A valid ward is connected and within the tolerance. It's listed even if it fits into no map.
+- A ward needs at least one neighborhood, even if the tolerance would allow it no people.
+- A suburb with no valid maps isn't an error. Its count is 0.
+- Names match whatever their case, and neighborhoods are shown in the order of their names.
+- A border is given once, in either direction. A second row for the same pair is a mistake.
+- A proposal that names an unknown neighborhood, lists one twice in a ward or repeats a ward's name
+  has a mistake in its file, and isn't judged.
+- Populations and lengths go up to a billion, and the tolerance up to 10,000%. It needs its % sign.
+- A share is shown as 0.0% or 100.0% only if it's exactly that.
+- If a suburb has no communities, a proposal isn't ranked by them.

@@ -1,6 +1,6 @@
 #!/bin/sh
 # With no population limits, a 5 by 5 grid's maps for every number of wards add up to a published
-# figure, A145835 in the OEIS. This takes about two minutes. Set PROGRAM to the built program.
+# figure, A145835 in the OEIS. It takes up to two minutes. Set PROGRAM to the built program.
 set -eu
 
 folder=$(mktemp -d)
