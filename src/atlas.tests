@@ -73,3 +73,12 @@ test "a suburb with fewer people than wards has no maps" {
 
   expect Atlas.new(suburb).map_count() == 0
 }
+
+test "many of the random suburbs have several maps, so comparing with the model means something" {
+  var rich = 0
+  for seed in 0..200 {
+    rich += Int(Atlas.new(model.random_suburb(u64(seed))).map_count() >= 5)
+  }
+
+  expect rich >= 40
+}
