@@ -65,6 +65,11 @@ fn rank(suburb: Suburb, proposed: Proposal) -> (Text, u8) {
   }
 
   claim if not rules.is_valid_map(suburb, proposed.wards) { reports.ranking never called }
+  claim if succeeds and result.1 != 0 {
+    any reports.refusal(_, _, faults) returned report {
+      report == result.0 and rules.are_the_faults(faults, suburb, proposed.wards)
+    }
+  }
 
   approved = rules.approve(suburb, proposed.wards) catch refusal {
     return (reports.refusal(suburb, proposed, refusal.faults), 1)

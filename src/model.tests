@@ -4,13 +4,13 @@ import random
 import ./measures { Measure }
 import ./suburb { Border, Community, Distance, Neighborhood, Suburb, Tolerance, WardCount }
 
-fn has(area: u32, place: Int) -> Bool { (area >> place) % 2 == 1 }
+pub fn has(area: u32, place: Int) -> Bool { (area >> place) % 2 == 1 }
 
 fn members(suburb: Suburb, area: u32) -> List<Int> {
   List.filled_by(suburb.neighborhoods.size, place => place).filter(place => has(area, place))
 }
 
-fn is_connected(suburb: Suburb, ward: u32) -> Bool {
+pub fn is_connected(suburb: Suburb, ward: u32) -> Bool {
   inside = members(suburb, ward)
   var reached: List<Int> = [inside.first() else return false]
   for _ in inside {
@@ -24,8 +24,12 @@ fn is_connected(suburb: Suburb, ward: u32) -> Bool {
   reached.size == inside.size
 }
 
-fn is_balanced(suburb: Suburb, ward: u32) -> Bool {
-  people = members(suburb, ward).sum(place => suburb.neighborhoods[place].population)
+pub fn population(suburb: Suburb, ward: u32) -> Int {
+  members(suburb, ward).sum(place => suburb.neighborhoods[place].population)
+}
+
+pub fn is_balanced(suburb: Suburb, ward: u32) -> Bool {
+  people = population(suburb, ward)
   total = suburb.neighborhoods.sum(each => each.population)
   (people * suburb.ward_count - total).abs() * 10_000 <= total * suburb.tolerance.units
 }

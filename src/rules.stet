@@ -58,19 +58,29 @@ pub spec fn is_valid_map(suburb: Suburb, wards: [Area]) -> Bool {
 pub spec fn is_true_of(fault: Fault, suburb: Suburb, wards: [Area]) -> Bool {
   match fault {
     :wrong_ward_count => wards.size != suburb.ward_count
-    :in_no_ward(place) => wards.count(ward => areas.has(ward, place)) == 0
-    :in_several_wards(place) => wards.count(ward => areas.has(ward, place)) > 1
+    :in_no_ward(place) =>
+      place < suburb.neighborhoods.size and wards.count(ward => areas.has(ward, place)) == 0
+    :in_several_wards(place) =>
+      place < suburb.neighborhoods.size and wards.count(ward => areas.has(ward, place)) > 1
     :empty(index) => index < wards.size and wards[index] == 0
     :in_pieces(index) => index < wards.size and not is_connected(suburb.borders, wards[index])
-    :unbalanced(index) =>
-      index < wards.size and not suburb.is_within_tolerance(suburb.residents(wards[index]))
+    // A ward with no neighborhoods is just called empty.
+    :unbalanced(index) => index < wards.size
+      and wards[index] != 0
+      and not suburb.is_within_tolerance(suburb.residents(wards[index]))
   }
+}
+
+// There's at least one fault, each is real, and no real one is left out.
+pub spec fn are_the_faults(faults: [Fault], suburb: Suburb, wards: [Area]) -> Bool {
+  faults.size > 0 and every fault: Fault { faults.has(fault) == is_true_of(fault, suburb, wards) }
 }
 
 pub fn approve(suburb: Suburb, wards: [Area]) -> ValidMap {
   require wards.all(ward => areas.is_within(ward, suburb.everywhere()))
   claim succeeds == is_valid_map(suburb, wards)
   claim if succeeds { result.wards == wards }
+  claim if fails Refusal(refusal) { are_the_faults(refusal.faults, suburb, wards) }
 
   faults = find_faults(suburb, wards)
   if not faults.is_empty() { fail Refusal { faults } }
@@ -93,7 +103,7 @@ pub proof fn nobody_is_stranded(suburb: Suburb, ward: Area, place: Place) {
 
 fn find_faults(suburb: Suburb, wards: [Area]) -> List<Fault> {
   claim result.is_empty() == is_valid_map(suburb, wards)
-  claim every fault in result { is_true_of(fault, suburb, wards) }
+  claim every fault: Fault { result.has(fault) == is_true_of(fault, suburb, wards) }
 
   var faults = List<Fault>()
   if wards.size != suburb.ward_count { faults.push(:wrong_ward_count) }
@@ -102,10 +112,21 @@ fn find_faults(suburb: Suburb, wards: [Area]) -> List<Fault> {
 
 fn placement_faults(suburb: Suburb, wards: [Area]) -> List<Fault> {
   claim result.is_empty() == is_placed_once(suburb, wards)
-  claim every fault in result { is_true_of(fault, suburb, wards) }
+  claim every fault: Fault {
+    result.has(fault)
+      == (fault is :in_no_ward(_) | :in_several_wards(_) and is_true_of(fault, suburb, wards))
+  }
 
   var faults = List<Fault>()
   for place in 0..suburb.neighborhoods.size {
+    invariant every fault: Fault {
+      faults.has(fault) == match fault {
+        :in_no_ward(other) | :in_several_wards(other) =>
+          other < place and is_true_of(fault, suburb, wards)
+        else => false
+      }
+    }
+
     homes = wards.count(ward => areas.has(ward, place))
     if homes == 0 { faults.push(:in_no_ward(place)) }
     if homes > 1 { faults.push(:in_several_wards(place)) }
@@ -116,7 +137,10 @@ fn placement_faults(suburb: Suburb, wards: [Area]) -> List<Fault> {
 
 fn ward_faults(suburb: Suburb, wards: [Area]) -> List<Fault> {
   claim result.is_empty() == every ward in wards { is_valid_ward(suburb, ward) }
-  claim every fault in result { is_true_of(fault, suburb, wards) }
+  claim every fault: Fault {
+    result.has(fault)
+      == (fault is :empty(_) | :in_pieces(_) | :unbalanced(_) and is_true_of(fault, suburb, wards))
+  }
 
   var faults = List<Fault>()
   for index, ward in wards {
