@@ -6,7 +6,7 @@ import ./suburb { Border, Community, Distance, Neighborhood, Suburb, Tolerance, 
 
 pub fn has(area: u32, place: Int) -> Bool { (area >> place) % 2 == 1 }
 
-fn members(suburb: Suburb, area: u32) -> List<Int> {
+pub fn members(suburb: Suburb, area: u32) -> List<Int> {
   List.filled_by(suburb.neighborhoods.size, place => place).filter(place => has(area, place))
 }
 

@@ -1,0 +1,69 @@
+// Every figure for a town of a real size, compared with one that's worked out map by map.
+import ./atlas { Atlas }
+import ./measures { Measure }
+import ./model
+import ./pairs
+import ./standing { Standing }
+import ./suburb { Suburb }
+import ./terrain
+import ./town
+
+// Returns the number of maps.
+fn check_every_figure(suburb: Suburb) -> Int {
+  var wards = List<u32>()
+  terrain.each_valid_ward(suburb, ward => wards.push(ward))
+  expect wards.sorted() == town.valid_wards(suburb)
+
+  atlas = Atlas.new(suburb)
+  maps = List.filled_by(atlas.map_count(), index => {
+    (atlas.map_numbered(index + 1) else panic("the number is in range")).sorted()
+  })
+
+  expect maps.sorted() == town.valid_maps(suburb)
+  var uses = Map<u32, Int>()
+  for index, map in maps {
+    expect atlas.number_of(map) == index + 1
+    for ward in map { uses.increment(ward) }
+  }
+
+  expect atlas.wards.size == uses.size
+  for index, count in atlas.maps_per_ward() { expect uses.get(atlas.wards[index]) == count }
+  for pair in pairs.find(suburb, atlas) {
+    expect pair.maps == maps.count(map => model.are_together(map, pair.a, pair.b))
+  }
+
+  for measure in Measure.all { check_standings(suburb, atlas, maps, measure) }
+  maps.size
+}
+
+fn check_standings(suburb: Suburb, atlas: Atlas, maps: [List<u32>], measure: Measure) {
+  scores = maps.map(map => model.score(suburb, map, measure))
+  for index in 0..maps.size by maps.size / 4 + 1 {
+    score = scores[index]
+    expect measure.score(suburb, maps[index]) == score
+
+    standing = Standing.new(atlas, measure.bonds(suburb), score)
+    expect standing.better == scores.count(other => other < score)
+    expect standing.tied == scores.count(other => other == score)
+    expect standing.worse == scores.count(other => other > score)
+    expect standing.lowest == scores.min() and standing.highest == scores.max()
+    expect standing.best_map - 1 == scores.find(standing.lowest)
+    expect standing.bands.sum(band => band.maps) == maps.size
+    for band in standing.bands {
+      expect band.maps == scores.count(other => band.low <= other <= band.high)
+    }
+  }
+}
+
+type TownSize = Int where 9 <= it <= 25
+
+test "a random town's figures are the plain version's" (seed: u64, size: TownSize) {
+  set_time_limit(120s)
+  _ = check_every_figure(town.random_town(seed, size))
+}
+
+test "so are those of the largest towns, which have many maps" {
+  set_time_limit(120s)
+  (seed, size) = each((1, 25), (2, 25), (3, 28), (4, 32))
+  expect check_every_figure(town.random_town(u64(seed), size)) >= 100
+}
