@@ -1,5 +1,8 @@
 // These tests run the real main on a simulated machine.
 import server/scenarios { CommandResult, run_command, start_command, write_file }
+import ./measures { Measure }
+import ./model
+import ./town
 
 // Ash   Birch
 // Cedar Dale
@@ -245,5 +248,56 @@ test "a reader that goes away ends the tool with 141" with scenarios {
     process = start_command("list square")
     process.close_output()
     expect process.wait_for_exit(1m) == 141
+  })
+}
+
+// Returns the cells of each line of a report's tables, with no commas in the numbers.
+fn cells_of(report: CommandResult) -> List<List<Text>> {
+  report.stdout.lines().map(line => line.words().map(word => word.replace(",", "")))
+}
+
+test "what's printed for 25 uneven neighborhoods is the plain version's" with scenarios {
+  suburb = town.random_town(2, 25)
+  (wards, maps) = (town.valid_wards(suburb), town.valid_maps(suburb))
+  with_tool(() => {
+    write_file("town", town.rows(suburb).join("\n"))
+    expect run_command("count town").stdout.ends_with("""
+      Valid wards: {wards.size.with_commas()}
+      Wards that fit into a map: {Set.of(maps.flat_map(map => map)).size.with_commas()}
+      Maps: {maps.size.with_commas()}
+
+      """)
+
+    listed = cells_of(run_command("list town"))
+    expect listed[4..listed.size - 2].sorted()
+      == wards
+        .map(ward => {
+          figures: List<Text> = [
+            "{model.population(suburb, ward)}",
+            "{maps.count(map => map.has(ward))}",
+          ]
+          figures + town.names_in(suburb, ward)
+        })
+        .sorted()
+
+    paired =
+      Set.of(cells_of(run_command("pairs town")).map(cells => cells.first_items(3).join(" ")))
+    for b, second in suburb.neighborhoods {
+      for a, first in suburb.neighborhoods[..b] {
+        together = maps.count(map => model.are_together(map, a, b))
+        expect paired.has("{first.name} {second.name} {together}")
+      }
+    }
+
+    proposed = maps[maps.size / 2]
+    rows = proposed.map(ward => "ward,W{ward},{town.names_in(suburb, ward).join(",")}")
+    write_file("proposal", rows.join("\n"))
+    ranked = cells_of(run_command("rank town proposal")).filter(cells => cells.first() == "Rank")
+    expect ranked.size == 2
+    for index, measure in Measure.all {
+      score = model.score(suburb, proposed, measure)
+      better = maps.count(map => model.score(suburb, map, measure) < score)
+      expect ranked[index].join(" ") == "Rank {better + 1} of {maps.size} maps:"
+    }
   })
 }

@@ -1,12 +1,20 @@
 // Every figure for a town of a real size, compared with one that's worked out map by map.
+import random
 import ./atlas { Atlas }
 import ./measures { Measure }
 import ./model
 import ./pairs
 import ./standing { Standing }
-import ./suburb { Suburb }
+import ./suburb { Border, Distance, Suburb }
+import ./suburb_file
 import ./terrain
 import ./town
+
+fn numbered_maps(atlas: Atlas) -> List<List<u32>> {
+  List.filled_by(atlas.map_count(), index => {
+    (atlas.map_numbered(index + 1) else panic("the number is in range")).sorted()
+  })
+}
 
 // Returns the number of maps.
 fn check_every_figure(suburb: Suburb) -> Int {
@@ -15,10 +23,7 @@ fn check_every_figure(suburb: Suburb) -> Int {
   expect wards.sorted() == town.valid_wards(suburb)
 
   atlas = Atlas.new(suburb)
-  maps = List.filled_by(atlas.map_count(), index => {
-    (atlas.map_numbered(index + 1) else panic("the number is in range")).sorted()
-  })
-
+  maps = numbered_maps(atlas)
   expect maps.sorted() == town.valid_maps(suburb)
   var uses = Map<u32, Int>()
   for index, map in maps {
@@ -66,4 +71,48 @@ test "so are those of the largest towns, which have many maps" {
   set_time_limit(120s)
   (seed, size) = each((1, 25), (2, 25), (3, 28), (4, 32))
   expect check_every_figure(town.random_town(u64(seed), size)) >= 100
+}
+
+type Irrelevant = row_order | border_direction | lengths | corners | communities
+
+// Returns a file for the suburb that differs in something that a map's number mustn't depend on.
+fn varied_file(take suburb: Suburb, change: Irrelevant, seed: u64) -> Text {
+  var rng = random.new(seed)
+  match change {
+    :row_order => {}
+    :border_direction => for edit border in suburb.borders {
+      if rng.below(2) == 0 { border = Border { ..border, a: border.b, b: border.a } }
+    }
+    :lengths => for edit border in suburb.borders {
+      if border.length > 0 {
+        border.length = Distance.units(1 + rng.below(10.pow(rng.below(13))))
+      }
+    }
+    :corners => suburb.borders.retain(border => border.length > 0)
+    :communities => {
+      suburb.communities.truncate(rng.below(5))
+      everywhere = suburb.everywhere()
+      for edit community in suburb.communities {
+        community.members = u32(1 + rng.below(everywhere))
+      }
+    }
+  }
+
+  var rows = town.rows(suburb)
+  if change is :row_order { rng.shuffle(edit rows) }
+  rows.join("\n")
+}
+
+test "only the stated facts affect a map's number" (seed: u64, size: TownSize) {
+  set_time_limit(120s)
+  suburb = town.random_town(seed, size)
+  maps = numbered_maps(Atlas.new(suburb))
+  for change in Irrelevant.all {
+    expect numbered_maps(Atlas.new(suburb_file.read(varied_file(suburb, change, seed)))) == maps
+  }
+}
+
+test "a town's file reads back as the same town" (seed: u64, size: TownSize) {
+  suburb = town.random_town(seed, size)
+  expect suburb_file.read(town.rows(suburb).join("\n")) == suburb
 }
