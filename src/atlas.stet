@@ -23,10 +23,14 @@ pub type Atlas {
 // be divided in 4.7e18 ways.
 pub data TooManyMaps {}
 
-pub fn Atlas.new(suburb: Suburb) -> Atlas {
+// Tests lower `max_maps`, since the real limit takes gigabytes to reach.
+pub fn Atlas.new(suburb: Suburb, max_maps: Int = Int.max_value()) -> Atlas {
+  require max_maps > 0
+
   var search = Search {
     terrain: Terrain.new(suburb),
     limits: suburb.limits(),
+    max_maps,
     layers: List.filled(suburb.ward_count + 1, List<Stage>()),
     visited: List.filled(suburb.ward_count + 1, Map<Area, u32?>()),
   }
@@ -100,6 +104,7 @@ pub fn Atlas.maps_per_ward(self) -> List<Int> {
 type Search {
   terrain: Terrain,
   limits: Limits,
+  max_maps: Int,
   layers: List<List<Stage>>,
   visited: List<Map<Area, u32?>>,  // For each layer, the answers that `find_stage` has given.
   ward_positions: Map<Area, u32> = Map(),
@@ -118,7 +123,8 @@ fn Search.find_stage(edit self, open: Area, wards_left: Int) -> u32? {
   for ward in @next_wards(open, wards_left) {
     next = @find_stage(open ^ ward, wards_left - 1) else continue
     maps = @layers[wards_left - 1][next].maps
-    stage.maps = stage.maps.checked_add(maps) else fail TooManyMaps {}
+    if maps > @max_maps - stage.maps { fail TooManyMaps {} }
+    stage.maps += maps
     unused = u32(@ward_positions.size)
     stage.steps.push(Step { ward: @ward_positions.get_or_insert(ward, unused), next })
   }

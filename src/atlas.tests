@@ -82,3 +82,12 @@ test "many of the random suburbs have several maps, so comparing with the model 
 
   expect rich >= 40
 }
+
+test "a count is given up to the limit, and refused only above it" (seed: u64) {
+  suburb = model.random_suburb(seed)
+  maps = model.valid_maps(suburb).size
+  expect Atlas.new(suburb, max_maps: max(maps, 1)).map_count() == maps
+  if maps > 1 {
+    expect Atlas.new(suburb, max_maps: maps - 1) fails TooManyMaps {}
+  }
+}

@@ -33,9 +33,9 @@ fn read_file<T: Owned>(file: cli.File, parse: fn(Str) -> T fails Mistake) -> T {
 
 fn read_suburb(file: cli.File) -> Suburb { read_file(file, text => suburb_file.read(text)) }
 
-fn find_maps(suburb: Suburb) -> Atlas {
-  Atlas.new(suburb) catch _ {
-    fail Problem { message: "there are more than {Int.max_value().with_commas()} maps" }
+fn find_maps(suburb: Suburb, max_maps: Int = Int.max_value()) -> Atlas {
+  Atlas.new(suburb, max_maps) catch _ {
+    fail Problem { message: "there are more than {max_maps.with_commas()} maps" }
   }
 }
 

@@ -301,3 +301,10 @@ test "what's printed for 25 uneven neighborhoods is the plain version's" with sc
     }
   })
 }
+
+// slow/largest_counts.sh reaches the real limit.
+test "a count that's too large is reported" {
+  expect find_maps(model.grid(5, 5, 5, 0), max_maps: 4005) fails Problem {
+    message: "there are more than 4,005 maps",
+  }
+}
