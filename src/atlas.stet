@@ -6,7 +6,8 @@
 // *stage*. The maps are then the paths from the first stage to the last.
 import ./areas { Area }
 import ./suburb { Limits, Suburb }
-import ./terrain { Draft, Terrain }
+import ./terrain { Terrain }
+import ./ward_search { Draft, WardSearch }
 
 // Drawing `wards[ward]` leads to the stage at position `next` in the layer below.
 pub data Step { ward: u32, next: u32 }
@@ -137,6 +138,8 @@ fn Search.find_stage(edit self, open: Area, wards_left: Int) -> u32? {
 
 // Returns the wards that may come next. It leaves out most of those that can't be part of a map.
 fn Search.next_wards(self, open: Area, wards_left: Int) -> List<Area> {
+  proved require open != 0
+
   if wards_left == 1 {
     return if @may_divide(open, 1) { [open] } else { [] }
   }
@@ -150,16 +153,10 @@ fn Search.next_wards(self, open: Area, wards_left: Int) -> List<Area> {
   }
 
   var found = List<Area>()
-  seed = @terrain.most_remote(open)
-  @terrain.each_ward(
-    seed,
-    open,
-    limits,
-    draft => @leaves_room(draft, open, others),
-    ward => {
-      if @may_divide(open ^ ward, others) { found.push(ward) }
-    },
-  )
+  var search = WardSearch.new(@terrain, @terrain.most_remote(open), open, limits)
+  while search.next(draft => @leaves_room(draft, open, others)) is some(ward) {
+    if @may_divide(open ^ ward, others) { found.push(ward) }
+  }
 
   found
 }

@@ -7,7 +7,7 @@ import ./pairs
 import ./standing { Standing }
 import ./suburb { Border, Distance, Suburb }
 import ./suburb_file
-import ./terrain
+import ./ward_search
 import ./town
 
 fn numbered_maps(atlas: Atlas) -> List<List<u32>> {
@@ -19,7 +19,7 @@ fn numbered_maps(atlas: Atlas) -> List<List<u32>> {
 // Returns the number of maps.
 fn check_every_figure(suburb: Suburb) -> Int {
   var wards = List<u32>()
-  terrain.each_valid_ward(suburb, ward => wards.push(ward))
+  ward_search.each_valid_ward(suburb, ward => wards.push(ward))
   expect wards.sorted() == town.valid_wards(suburb)
 
   atlas = Atlas.new(suburb)

@@ -8,7 +8,7 @@ import ./proposal { Proposal }
 import ./rules { Fault, ValidMap }
 import ./standing { Band, Standing }
 import ./suburb { Suburb }
-import ./terrain
+import ./ward_search
 
 fn heading(suburb: Suburb) -> Text {
   limits = suburb.limits()
@@ -38,7 +38,7 @@ fn percent(part: Int, whole: Int) -> Text {
 
 pub fn count(suburb: Suburb, atlas: Atlas) -> Text {
   var valid = 0
-  terrain.each_valid_ward(suburb, _ => valid += 1)
+  ward_search.each_valid_ward(suburb, _ => valid += 1)
   """
     {heading(suburb)}
     Valid wards: {valid.with_commas()}
@@ -59,7 +59,7 @@ pub fn list<E>(suburb: Suburb, atlas: Atlas, print: fn([u8]) fails E) {
   print("{"People".pad_start(people_width)}  {"Maps".pad_start(maps_width)}  Neighborhoods\n")
 
   var listed = 0
-  terrain.each_valid_ward(suburb, ward => {
+  ward_search.each_valid_ward(suburb, ward => {
     population = suburb.population(ward).with_commas().pad_start(people_width)
     maps = (maps_with.get(ward) else 0).with_commas().pad_start(maps_width)
     print("{population}  {maps}  {suburb.names(ward).join(", ")}\n")

@@ -1,8 +1,8 @@
-// A suburb's borders and populations in the form that searches need, and the search for wards.
+// A suburb's borders and populations in the form that searches need.
 import ./areas { Area }
 import ./proofs/shapes { beside, is_closed, is_single }
 import ./rules { is_connected }
-import ./suburb { Border, Limits, Suburb }
+import ./suburb { Border, Suburb }
 
 // Each table has an entry for every value of each of an area's four bytes, so any area takes four
 // lookups.
@@ -15,9 +15,6 @@ pub type Terrain {
     @neighbors[entry] == beside(@suburb.borders, area_for(entry))
   }
   claim every entry in 0..1024 { @populations[entry] == @suburb.residents(area_for(entry)) }
-
-// A ward that's being grown, and the places that it has been decided to leave out of it.
-pub data Draft { ward: Area, left_out: Area }
 
 pub fn Terrain.new(suburb: Suburb) -> Terrain {
   claim result.suburb == suburb
@@ -132,44 +129,4 @@ pub fn Terrain.most_remote(self, open: Area) -> Area {
   }
 
   best
-}
-
-// Visits each connected area within `open` that has the single place `seed` and meets the limits.
-//
-// Each is visited once, because a place that one branch adds is left out of all the later ones.
-// A draft that isn't promising is dropped, with all that could grow from it.
-pub fn Terrain.each_ward<E>(
-  self,
-  seed: Area,
-  open: Area,
-  limits: Limits,
-  is_promising: fn(Draft) -> Bool,
-  visit: fn(Area) fails E,
-) {
-  var drafts: List<Draft> = [Draft { ward: seed, left_out: 0 }]
-  while drafts.pop() is some(draft) {
-    people = @population(draft.ward)
-    if people > limits.most or not is_promising(draft) { continue }
-    if people >= limits.fewest { visit(draft.ward) }
-
-    var left_out = draft.left_out, choices = @around(draft.ward) & open & ~draft.ward & ~left_out
-    while choices != 0 {
-      next = areas.lowest(choices)
-      drafts.push(Draft { ward: draft.ward | next, left_out })
-      left_out |= next
-      choices ^= next
-    }
-  }
-}
-
-// Visits each area that's connected and within the tolerance, whether or not any map has it.
-pub fn each_valid_ward<E>(suburb: Suburb, visit: fn(Area) fails E) {
-  terrain = Terrain.new(suburb)
-  limits = suburb.limits()
-  var open = suburb.everywhere()
-  while open != 0 {
-    seed = areas.lowest(open)
-    terrain.each_ward(seed, open, limits, _ => true, visit)
-    open ^= seed
-  }
 }

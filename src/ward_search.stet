@@ -1,0 +1,187 @@
+// The search for connected areas whose populations are within some limits.
+import ./areas { Area }
+import ./proofs/shapes { is_single }
+import ./rules { is_connected, is_valid_ward }
+import ./suburb { Limits, Suburb }
+import ./terrain { Terrain }
+
+// A ward that's being grown, and the places that it has been decided to leave out of it.
+pub data Draft { ward: Area, left_out: Area }
+
+pub spec fn Draft.can_become(self, ward: Area) -> Bool {
+  (@ward & ~ward) == 0 and (@left_out & ward) == 0
+}
+
+pub spec fn Draft.is_inside(self, open: Area) -> Bool {
+  @ward != 0 and ((@ward | @left_out) & ~open) == 0 and (@ward & @left_out) == 0
+}
+
+pub type WardSearch {
+  pub readonly terrain: read Terrain,
+  pub readonly open: Area,
+  pub readonly limits: Limits,
+  drafts: List<Draft>,
+}
+  claim every draft in @drafts {
+    draft.is_inside(@open) and is_connected(@terrain.suburb.borders, draft.ward)
+  }
+
+pub spec fn is_wanted(suburb: Suburb, ward: Area, open: Area, limits: Limits) -> Bool {
+  (ward & ~open) == 0
+    and is_connected(suburb.borders, ward)
+    and limits.fewest <= suburb.residents(ward) <= limits.most
+}
+
+// How many more times the search can find this ward.
+pub spec fn WardSearch.finds(self, ward: Area) -> Int {
+  claim result >= 0
+
+  if not is_wanted(@terrain.suburb, ward, @open, @limits) { return 0 }
+  @drafts.count(draft => draft.can_become(ward))
+}
+
+// Starts a search for each connected area within `open` that has `seed` and meets the limits.
+pub fn WardSearch.new(terrain: Terrain, seed: Area, open: Area, limits: Limits) -> WardSearch {
+  proved require is_single(seed), (seed & ~open) == 0
+  claim result.terrain == terrain and result.open == open and result.limits == limits
+  claim every ward: Area {
+    result.finds(ward) == Int((ward & seed) != 0 and is_wanted(terrain.suburb, ward, open, limits))
+  }
+
+  proof shapes.single_is_connected(terrain.suburb.borders, seed)
+  WardSearch { terrain, open, limits, drafts: [Draft { ward: seed, left_out: 0 }] }
+}
+
+// Returns the next ward, or none if there are no more. A draft that isn't promising is dropped,
+// with all that could grow from it.
+pub fn WardSearch.next(edit self, is_promising: fn(Draft) -> Bool) -> Area? {
+  claim @terrain == old @terrain and @open == old @open and @limits == old @limits
+  claim every ward: Area { @finds(ward) + Int(result == ward) <= (old self).finds(ward) }
+  claim every ward: Area {
+    if @finds(ward) + Int(result == ward) < (old self).finds(ward) {
+      any draft: Draft {
+        draft.is_inside(@open) and draft.can_become(ward) and not is_promising(draft)
+      }
+    }
+  }
+
+  claim every ward: Area { result is not none or @finds(ward) == 0 }
+
+  while @drafts.pop() is some(draft) {
+    invariant every ward: Area { @finds(ward) <= (old self).finds(ward) }
+    invariant every ward: Area {
+      if @finds(ward) < (old self).finds(ward) {
+        any other: Draft {
+          other.is_inside(@open) and other.can_become(ward) and not is_promising(other)
+        }
+      }
+    }
+
+    people = @terrain.population(draft.ward)
+    prove every ward: Area {
+      if draft.can_become(ward) { people <= @terrain.suburb.residents(ward) }
+    } by {
+      shapes.part_has_fewer(@terrain.suburb, draft.ward, ward)
+    }
+
+    if people > @limits.most or not is_promising(draft) { continue }
+    @branch(draft)
+    if people >= @limits.fewest { return draft.ward }
+  }
+
+  none
+}
+
+// Adds a draft for each place that could be added next. No two can become the same ward, because a
+// place that one adds is left out of all the later ones.
+fn WardSearch.branch(edit self, draft: Draft) {
+  proved require draft.is_inside(@open), is_connected(@terrain.suburb.borders, draft.ward)
+  claim @terrain == old @terrain and @open == old @open and @limits == old @limits
+  claim every ward: Area {
+    @finds(ward)
+      == (old self).finds(ward) + Int(
+        is_wanted(@terrain.suburb, ward, @open, @limits)
+          and draft.can_become(ward)
+          and ward != draft.ward
+      )
+  }
+
+  var left_out = draft.left_out
+  var choices = @terrain.around(draft.ward) & @open & ~draft.ward & ~left_out
+  spec borders = @terrain.suburb.borders
+  spec all = choices
+  while choices != 0 {
+    invariant (choices & ~all) == 0 and left_out == (draft.left_out | (all ^ choices))
+    invariant every ward: Area {
+      @drafts.count(each => each.can_become(ward))
+        == (old @drafts).count(each => each.can_become(ward))
+          + Int(draft.can_become(ward) and (ward & (all ^ choices)) != 0)
+    }
+
+    next = areas.lowest(choices)
+    proof shapes.neighbors_keep_it_connected(borders, draft.ward, next)
+    grown = Draft { ward: draft.ward | next, left_out }
+    prove every ward: Area {
+      Int(draft.can_become(ward) and (ward & (all ^ (choices ^ next))) != 0)
+        == Int(draft.can_become(ward) and (ward & (all ^ choices)) != 0)
+          + Int(grown.can_become(ward))
+    }
+
+    @drafts.push(grown)
+    left_out |= next
+    choices ^= next
+  }
+
+  prove every ward: Area {
+    if is_wanted(@terrain.suburb, ward, @open, @limits)
+        and draft.can_become(ward)
+        and ward != draft.ward {
+      (ward & all) != 0
+    }
+  } by {
+    shapes.has_an_exit(borders, draft.ward, ward)
+  }
+}
+
+spec fn is_listed(suburb: Suburb, ward: Area) -> Bool {
+  (ward & ~suburb.everywhere()) == 0 and is_valid_ward(suburb, ward)
+}
+
+// Visits each area that's connected and within the tolerance, whether or not any map has it.
+pub fn each_valid_ward<E>(suburb: Suburb, visit: fn(Area) fails E) {
+  claim every ward: Area {
+    if succeeds { report(ward).calls.size == Int(is_listed(suburb, ward)) }
+  }
+
+  terrain = Terrain.new(suburb)
+  limits = suburb.limits()
+  var open = suburb.everywhere()
+  prove every ward: Area {
+    is_listed(suburb, ward) == (ward != 0 and is_wanted(suburb, ward, open, limits))
+  } by {
+    shapes.residents_are_bounded(suburb, ward)
+  }
+
+  while open != 0 {
+    invariant (open & ~suburb.everywhere()) == 0
+    invariant every ward: Area {
+      report(ward).calls.size == Int(is_listed(suburb, ward) and (ward & ~open) != 0)
+    }
+
+    seed = areas.lowest(open)
+    var search = WardSearch.new(terrain, seed, open, limits)
+    while search.next(_ => true) is some(found) {
+      invariant every ward: Area {
+        report(ward).calls.size + search.finds(ward)
+          == Int(is_listed(suburb, ward) and (ward & ~(open ^ seed)) != 0)
+      }
+
+      report(found, visit)
+    }
+
+    open ^= seed
+  }
+}
+
+// A claim can count the calls of a named function, but not those of a parameter.
+fn report<E>(ward: Area, visit: fn(Area) fails E) { visit(ward) }
