@@ -5,9 +5,8 @@
 // How a map can be finished depends only on what's open and how many wards are left, which is a
 // *stage*. The maps are then the paths from the first stage to the last.
 import ./areas { Area }
-import ./suburb { Limits, Suburb }
-import ./terrain { Terrain }
-import ./ward_search { Draft, WardSearch }
+import ./planner { Planner }
+import ./suburb { Suburb }
 
 // Drawing `wards[ward]` leads to the stage at position `next` in the layer below.
 pub data Step { ward: u32, next: u32 }
@@ -29,8 +28,7 @@ pub fn Atlas.new(suburb: Suburb, max_maps: Int = Int.max_value()) -> Atlas {
   require max_maps > 0
 
   var search = Search {
-    terrain: Terrain.new(suburb),
-    limits: suburb.limits(),
+    planner: Planner.new(suburb),
     max_maps,
     layers: List.filled(suburb.ward_count + 1, List<Stage>()),
     visited: List.filled(suburb.ward_count + 1, Map<Area, u32?>()),
@@ -103,8 +101,7 @@ pub fn Atlas.maps_per_ward(self) -> List<Int> {
 }
 
 type Search {
-  terrain: Terrain,
-  limits: Limits,
+  planner: Planner,
   max_maps: Int,
   layers: List<List<Stage>>,
   visited: List<Map<Area, u32?>>,  // For each layer, the answers that `find_stage` has given.
@@ -121,7 +118,7 @@ fn Search.find_stage(edit self, open: Area, wards_left: Int) -> u32? {
   if @visited[wards_left].get(open) is some(known) { return known }
 
   var stage = Stage { maps: 0, steps: [] }
-  for ward in @next_wards(open, wards_left) {
+  for ward in @planner.next_wards(open, wards_left) {
     next = @find_stage(open ^ ward, wards_left - 1) else continue
     maps = @layers[wards_left - 1][next].maps
     if maps > @max_maps - stage.maps { fail TooManyMaps {} }
@@ -134,64 +131,4 @@ fn Search.find_stage(edit self, open: Area, wards_left: Int) -> u32? {
   if position is not none { @layers[wards_left].push(stage) }
   @visited[wards_left][open] = position
   position
-}
-
-// Returns the wards that may come next. It leaves out most of those that can't be part of a map.
-fn Search.next_wards(self, open: Area, wards_left: Int) -> List<Area> {
-  proved require open != 0
-
-  if wards_left == 1 {
-    return if @may_divide(open, 1) { [open] } else { [] }
-  }
-
-  // This ward has to leave neither too many people for the others, nor too few.
-  others = wards_left - 1
-  people = @terrain.population(open)
-  limits = Limits {
-    fewest: max(@limits.fewest, people - others * @limits.most),
-    most: min(@limits.most, people - others * @limits.fewest),
-  }
-
-  var found = List<Area>()
-  var search = WardSearch.new(@terrain, @terrain.most_remote(open), open, limits)
-  while search.next(draft => @leaves_room(draft, open, others)) is some(ward) {
-    if @may_divide(open ^ ward, others) { found.push(ward) }
-  }
-
-  found
-}
-
-// As a draft grows, the pieces around it can only shrink or split. So each piece that has a place
-// that's left out will need one of the `others` wards, and enough people for it.
-fn Search.leaves_room(self, draft: Draft, open: Area, others: Int) -> Bool {
-  var left_out = draft.left_out, pieces = 0
-  while left_out != 0 {
-    piece = @terrain.piece(areas.lowest(left_out), open ^ draft.ward)
-    pieces += 1
-    if pieces > others or @terrain.population(piece) < @limits.fewest { return false }
-    left_out &= ~piece
-  }
-
-  true
-}
-
-// No ward spans two pieces, so each piece takes a whole number of the wards. A false is always
-// right. A true is certain only for one ward, and otherwise means that it's worth searching.
-fn Search.may_divide(self, open: Area, wards: Int) -> Bool {
-  if @terrain.population(open) > wards * @limits.most { return false }
-
-  var rest = open, needed = 0, possible = 0
-  while rest != 0 {
-    piece = @terrain.piece(areas.lowest(rest), rest)
-    people = @terrain.population(piece)
-    var at_least = 1, at_most = piece.count_ones()
-    if people > @limits.most { at_least = people.ceil_div(@limits.most) }
-    if @limits.fewest > 0 { at_most = min(at_most, people / @limits.fewest) }
-    if at_least > at_most { return false }
-    needed += at_least
-    possible += at_most
-    rest ^= piece
-  }
-
-  needed <= wards <= possible
 }

@@ -59,6 +59,7 @@ fn entry_for(area: Area, byte: Int) -> Int {
 }
 
 pub fn Terrain.population(self, area: Area) -> Int {
+  claim never panics
   claim result == @suburb.residents(area)
 
   var people = 0
@@ -69,6 +70,7 @@ pub fn Terrain.population(self, area: Area) -> Int {
     entry = entry_for(area, byte)
     proof shapes.residents_add_up(@suburb, area & areas.first(8 * byte), area_for(entry))
     prove ((area & areas.first(8 * byte)) | area_for(entry)) == (area & areas.first(8 * byte + 8))
+    proof shapes.residents_are_bounded(@suburb, area & areas.first(8 * byte + 8))
     people += @populations[entry]
   }
 
@@ -96,6 +98,8 @@ pub fn Terrain.around(self, area: Area) -> Area {
 // Returns all that can be reached from `seed` without leaving `open`.
 pub fn Terrain.piece(self, seed: Area, open: Area) -> Area {
   proved require is_single(seed)
+  claim never panics
+  claim terminates
   claim (seed & ~result) == 0 and (result & ~open & ~seed) == 0
   claim is_connected(@suburb.borders, result) and is_closed(@suburb.borders, result, open)
 
@@ -104,6 +108,7 @@ pub fn Terrain.piece(self, seed: Area, open: Area) -> Area {
   loop {
     invariant (seed & ~piece) == 0 and (piece & ~open & ~seed) == 0
     invariant is_connected(@suburb.borders, piece)
+    decreases u32.max_value() - piece
 
     grown = piece | (@around(piece) & open)
     if grown == piece { return piece }
