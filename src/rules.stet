@@ -55,6 +55,18 @@ pub spec fn is_valid_map(suburb: Suburb, wards: [Area]) -> Bool {
     and every ward in wards { is_valid_ward(suburb, ward) }
 }
 
+// A valid map, whose wards have no places but the suburb's.
+pub spec fn is_map(suburb: Suburb, wards: [Area]) -> Bool {
+  is_valid_map(suburb, wards) and every ward in wards { areas.is_within(ward, suburb.everywhere()) }
+}
+
+// The list has only valid maps, and has each of them once, whatever the order of its wards.
+pub spec fn are_all_the_maps(suburb: Suburb, maps: [List<Area>]) -> Bool {
+  (every map in maps { is_map(suburb, map) }) and every wards: List<Area> {
+    if is_map(suburb, wards) { maps.count(map => is_permutation(map, wards)) == 1 }
+  }
+}
+
 pub spec fn is_true_of(fault: Fault, suburb: Suburb, wards: [Area]) -> Bool {
   match fault {
     :wrong_ward_count => wards.size != suburb.ward_count

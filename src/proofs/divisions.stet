@@ -146,3 +146,11 @@ pub proof fn piece_needs_a_ward(
     shapes.part_has_fewer(suburb, wards_in(piece, wards)[0], piece)
   }
 }
+
+pub proof fn wards_are_apart(suburb: Suburb, open: Area, wards: [Area], a: Area, b: Area) {
+  require is_division(suburb, open, wards), wards.has(a), wards.has(b), a != b
+  claim (a & b) == 0
+
+  wards_are_valid(suburb, open ^ wards[0], wards[1..])
+  if wards[0] != a and wards[0] != b { wards_are_apart(suburb, open ^ wards[0], wards[1..], a, b) }
+}

@@ -1,0 +1,153 @@
+// Lists of divisions, and how those of the smaller areas make up the list for a larger one.
+import ../areas { Area }
+import ../rules { are_all_the_maps, is_map, is_valid_ward }
+import ../suburb { Suburb }
+import ./divisions { is_division }
+
+// How many items of the list are these wards, in any order.
+pub spec fn times_listed(listing: [List<Area>], wards: [Area]) -> Int {
+  listing.count(each => is_permutation(each, wards))
+}
+
+// The list has only divisions of `open` into `count` wards.
+pub spec fn lists_only(suburb: Suburb, open: Area, count: Int, listing: [List<Area>]) -> Bool {
+  every wards in listing { wards.size == count and is_division(suburb, open, wards) }
+}
+
+// It also has each of them exactly once.
+pub spec fn lists_all(suburb: Suburb, open: Area, count: Int, listing: [List<Area>]) -> Bool {
+  opaque
+  lists_only(suburb, open, count, listing) and every wards: List<Area> {
+    if wards.size == count and is_division(suburb, open, wards) {
+      times_listed(listing, wards) == 1
+    }
+  }
+}
+
+// Puts the ward in front of each way to finish.
+pub spec fn starting_with(ward: Area, finishes: [List<Area>]) -> [List<Area>] {
+  claim result.size == finishes.size
+
+  finishes.map(finish => [ward] + finish)
+}
+
+pub proof fn nothing_left(suburb: Suburb, open: Area, count: Int) {
+  require open == 0 or count == 0
+  claim lists_all(suburb, open, count, if open == 0 and count == 0 { [[]] } else { [] })
+
+  unfold lists_all(suburb, open, count, [[]])
+  unfold lists_all(suburb, open, count, [])
+}
+
+proof fn same_but_for_one(ward: Area, finish: [Area], wards: [Area], at: Int) {
+  require 0 <= at < wards.size, wards[at] == ward
+  claim is_permutation([ward] + finish, wards) == is_permutation(finish, wards.without(at))
+
+  prove every other: Area {
+    wards.count_of(other) == wards.without(at).count_of(other) + Int(other == ward)
+  }
+
+  prove every other: Area {
+    ([ward] + finish).count_of(other) == finish.count_of(other) + Int(other == ward)
+  }
+}
+
+pub proof fn times_starting_with(ward: Area, finishes: [List<Area>], wards: [Area]) {
+  claim times_listed(starting_with(ward, finishes), wards)
+    == if wards.find(ward) is some(at) { times_listed(finishes, wards.without(at)) } else { 0 }
+
+  if finishes.last() is some(last) {
+    earlier = finishes[..finishes.size - 1]
+    times_starting_with(ward, earlier, wards)
+    prove starting_with(ward, finishes) == starting_with(ward, earlier) + [[ward] + last]
+    if wards.find(ward) is some(at) {
+      same_but_for_one(ward, last, wards, at)
+    } else {
+      prove ([ward] + last)[0] == ward
+      prove not is_permutation([ward] + last, wards)
+    }
+  }
+}
+
+// Drawing one ward, and then finishing in every way, gives each division that has that ward once.
+pub proof fn after_drawing(
+  suburb: Suburb,
+  open: Area,
+  count: Int,
+  ward: Area,
+  finishes: [List<Area>],
+) {
+  require is_valid_ward(suburb, ward), (ward & ~open) == 0
+  require lists_all(suburb, open ^ ward, count - 1, finishes)
+  claim lists_only(suburb, open, count, starting_with(ward, finishes))
+  claim every wards: List<Area> {
+    if wards.size == count and is_division(suburb, open, wards) {
+      times_listed(starting_with(ward, finishes), wards) == Int(wards.has(ward))
+    }
+  }
+
+  unfold lists_all(suburb, open ^ ward, count - 1, finishes)
+  prove every finish in finishes { is_division(suburb, open, [ward] + finish) } by {
+    prove ([ward] + finish)[1..] == finish
+  }
+
+  prove every wards: List<Area> {
+    if wards.size == count and is_division(suburb, open, wards) {
+      times_listed(starting_with(ward, finishes), wards) == Int(wards.has(ward))
+    }
+  } by {
+    times_starting_with(ward, finishes, wards)
+    if wards.find(ward) is some(at) { divisions.others_divide_the_rest(suburb, open, wards, at) }
+  }
+}
+
+proof fn division_by_places(suburb: Suburb, open: Area, wards: [Area]) {
+  claim is_division(suburb, open, wards)
+    == ((every ward in wards { is_valid_ward(suburb, ward) }) and every place in 0..32 {
+      wards.count(ward => areas.has(ward, place)) == Int(areas.has(open, place))
+    })
+
+  if wards.first() is some(first) {
+    division_by_places(suburb, open ^ first, wards[1..])
+    prove every place in 0..32 {
+      wards.count(ward => areas.has(ward, place))
+        == Int(areas.has(first, place)) + wards[1..].count(ward => areas.has(ward, place))
+    }
+
+    prove every place in 0..32 {
+      areas.has(open ^ first, place) == (areas.has(open, place) != areas.has(first, place))
+    }
+
+    prove areas.is_within(first, open) == ((first & ~open) == 0)
+  } else {
+    prove areas.is_within(open, 0) == (open == 0)
+  }
+}
+
+// This ties divisions to the words of the rules.
+pub proof fn map_is_a_division(suburb: Suburb, wards: [Area]) {
+  claim is_map(suburb, wards)
+    == (wards.size == suburb.ward_count and is_division(suburb, suburb.everywhere(), wards))
+
+  division_by_places(suburb, suburb.everywhere(), wards)
+  prove every place in 0..32 {
+    areas.has(suburb.everywhere(), place) == (place < suburb.neighborhoods.size)
+  }
+
+  if is_division(suburb, suburb.everywhere(), wards) {
+    divisions.wards_are_valid(suburb, suburb.everywhere(), wards)
+  }
+}
+
+pub proof fn lists_the_maps(suburb: Suburb, listing: [List<Area>]) {
+  require lists_all(suburb, suburb.everywhere(), suburb.ward_count, listing)
+  claim are_all_the_maps(suburb, listing)
+
+  unfold lists_all(suburb, suburb.everywhere(), suburb.ward_count, listing)
+  prove every wards in listing { is_map(suburb, wards) } by { map_is_a_division(suburb, wards) }
+  prove every wards: List<Area> {
+    if is_map(suburb, wards) { times_listed(listing, wards) == 1 }
+  } by {
+    map_is_a_division(suburb, wards)
+  }
+}
