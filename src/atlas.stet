@@ -6,18 +6,40 @@
 // *stage*. The maps are then the paths from the first stage to the last.
 import ./areas { Area }
 import ./planner { Planner }
+import ./proofs/divisions { is_division }
+import ./proofs/listings { lists_all, lists_only, times_listed }
+import ./proofs/paths { are_in_range, is_layered, is_linked, through_any }
+import ./rules { are_all_the_maps }
 import ./suburb { Suburb }
+import ./ward_table { WardTable }
 
 // Drawing `wards[ward]` leads to the stage at position `next` in the layer below.
 pub data Step { ward: u32, next: u32 }
 
-// `maps` is the number of ways to finish from here, which is never 0.
-pub data Stage { maps: Int, steps: List<Step> }
+// `finishes` lists the ways to finish from here. Only proofs see it, and the code keeps its size.
+pub type Stage {
+  pub readonly maps: Int,
+  pub readonly steps: List<Step>,
+  pub readonly finishes: ProofOnly<List<List<Area>>>,
+}
+  claim @maps == @finishes.size and @maps > 0
 
 pub type Atlas {
   pub readonly wards: List<Area>,          // Each is in at least one map.
   pub readonly layers: List<List<Stage>>,  // `layers[n]` has the stages with n wards left to draw.
+  pub readonly suburb: ProofOnly<Suburb>,
 }
+  claim @layers.size == @suburb.ward_count + 1 and @layers[@layers.size - 1].size <= 1
+  claim is_layered(@wards, @layers) and ward_table.are_distinct(@wards)
+  claim are_all_the_maps(@suburb, maps_in(@layers))
+
+spec fn maps_in(layers: [List<Stage>]) -> [List<Area>] {
+  if layers.last() is some(top) and top.first() is some(start) { start.finishes } else { [] }
+}
+
+// Every valid map once, in the order of their numbers. The claims on the figures are about this
+// list.
+pub spec fn Atlas.maps(self) -> [List<Area>] { maps_in(@layers) }
 
 // The count doesn't fit in an Int. That takes more than 25 neighborhoods, since 25 things can only
 // be divided in 4.7e18 ways.
@@ -26,22 +48,31 @@ pub data TooManyMaps {}
 // Tests lower `max_maps`, since the real limit takes gigabytes to reach.
 pub fn Atlas.new(suburb: Suburb, max_maps: Int = Int.max_value()) -> Atlas {
   require max_maps > 0
+  claim if succeeds { result.suburb == suburb }
 
+  var layers = List.filled(suburb.ward_count + 1, List<Stage>())
+  layers[0].push(Stage { maps: 1, steps: [], finishes: proof_only([[]]) })
   var search = Search {
     planner: Planner.new(suburb),
     max_maps,
-    layers: List.filled(suburb.ward_count + 1, List<Stage>()),
+    layers,
     visited: List.filled(suburb.ward_count + 1, Map<Area, u32?>()),
+    table: WardTable.new(),
   }
 
-  search.layers[0].push(Stage { maps: 1, steps: [] })
-  _ = search.find_stage(suburb.everywhere(), suburb.ward_count)
-  Atlas { wards: search.ward_positions.keys(), layers: take search.layers }
+  _start = search.find_stage(suburb.everywhere(), suburb.ward_count)
+  prove maps_in(search.layers) == finishes_at(search.layers[suburb.ward_count], _start)
+  proof listings.lists_the_maps(suburb, maps_in(search.layers))
+  Atlas { wards: search.table.wards, layers: take search.layers, suburb: proof_only(suburb) }
 }
 
 pub fn Atlas.ward_count(self) -> Int { @layers.size - 1 }
 
-pub fn Atlas.map_count(self) -> Int { @layers[@ward_count()].sum(stage => stage.maps) }
+pub fn Atlas.map_count(self) -> Int {
+  claim result == @maps().size
+
+  @layers[@ward_count()].sum(stage => stage.maps)
+}
 
 // Maps are numbered from 1, in the order of their steps. Returns none if no map has the number. The
 // wards come in the order of their first neighborhoods.
@@ -105,30 +136,150 @@ type Search {
   max_maps: Int,
   layers: List<List<Stage>>,
   visited: List<Map<Area, u32?>>,  // For each layer, the answers that `find_stage` has given.
-  ward_positions: Map<Area, u32> = Map(),
+  table: WardTable,
+}
+  claim is_layered(@table.wards, @layers) and @visited.size == @layers.size
+  claim every left, known in @visited {
+    every open: Area {
+      if known.get(open) is some(position) {
+        is_answer(@planner.terrain.suburb, open, left, @layers[left], position)
+      }
+    }
+  }
+
+spec fn finishes_at(layer: [Stage], position: u32?) -> [List<Area>] {
+  if position is some(at) and at < layer.size { layer[at].finishes } else { [] }
+}
+
+spec fn is_answer(
+  suburb: Suburb,
+  open: Area,
+  wards_left: Int,
+  layer: [Stage],
+  position: u32?,
+) -> Bool {
+  (position is not some(at) or at < layer.size)
+    and lists_all(suburb, open, wards_left, finishes_at(layer, position))
 }
 
 // Returns the position in its layer of the stage that divides `open` into `wards_left` wards, or
 // none if that can't be done.
 fn Search.find_stage(edit self, open: Area, wards_left: Int) -> u32? {
+  spec suburb = old @planner.terrain.suburb
+  proved require 0 <= wards_left < @layers.size
+  claim @planner == old @planner and @max_maps == old @max_maps and @layers.size == old @layers.size
+  claim (old @table.wards).is_prefix_of(@table.wards)
+  claim (old @layers)[wards_left].is_prefix_of(@layers[wards_left])
+  claim every left in wards_left + 1..@layers.size { @layers[left] == (old @layers)[left] }
+  claim if succeeds {
+    is_answer(suburb, open, wards_left, @layers[wards_left], result)
+      and @layers[wards_left].size <= (old @layers)[wards_left].size + Int(result is not none)
+  }
+
   if open == 0 or wards_left == 0 {
+    proof listings.nothing_left(suburb, open, wards_left)
     return if open == 0 and wards_left == 0 { 0 } else { none }
   }
 
   if @visited[wards_left].get(open) is some(known) { return known }
 
-  var stage = Stage { maps: 0, steps: [] }
-  for ward in @planner.next_wards(open, wards_left) {
-    next = @find_stage(open ^ ward, wards_left - 1) else continue
-    maps = @layers[wards_left - 1][next].maps
-    if maps > @max_maps - stage.maps { fail TooManyMaps {} }
-    stage.maps += maps
-    unused = u32(@ward_positions.size)
-    stage.steps.push(Step { ward: @ward_positions.get_or_insert(ward, unused), next })
+  stage = @new_stage(open, wards_left)
+  @record(open, wards_left, stage)
+}
+
+// Tries each ward that may come next, and returns none if none of them leads to a map.
+fn Search.new_stage(edit self, open: Area, wards_left: Int) -> Stage? {
+  spec suburb = old @planner.terrain.suburb
+  proved require 1 <= wards_left < @layers.size, open != 0
+  claim @planner == old @planner and @max_maps == old @max_maps and @layers.size == old @layers.size
+  claim (old @table.wards).is_prefix_of(@table.wards)
+  claim every left in wards_left..@layers.size { @layers[left] == (old @layers)[left] }
+  claim if succeeds {
+    lists_all(suburb, open, wards_left, if result is some(stage) { stage.finishes } else { [] })
   }
 
-  position: u32? = if stage.maps > 0 { u32(@layers[wards_left].size) } else { none }
-  if position is not none { @layers[wards_left].push(stage) }
+  claim if succeeds and result is some(stage) {
+    is_linked(stage, @table.wards, @layers[wards_left - 1])
+  }
+
+  var maps = 0, steps = List<Step>()
+  spec var finishes = List<List<Area>>()
+  choices = @planner.next_wards(open, wards_left)
+  for at, ward in choices {
+    invariant @planner == old @planner
+      and @max_maps == old @max_maps
+      and @layers.size == old @layers.size
+    invariant (old @table.wards).is_prefix_of(@table.wards)
+    invariant every left in wards_left..@layers.size { @layers[left] == (old @layers)[left] }
+    invariant are_in_range(steps, @table.wards, @layers[wards_left - 1])
+    invariant every step in steps { choices[..at].has(@table.wards[step.ward]) }
+    invariant paths.are_rival_steps(steps, @table.wards)
+    invariant finishes == through_any(steps, @table.wards, @layers[wards_left - 1])
+    invariant maps == finishes.size and lists_only(suburb, open, wards_left, finishes)
+    invariant every finish: List<Area> {
+      if finish.size == wards_left and is_division(suburb, open, finish) {
+        times_listed(finishes, finish) == choices[..at].count(choice => finish.has(choice))
+      }
+    }
+
+    spec (wards, below) = (@table.wards, @layers[wards_left - 1])
+    found = @find_stage(open ^ ward, wards_left - 1)
+    spec rests = finishes_at(@layers[wards_left - 1], found)
+    proof listings.after_drawing(suburb, open, wards_left, ward, rests)
+    spec finishes = finishes + listings.starting_with(ward, rests)
+    proof paths.steps_stay(steps, wards, below, @table.wards, @layers[wards_left - 1])
+    prove every step in steps { @table.wards[step.ward] == wards[step.ward] }
+    next = found else continue
+
+    more = @layers[wards_left - 1][next].maps
+    if more > @max_maps - maps { fail TooManyMaps {} }
+    maps += more
+    position = @position_of(ward)
+    proof paths.steps_stay(steps, wards, below, @table.wards, @layers[wards_left - 1])
+    prove every step in steps { @table.wards[step.ward] == wards[step.ward] }
+    steps.push(Step { ward: position, next })
+  }
+
+  proof listings.has_one_rival(suburb, open, wards_left, choices, finishes)
+  if maps == 0 { return none }
+  stage = Stage { maps, steps, finishes: proof_only(finishes) }
+  proof unfold is_linked(stage, @table.wards, @layers[wards_left - 1])
+  stage
+}
+
+fn Search.position_of(edit self, ward: Area) -> u32 {
+  claim @planner == old @planner and @max_maps == old @max_maps and @layers == old @layers
+  claim (old @table.wards).is_prefix_of(@table.wards) and @table.wards.get(result) == ward
+
+  position = @table.position_of(ward)
+  proof paths.stays_layered(old @table.wards, @layers, @table.wards, @layers)
+  position
+}
+
+fn Search.record(edit self, open: Area, wards_left: Int, take stage: Stage?) -> u32? {
+  spec suburb = old @planner.terrain.suburb
+  proved require 1 <= wards_left < @layers.size
+  proved require lists_all(
+    suburb,
+    open,
+    wards_left,
+    if stage is some(found) { found.finishes } else { [] },
+  )
+  proved require if stage is some(found) { is_linked(found, @table.wards, @layers[wards_left - 1]) }
+  claim @planner == old @planner and @max_maps == old @max_maps and @layers.size == old @layers.size
+  claim @table.wards == old @table.wards
+  claim (old @layers)[wards_left].is_prefix_of(@layers[wards_left])
+  claim every left in wards_left + 1..@layers.size { @layers[left] == (old @layers)[left] }
+  claim is_answer(suburb, open, wards_left, @layers[wards_left], result)
+  claim @layers[wards_left].size <= (old @layers)[wards_left].size + Int(result is not none)
+
+  var position: u32? = none
+  if take stage is some(found) {
+    position = u32(@layers[wards_left].size)
+    @layers[wards_left].push(found)
+    proof paths.stays_layered(@table.wards, old @layers, @table.wards, @layers)
+  }
+
   @visited[wards_left][open] = position
   position
 }

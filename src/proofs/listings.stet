@@ -1,5 +1,6 @@
 // Lists of divisions, and how those of the smaller areas make up the list for a larger one.
 import ../areas { Area }
+import ../planner { are_rivals }
 import ../rules { are_all_the_maps, is_map, is_valid_ward }
 import ../suburb { Suburb }
 import ./divisions { is_division }
@@ -149,5 +150,48 @@ pub proof fn lists_the_maps(suburb: Suburb, listing: [List<Area>]) {
     if is_map(suburb, wards) { times_listed(listing, wards) == 1 }
   } by {
     map_is_a_division(suburb, wards)
+  }
+}
+
+proof fn has_at_most_one(suburb: Suburb, open: Area, wards: [Area], rivals: [Area]) {
+  require is_division(suburb, open, wards), are_rivals(rivals)
+  claim rivals.count(rival => wards.has(rival)) <= 1
+
+  if rivals.last() is some(last) {
+    earlier = rivals[..rivals.size - 1]
+    has_at_most_one(suburb, open, wards, earlier)
+    if wards.has(last) {
+      prove every rival in earlier { not wards.has(rival) } by {
+        divisions.wards_are_apart(suburb, open, wards, rival, last)
+      }
+    }
+  }
+}
+
+// Each division has exactly one of the choices, so trying them all lists it once.
+pub proof fn has_one_rival(
+  suburb: Suburb,
+  open: Area,
+  count: Int,
+  choices: [Area],
+  listing: [List<Area>],
+) {
+  require are_rivals(choices), lists_only(suburb, open, count, listing)
+  require every wards: List<Area> {
+    if wards.size == count and is_division(suburb, open, wards) {
+      times_listed(listing, wards) == choices.count(choice => wards.has(choice))
+        and any choice in choices { wards.has(choice) }
+    }
+  }
+
+  claim lists_all(suburb, open, count, listing)
+
+  unfold lists_all(suburb, open, count, listing)
+  prove every wards: List<Area> {
+    if wards.size == count and is_division(suburb, open, wards) {
+      times_listed(listing, wards) == 1
+    }
+  } by {
+    has_at_most_one(suburb, open, wards, choices)
   }
 }
