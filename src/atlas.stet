@@ -8,8 +8,8 @@ import ./areas { Area }
 import ./planner { Planner }
 import ./proofs/divisions { is_division }
 import ./proofs/listings { lists_all, lists_only, times_listed }
-import ./proofs/paths { are_in_range, is_layered, is_linked, through_any }
-import ./rules { are_all_the_maps }
+import ./proofs/paths { are_in_range, is_layered, is_linked, through_any, ways_through }
+import ./rules { are_all_the_maps, is_map }
 import ./suburb { Suburb }
 import ./ward_table { WardTable }
 
@@ -77,35 +77,87 @@ pub fn Atlas.map_count(self) -> Int {
 // Maps are numbered from 1, in the order of their steps. Returns none if no map has the number. The
 // wards come in the order of their first neighborhoods.
 pub fn Atlas.map_numbered(self, number: Int) -> List<Area>? {
+  claim (result is not none) == (1 <= number <= @maps().size)
+  claim if result is some(wards) { is_permutation(wards, @maps()[number - 1]) }
+  claim if result is some(wards) { is_map(@suburb, wards) }
+
   if not (1 <= number <= @map_count()) { return none }
 
   var wards = List<Area>(), position = 0, to_skip = number - 1
-  for left in reverse 1..=@ward_count() {
-    for step in @layers[left][position].steps {
-      maps = @layers[left - 1][step.next].maps
-      if to_skip < maps {
-        wards.push(@wards[step.ward])
-        position = step.next
-        break
-      }
+  for left in reverse 1..@layers.size {
+    invariant 0 <= position < @layers[left - 1].size
+    invariant 0 <= to_skip < @layers[left - 1][position].maps
+    invariant wards + @layers[left - 1][position].finishes[to_skip] == @maps()[number - 1]
 
-      to_skip -= maps
-    }
+    (step, rest) = @layers[left][position].step_for(to_skip, proof_only(@wards), @layers[left - 1])
+    wards.push(@wards[step.ward])
+    (position, to_skip) = (step.next, rest)
   }
 
-  wards.sorted_by(ward => areas.lowest(ward))
+  sorted = wards.sorted_by(ward => areas.lowest(ward))
+  proof listings.order_is_ignored(@suburb, @maps()[number - 1], sorted)
+  sorted
+}
+
+// Returns the step that the way to finish at `index` begins with, and its index from there on.
+fn Stage.step_for(self, index: Int, wards: ProofOnly<List<Area>>, below: [Stage]) -> (Step, Int) {
+  proved require is_linked(self, wards, below), 0 <= index < @maps
+  claim result.0.ward < wards.size and result.0.next < below.size
+  claim 0 <= result.1 < below[result.0.next].maps
+  claim @finishes[index] == [wards[result.0.ward]] + below[result.0.next].finishes[result.1]
+
+  proof unfold is_linked(self, wards, below)
+  var to_skip = index
+  for at, step in @steps {
+    invariant to_skip >= 0 and to_skip == index - ways_through(@steps[..at], below)
+
+    maps = below[step.next].maps
+    if to_skip < maps {
+      proof paths.way_at(@steps, wards, below, at, to_skip)
+      return (step, to_skip)
+    }
+
+    to_skip -= maps
+  }
+
+  proof paths.ways_add_up(@steps, wards, below)
+  prove false
+  panic("a stage's steps have all of its ways to finish")
 }
 
 // Returns the number of the map that has these wards in any order, or none if there's no such map.
 pub fn Atlas.number_of(self, wards: [Area]) -> Int? {
+  spec is_valid = is_map(@suburb, wards)
+  claim if is_valid { result is some(number) and 1 <= number <= @maps().size }
+  claim every index, map in @maps() {
+    if is_valid { (result == index + 1) == is_permutation(map, wards) }
+  }
+
+  spec target = @maps().find_where(map => is_permutation(map, wards)) else 0
+  proof listings.map_is_a_division(@suburb, wards)
+  proof if is_valid { listings.is_only_at(@maps(), wards, target) }
   if wards.size != @ward_count() or @map_count() == 0 { return none }
 
   var number = 1, position = 0
-  for left in reverse 1..=@ward_count() {
-    steps = @layers[left][position].steps
-    taken = try steps.find_where(step => wards.has(@wards[step.ward]))
-    number += steps[..taken].sum(step => @layers[left - 1][step.next].maps)
-    position = steps[taken].next
+  for left in reverse 1..@layers.size {
+    invariant if is_valid {
+      0 <= position < @layers[left - 1].size
+        and paths.follows(@layers[left - 1][position].finishes, target + 1 - number, wards)
+    }
+
+    stage = @layers[left][position]
+    below = @layers[left - 1]
+    proof if is_valid {
+      paths.finds_the_step(@suburb, wards, stage, @wards, below, target + 1 - number)
+    }
+
+    taken = try stage.steps.find_where(step => wards.has(@wards[step.ward]))
+    prove if is_valid {
+      taken == paths.step_of(stage.steps, below, target + 1 - number)
+    }
+
+    number += stage.steps[..taken].sum(step => below[step.next].maps)
+    position = stage.steps[taken].next
   }
 
   number

@@ -195,3 +195,17 @@ pub proof fn has_one_rival(
     has_at_most_one(suburb, open, wards, choices)
   }
 }
+
+pub proof fn order_is_ignored(suburb: Suburb, map: [Area], wards: [Area]) {
+  require is_map(suburb, map), is_permutation(wards, map)
+  claim is_map(suburb, wards)
+
+  permutation_has_same_items(wards, map)
+}
+
+pub proof fn is_only_at(listing: [List<Area>], wards: [Area], at: Int) {
+  require times_listed(listing, wards) == 1
+  require at == (listing.find_where(each => is_permutation(each, wards)) else 0)
+  claim 0 <= at < listing.size
+  claim every index, each in listing { is_permutation(each, wards) == (index == at) }
+}

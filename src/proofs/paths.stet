@@ -1,6 +1,8 @@
 // How the ways to finish from a stage are made from those of the layer below.
 import ../areas { Area }
 import ../atlas { Stage, Step }
+import ../suburb { Suburb }
+import ./divisions { is_division }
 import ./listings { starting_with }
 
 pub spec fn are_in_range(steps: [Step], wards: [Area], below: [Stage]) -> Bool {
@@ -108,5 +110,89 @@ pub proof fn stays_layered(
     if at < layers[left].size {
       stays_linked(layers[left][at], wards, layers[left - 1], more_wards, more[left - 1])
     }
+  }
+}
+
+pub spec fn ways_through(steps: [Step], below: [Stage]) -> Int {
+  steps.sum(step => if step.next < below.size { below[step.next].maps } else { 0 })
+}
+
+pub proof fn ways_add_up(steps: [Step], wards: [Area], below: [Stage]) {
+  require are_in_range(steps, wards, below)
+  claim through_any(steps, wards, below).size == ways_through(steps, below)
+
+  if steps.size > 0 { ways_add_up(steps[..steps.size - 1], wards, below) }
+}
+
+// The ways that begin with a step come just after those of the earlier steps.
+pub proof fn way_at(steps: [Step], wards: [Area], below: [Stage], at: Int, index: Int) {
+  require are_in_range(steps, wards, below), 0 <= at < steps.size
+  require 0 <= index < below[steps[at].next].maps
+  claim 0 <= ways_through(steps[..at], below) + index < through_any(steps, wards, below).size
+  claim through_any(steps, wards, below)[ways_through(steps[..at], below) + index]
+    == [wards[steps[at].ward]] + below[steps[at].next].finishes[index]
+
+  earlier = steps[..steps.size - 1]
+  ways_add_up(earlier, wards, below)
+  if at < earlier.size {
+    way_at(earlier, wards, below, at, index)
+    prove earlier[..at] == steps[..at]
+  }
+}
+
+// Returns the position of the step that a way begins with.
+pub spec fn step_of(steps: [Step], below: [Stage], index: Int) -> Int {
+  claim if 0 <= index < ways_through(steps, below) {
+    0 <= result < steps.size
+      and ways_through(steps[..result], below) <= index < ways_through(steps[..result + 1], below)
+  }
+
+  if steps.size == 0 { return 0 }
+  earlier = steps[..steps.size - 1]
+  if index < ways_through(earlier, below) { step_of(earlier, below, index) } else { earlier.size }
+}
+
+// The way at `index` exists, and all of its wards are in `map`.
+pub spec fn follows(finishes: [List<Area>], index: Int, map: [Area]) -> Bool {
+  0 <= index < finishes.size and every ward in finishes[index] { map.has(ward) }
+}
+
+// Only one step draws a ward of the map, so taking the first that does never goes wrong.
+pub proof fn finds_the_step(
+  suburb: Suburb,
+  map: [Area],
+  stage: Stage,
+  wards: [Area],
+  below: [Stage],
+  index: Int,
+) {
+  spec at = step_of(stage.steps, below, index)
+
+  require is_division(suburb, suburb.everywhere(), map), is_linked(stage, wards, below)
+  require follows(stage.finishes, index, map)
+
+  claim are_in_range(stage.steps, wards, below) and 0 <= at < stage.steps.size
+  claim every other in 0..=at { map.has(wards[stage.steps[other].ward]) == (other == at) }
+  claim follows(
+    below[stage.steps[at].next].finishes,
+    index - ways_through(stage.steps[..at], below),
+    map,
+  )
+
+  unfold is_linked(stage, wards, below)
+  ways_add_up(stage.steps, wards, below)
+  rest = index - ways_through(stage.steps[..at], below)
+  way_at(stage.steps, wards, below, at, rest)
+  ward = wards[stage.steps[at].ward]
+  prove stage.finishes[index][0] == ward
+  prove stage.finishes[index][1..] == below[stage.steps[at].next].finishes[rest]
+  prove every other in 0..at { not map.has(wards[stage.steps[other].ward]) } by {
+    divisions.wards_are_apart(
+      suburb,
+      suburb.everywhere(),
+      map,
+      wards[stage.steps[other].ward],
+      ward,
+    )
   }
 }
