@@ -7,9 +7,9 @@
 import ./areas { Area }
 import ./planner { Planner }
 import ./proofs/divisions { is_division }
-import ./proofs/listings { lists_all, lists_only, times_listed }
+import ./proofs/listings { has_more_than, leads_to_maps, lists_all, lists_only, times_listed }
 import ./proofs/paths { are_in_range, is_layered, is_linked, through_any, ways_through }
-import ./rules { are_all_the_maps, is_map }
+import ./rules { are_all_the_maps, fits_a_map, is_map }
 import ./suburb { Suburb }
 import ./ward_table { WardTable }
 
@@ -32,6 +32,7 @@ pub type Atlas {
   claim @layers.size == @suburb.ward_count + 1 and @layers[@layers.size - 1].size <= 1
   claim is_layered(@wards, @layers) and ward_table.are_distinct(@wards)
   claim are_all_the_maps(@suburb, maps_in(@layers))
+  claim every ward in @wards { fits_a_map(@suburb, ward) }
 
 spec fn maps_in(layers: [List<Stage>]) -> [List<Area>] {
   if layers.last() is some(top) and top.first() is some(start) { start.finishes } else { [] }
@@ -49,6 +50,9 @@ pub data TooManyMaps {}
 pub fn Atlas.new(suburb: Suburb, max_maps: Int = Int.max_value()) -> Atlas {
   require max_maps > 0
   claim if succeeds { result.suburb == suburb }
+  claim if fails {
+    has_more_than(suburb, suburb.everywhere(), suburb.ward_count, max_maps)
+  }
 
   var layers = List.filled(suburb.ward_count + 1, List<Stage>())
   layers[0].push(Stage { maps: 1, steps: [], finishes: proof_only([[]]) })
@@ -60,6 +64,7 @@ pub fn Atlas.new(suburb: Suburb, max_maps: Int = Int.max_value()) -> Atlas {
     table: WardTable.new(),
   }
 
+  proof listings.start_leads_to_maps(suburb)
   _start = search.find_stage(suburb.everywhere(), suburb.ward_count)
   prove maps_in(search.layers) == finishes_at(search.layers[suburb.ward_count], _start)
   proof listings.lists_the_maps(suburb, maps_in(search.layers))
@@ -190,7 +195,8 @@ type Search {
   visited: List<Map<Area, u32?>>,  // For each layer, the answers that `find_stage` has given.
   table: WardTable,
 }
-  claim is_layered(@table.wards, @layers) and @visited.size == @layers.size
+  claim is_layered(@table.wards, @layers) and @visited.size == @layers.size <= areas.max_places + 1
+  claim every ward in @table.wards { fits_a_map(@planner.terrain.suburb, ward) }
   claim every left, known in @visited {
     every open: Area {
       if known.get(open) is some(position) {
@@ -218,7 +224,8 @@ spec fn is_answer(
 // none if that can't be done.
 fn Search.find_stage(edit self, open: Area, wards_left: Int) -> u32? {
   spec suburb = old @planner.terrain.suburb
-  proved require 0 <= wards_left < @layers.size
+  proved require 0 <= wards_left < @layers.size, leads_to_maps(suburb, open, wards_left)
+  claim if fails { has_more_than(suburb, open, wards_left, @max_maps) }
   claim @planner == old @planner and @max_maps == old @max_maps and @layers.size == old @layers.size
   claim (old @table.wards).is_prefix_of(@table.wards)
   claim (old @layers)[wards_left].is_prefix_of(@layers[wards_left])
@@ -242,7 +249,8 @@ fn Search.find_stage(edit self, open: Area, wards_left: Int) -> u32? {
 // Tries each ward that may come next, and returns none if none of them leads to a map.
 fn Search.new_stage(edit self, open: Area, wards_left: Int) -> Stage? {
   spec suburb = old @planner.terrain.suburb
-  proved require 1 <= wards_left < @layers.size, open != 0
+  proved require 1 <= wards_left < @layers.size, open != 0, leads_to_maps(suburb, open, wards_left)
+  claim if fails { has_more_than(suburb, open, wards_left, @max_maps) }
   claim @planner == old @planner and @max_maps == old @max_maps and @layers.size == old @layers.size
   claim (old @table.wards).is_prefix_of(@table.wards)
   claim every left in wards_left..@layers.size { @layers[left] == (old @layers)[left] }
@@ -275,6 +283,8 @@ fn Search.new_stage(edit self, open: Area, wards_left: Int) -> Stage? {
     }
 
     spec (wards, below) = (@table.wards, @layers[wards_left - 1])
+    proof listings.still_leads_to_maps(suburb, open, wards_left, ward)
+    proof listings.more_after_drawing(suburb, open, wards_left, ward, @max_maps)
     found = @find_stage(open ^ ward, wards_left - 1)
     spec rests = finishes_at(@layers[wards_left - 1], found)
     proof listings.after_drawing(suburb, open, wards_left, ward, rests)
@@ -284,8 +294,13 @@ fn Search.new_stage(edit self, open: Area, wards_left: Int) -> Stage? {
     next = found else continue
 
     more = @layers[wards_left - 1][next].maps
-    if more > @max_maps - maps { fail TooManyMaps {} }
+    if more > @max_maps - maps {
+      proof listings.has_as_many(suburb, open, wards_left, choices[..at + 1], finishes, @max_maps)
+      fail TooManyMaps {}
+    }
+
     maps += more
+    prove is_division(suburb, open, finishes[maps - 1]) and finishes[maps - 1][0] == ward
     position = @position_of(ward)
     proof paths.steps_stay(steps, wards, below, @table.wards, @layers[wards_left - 1])
     prove every step in steps { @table.wards[step.ward] == wards[step.ward] }
@@ -300,6 +315,7 @@ fn Search.new_stage(edit self, open: Area, wards_left: Int) -> Stage? {
 }
 
 fn Search.position_of(edit self, ward: Area) -> u32 {
+  proved require fits_a_map(@planner.terrain.suburb, ward)
   claim @planner == old @planner and @max_maps == old @max_maps and @layers == old @layers
   claim (old @table.wards).is_prefix_of(@table.wards) and @table.wards.get(result) == ward
 

@@ -60,6 +60,10 @@ pub spec fn is_map(suburb: Suburb, wards: [Area]) -> Bool {
   is_valid_map(suburb, wards) and every ward in wards { areas.is_within(ward, suburb.everywhere()) }
 }
 
+pub spec fn fits_a_map(suburb: Suburb, ward: Area) -> Bool {
+  any wards: List<Area> { is_map(suburb, wards) and wards.has(ward) }
+}
+
 // The list has only valid maps, and has each of them once, whatever the order of its wards.
 pub spec fn are_all_the_maps(suburb: Suburb, maps: [List<Area>]) -> Bool {
   (every map in maps { is_map(suburb, map) }) and every wards: List<Area> {

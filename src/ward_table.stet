@@ -17,6 +17,7 @@ pub fn WardTable.new() -> WardTable { WardTable { wards: [], positions: Map() } 
 // Adds the ward if it's new.
 pub fn WardTable.position_of(edit self, ward: Area) -> u32 {
   claim (old @wards).is_prefix_of(@wards) and @wards.get(result) == ward
+  claim @wards == old @wards or @wards == old @wards + [ward]
 
   if @positions.get(ward) is some(known) { return known }
 

@@ -1,7 +1,7 @@
 // Lists of divisions, and how those of the smaller areas make up the list for a larger one.
 import ../areas { Area }
 import ../planner { are_rivals }
-import ../rules { are_all_the_maps, is_map, is_valid_ward }
+import ../rules { are_all_the_maps, fits_a_map, is_map, is_valid_ward }
 import ../suburb { Suburb }
 import ./divisions { is_division }
 
@@ -208,4 +208,122 @@ pub proof fn is_only_at(listing: [List<Area>], wards: [Area], at: Int) {
   require at == (listing.find_where(each => is_permutation(each, wards)) else 0)
   claim 0 <= at < listing.size
   claim every index, each in listing { is_permutation(each, wards) == (index == at) }
+}
+
+// Each way to finish from here completes a map, so all of its wards are in one.
+pub spec fn leads_to_maps(suburb: Suburb, open: Area, count: Int) -> Bool {
+  every wards: List<Area> {
+    if wards.size == count and is_division(suburb, open, wards) {
+      every ward in wards { fits_a_map(suburb, ward) }
+    }
+  }
+}
+
+pub proof fn start_leads_to_maps(suburb: Suburb) {
+  claim leads_to_maps(suburb, suburb.everywhere(), suburb.ward_count)
+
+  prove every wards: List<Area> {
+    if wards.size == suburb.ward_count and is_division(suburb, suburb.everywhere(), wards) {
+      is_map(suburb, wards)
+    }
+  } by {
+    map_is_a_division(suburb, wards)
+  }
+}
+
+pub proof fn still_leads_to_maps(suburb: Suburb, open: Area, count: Int, first: Area) {
+  require leads_to_maps(suburb, open, count), count <= 1 << 48
+  require is_valid_ward(suburb, first), (first & ~open) == 0
+  claim leads_to_maps(suburb, open ^ first, count - 1)
+
+  prove every wards: List<Area> {
+    if wards.size == count - 1 and is_division(suburb, open ^ first, wards) {
+      every ward in wards { fits_a_map(suburb, ward) }
+    }
+  } by {
+    prove ([first] + wards)[1..] == wards
+    prove is_division(suburb, open, [first] + wards)
+    prove every each in [first] + wards { fits_a_map(suburb, each) }
+  }
+}
+
+// Unlike a list in code, this can be of any size.
+spec data Listing { items: List<List<Area>> }
+
+spec fn lists_some(suburb: Suburb, open: Area, count: Int, listing: [List<Area>]) -> Bool {
+  lists_only(suburb, open, count, listing) and every wards: List<Area> {
+    if wards.size == count and is_division(suburb, open, wards) {
+      times_listed(listing, wards) <= 1
+    }
+  }
+}
+
+// There are more than `limit` different divisions of `open` into `count` wards.
+pub spec fn has_more_than(suburb: Suburb, open: Area, count: Int, limit: Int) -> Bool {
+  any listing: Listing {
+    listing.items.size > limit and lists_some(suburb, open, count, listing.items)
+  }
+}
+
+proof fn shows_more(suburb: Suburb, open: Area, count: Int, listing: Listing, limit: Int) {
+  require listing.items.size > limit, lists_some(suburb, open, count, listing.items)
+  claim has_more_than(suburb, open, count, limit)
+}
+
+pub proof fn has_as_many(
+  suburb: Suburb,
+  open: Area,
+  count: Int,
+  choices: [Area],
+  listing: [List<Area>],
+  limit: Int,
+) {
+  require are_rivals(choices), lists_only(suburb, open, count, listing), listing.size > limit
+  require every wards: List<Area> {
+    if wards.size == count and is_division(suburb, open, wards) {
+      times_listed(listing, wards) == choices.count(choice => wards.has(choice))
+    }
+  }
+
+  claim has_more_than(suburb, open, count, limit)
+
+  prove every wards: List<Area> {
+    if wards.size == count and is_division(suburb, open, wards) {
+      times_listed(listing, wards) <= 1
+    }
+  } by {
+    has_at_most_one(suburb, open, wards, choices)
+  }
+
+  shows_more(suburb, open, count, Listing { items: listing }, limit)
+}
+
+// So if one stage has too many ways to finish, the whole suburb has too many maps.
+pub proof fn more_after_drawing(suburb: Suburb, open: Area, count: Int, ward: Area, limit: Int) {
+  require is_valid_ward(suburb, ward), (ward & ~open) == 0
+  claim if has_more_than(suburb, open ^ ward, count - 1, limit) {
+    has_more_than(suburb, open, count, limit)
+  }
+
+  prove every rest: Listing {
+    if rest.items.size > limit and lists_some(suburb, open ^ ward, count - 1, rest.items) {
+      has_more_than(suburb, open, count, limit)
+    }
+  } by {
+    longer = starting_with(ward, rest.items)
+    prove every finish in rest.items { is_division(suburb, open, [ward] + finish) } by {
+      prove ([ward] + finish)[1..] == finish
+    }
+
+    prove every wards: List<Area> {
+      if wards.size == count and is_division(suburb, open, wards) {
+        times_listed(longer, wards) <= 1
+      }
+    } by {
+      times_starting_with(ward, rest.items, wards)
+      if wards.find(ward) is some(at) { divisions.others_divide_the_rest(suburb, open, wards, at) }
+    }
+
+    shows_more(suburb, open, count, Listing { items: longer }, limit)
+  }
 }
