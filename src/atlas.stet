@@ -9,6 +9,7 @@ import ./planner { Planner }
 import ./proofs/divisions { is_division }
 import ./proofs/listings { has_more_than, leads_to_maps, lists_all, lists_only, times_listed }
 import ./proofs/paths { are_in_range, is_layered, is_linked, through_any, ways_through }
+import ./proofs/usage { uses, uses_from }
 import ./rules { are_all_the_maps, fits_a_map, is_map }
 import ./suburb { Suburb }
 import ./ward_table { WardTable }
@@ -170,22 +171,95 @@ pub fn Atlas.number_of(self, wards: [Area]) -> Int? {
 
 // Returns how many maps have each of `wards`.
 pub fn Atlas.maps_per_ward(self) -> List<Int> {
+  claim result.size == @wards.size
+  claim every index, ward in @wards { result[index] == @maps().count(map => map.has(ward)) }
+
   var maps = List.filled(@wards.size, 0)
   var ways_here = List.filled(@layers[@ward_count()].size, 1)
-  for left in reverse 1..=@ward_count() {
+  prove every ward in @wards {
+    uses_from(ways_here, @layers[@layers.size - 1], ward) == uses(@maps(), ward)
+  } by {
+    unfold uses_from(ways_here, @layers[@layers.size - 1], ward) 2
+  }
+
+  for left in reverse 1..@layers.size {
+    invariant maps.size == @wards.size and ways_here.size == @layers[left - 1].size
+    invariant every index, ward in @wards {
+      maps[index] + uses_from(ways_here, @layers[left - 1], ward) == uses(@maps(), ward)
+    }
+
     below = @layers[left - 1]
     var ways_below = List.filled(below.size, 0)
+    prove every ward in @wards { uses_from(ways_below, below, ward) == 0 } by {
+      usage.no_ways_no_uses(ways_below, below, ward)
+    }
+
+    spec before = maps
     for position, stage in @layers[left] {
-      for step in stage.steps {
-        maps[step.ward] += ways_here[position] * below[step.next].maps
-        ways_below[step.next] += ways_here[position]
+      invariant maps.size == @wards.size and ways_below.size == below.size
+      invariant every index, ward in @wards {
+        maps[index] + uses_from(ways_below, below, ward)
+          == before[index] + uses_from(ways_here[..position], @layers[left], ward)
       }
+
+      prove ways_here[..position + 1][..position] == ways_here[..position]
+      stage.pass_down(ways_here[position], proof_only(@wards), below, edit maps, edit ways_below)
     }
 
     ways_here = ways_below
   }
 
+  prove every index, ward in @wards { maps[index] == @maps().count(map => map.has(ward)) } by {
+    unfold uses_from(ways_here, @layers[0], ward) 2
+    usage.used_once_per_map(@suburb, @maps(), ward)
+  }
+
   maps
+}
+
+// Sends the `ways` paths that arrive here along each step, and counts their maps for its ward.
+fn Stage.pass_down(
+  self,
+  ways: Int,
+  wards: ProofOnly<List<Area>>,
+  below: [Stage],
+  edit maps: List<Int>,
+  edit ways_below: List<Int>,
+) {
+  proved require is_linked(self, wards, below), ward_table.are_distinct(wards)
+  proved require maps.size == wards.size, ways_below.size == below.size
+  claim maps.size == wards.size and ways_below.size == below.size
+  claim every index, ward in wards {
+    maps[index] + uses_from(ways_below, below, ward)
+      == (old maps)[index] + uses_from(old ways_below, below, ward) + ways * uses(@finishes, ward)
+  }
+
+  proof unfold is_linked(self, wards, below)
+  for at, step in @steps {
+    invariant maps.size == wards.size and ways_below.size == below.size
+    invariant every index, ward in wards {
+      maps[index] + uses_from(ways_below, below, ward)
+        == (old maps)[index]
+          + uses_from(old ways_below, below, ward)
+          + ways * uses(through_any(@steps[..at], wards, below), ward)
+    }
+
+    spec (maps_before, ways_before) = (maps, ways_below)
+    maps[step.ward] += ways * below[step.next].maps
+    ways_below[step.next] += ways
+    prove every index, ward in wards {
+      maps[index]
+          + uses_from(ways_below, below, ward)
+          - ways * uses(through_any(@steps[..at + 1], wards, below), ward)
+        == maps_before[index]
+          + uses_from(ways_before, below, ward)
+          - ways * uses(through_any(@steps[..at], wards, below), ward)
+    } by {
+      usage.more_ways(ways_before, below, ward, step.next, ways)
+      usage.uses_of_one_more(@steps, wards, below, at, ward)
+      cases index == step.ward
+    }
+  }
 }
 
 type Search {

@@ -60,6 +60,10 @@ pub spec fn is_map(suburb: Suburb, wards: [Area]) -> Bool {
   is_valid_map(suburb, wards) and every ward in wards { areas.is_within(ward, suburb.everywhere()) }
 }
 
+pub spec fn are_together(wards: [Area], a: Place, b: Place) -> Bool {
+  any ward in wards { areas.has(ward, a) and areas.has(ward, b) }
+}
+
 pub spec fn fits_a_map(suburb: Suburb, ward: Area) -> Bool {
   any wards: List<Area> { is_map(suburb, wards) and wards.has(ward) }
 }
