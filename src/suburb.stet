@@ -14,7 +14,7 @@ pub data Neighborhood { name: Text, population: Population }
 // A border of length 0 is a corner.
 pub data Border { a: Place, b: Place, length: Length }
 
-pub data Community { name: Text, members: Area }
+pub data Community { name: Text, members: Area } where members != 0
 
 pub data Suburb {
   neighborhoods: List<Neighborhood>,
