@@ -1,12 +1,11 @@
 // How the scores of all the maps are spread, worked out exactly without visiting each map.
 //
-// A map's score is the weight of all the bonds, less what each of its wards keeps whole. So it's a
-// sum along the map's path through the atlas. Lengths make nearly every sum different, so tallying
-// whole paths would take as long as listing the maps. Instead the paths are tallied from both ends,
-// as far as a layer in the middle, where the halves can be counted in pairs.
-import ./areas
+// A map's score is a sum along its path through the atlas. Lengths make nearly every sum different,
+// so tallying whole paths would take as long as listing the maps. Instead the paths are tallied
+// from both ends, as far as a layer in the middle, where the halves can be counted in pairs.
 import ./atlas { Atlas, Stage }
 import ./measures { Bond }
+import ./savings { Savings }
 
 data Bucket { score: Int, paths: Int }
 
@@ -16,15 +15,10 @@ type Tally = List<Bucket>
 // For each stage in the middle layer, the paths that lead to it and the paths that finish from it.
 pub type Spread { heads: List<Tally>, tails: List<Tally> }
 
-// Returns the weight that each of the atlas's wards keeps whole.
-fn savings_per_ward(atlas: Atlas, bonds: [Bond]) -> List<Int> {
-  atlas.wards.map(ward => bonds.sum(bond => Int(areas.is_within(bond.area, ward)) * bond.weight))
-}
-
 pub fn Spread.new(atlas: Atlas, bonds: [Bond]) -> Spread {
   require atlas.map_count() > 0
 
-  savings = savings_per_ward(atlas, bonds)
+  savings = Savings.new(atlas.wards, bonds).per_ward
   var heads: List<Tally> = [[Bucket { score: bonds.sum(bond => bond.weight), paths: 1 }]]
   var tails: List<Tally> = [[Bucket { score: 0, paths: 1 }]]
   var top = atlas.ward_count(), bottom = 0
@@ -132,32 +126,3 @@ pub fn Spread.maps_below(self, score: Int) -> Int {
 
   maps
 }
-
-// Returns the lowest number of any map that has the lowest score.
-pub fn best_map(atlas: Atlas, bonds: [Bond]) -> Int {
-  require atlas.map_count() > 0
-
-  savings = savings_per_ward(atlas, bonds)
-  var bests: List<Best> = [Best { saving: 0, maps_before: 0 }]
-  for left in 1..=atlas.ward_count() {
-    bests = atlas.layers[left].map(stage => {
-      var best = Best { saving: -1, maps_before: 0 }, skipped = 0
-      for step in stage.steps {
-        rest = bests[step.next]
-        saving = savings[step.ward] + rest.saving
-        if saving > best.saving {
-          best = Best { saving, maps_before: skipped + rest.maps_before }
-        }
-
-        skipped += atlas.layers[left - 1][step.next].maps
-      }
-
-      best
-    })
-  }
-
-  bests[0].maps_before + 1
-}
-
-// The best way to finish from a stage, and how many of the ways come before it.
-data Best { saving: Int, maps_before: Int }

@@ -1,5 +1,6 @@
 // Where one map's score stands among those of all the maps.
 import ./atlas { Atlas }
+import ./best
 import ./measures { Bond }
 import ./spread { Spread }
 
@@ -29,7 +30,7 @@ pub fn Standing.new(atlas: Atlas, bonds: [Bond], score: Int) -> Standing {
     worse: atlas.map_count() - no_worse,
     lowest: scores.lowest(),
     highest: scores.highest(),
-    best_map: spread.best_map(atlas, bonds),
+    best_map: best.best_map(atlas, bonds),
     bands: bands_of(scores, precision_of(bonds)),
   }
 }
