@@ -6,11 +6,7 @@
 import ./atlas { Atlas, Stage }
 import ./measures { Bond }
 import ./savings { Savings }
-
-data Bucket { score: Int, paths: Int }
-
-// The scores rise, and there's at least one.
-type Tally = List<Bucket>
+import ./tally { Bucket, Tally, add_paths }
 
 // For each stage in the middle layer, the paths that lead to it and the paths that finish from it.
 pub type Spread { heads: List<Tally>, tails: List<Tally> }
@@ -56,7 +52,7 @@ fn extend_heads(heads: [Tally], layer: [Stage], stages_below: Size, savings: [In
   arrivals.map(steps => {
     var buckets = List<Bucket>()
     for (from, ward) in steps { add_paths(edit buckets, heads[from], savings[ward]) }
-    tally_of(buckets)
+    tally.of(buckets)
   })
 }
 
@@ -67,28 +63,8 @@ fn extend_tails(tails: [Tally], layer: [Stage], savings: [Int]) -> List<Tally> {
       add_paths(edit buckets, tails[step.next], savings[step.ward])
     }
 
-    tally_of(buckets)
+    tally.of(buckets)
   })
-}
-
-fn add_paths(edit buckets: List<Bucket>, tally: Tally, saving: Int) {
-  for bucket in tally {
-    buckets.push(Bucket { ..bucket, score: bucket.score - saving })
-  }
-}
-
-fn tally_of(take buckets: List<Bucket>) -> Tally {
-  buckets.sort_by_int(bucket => bucket.score)
-  var tally = List<Bucket>()
-  for bucket in buckets {
-    if edit tally.last() is some(last) and last.score == bucket.score {
-      last.paths += bucket.paths
-    } else {
-      tally.push(bucket)
-    }
-  }
-
-  tally
 }
 
 pub fn Spread.lowest(self) -> Int {
@@ -109,20 +85,6 @@ pub fn Spread.highest(self) -> Int {
 
 pub fn Spread.maps_below(self, score: Int) -> Int {
   var maps = 0
-  for at, head in @heads {
-    tail = @tails[at]
-
-    // As the first half's score falls, more of the second halves are low enough.
-    var included = 0, paths = 0
-    for first in reverse head {
-      while included < tail.size and first.score + tail[included].score < score {
-        paths += tail[included].paths
-        included += 1
-      }
-
-      maps += first.paths * paths
-    }
-  }
-
+  for at, head in @heads { maps += tally.count_joined_below(head, @tails[at], score) }
   maps
 }

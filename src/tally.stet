@@ -1,0 +1,156 @@
+// How many paths have each score.
+
+pub data Bucket { score: Int, paths: Int } where paths > 0
+
+pub type Tally = List<Bucket>
+
+pub spec fn is_rising(tally: [Bucket]) -> Bool {
+  every j in 0..tally.size {
+    every i in 0..j { tally[i].score < tally[j].score }
+  }
+}
+
+// A limit of any size, so that a proof can add to it.
+pub spec data Limit { value: Int }
+
+// The scores of some ways to finish a path, and a limit on the whole path's score.
+pub spec data Question { rests: List<Int>, limit: Int }
+
+pub spec fn scores_below(scores: [Int], limit: Int) -> Int { scores.count(score => score < limit) }
+
+pub spec fn paths_below(tally: [Bucket], limit: Int) -> Int {
+  tally.sum(bucket => if bucket.score < limit { bucket.paths } else { 0 })
+}
+
+// How many ways there are to finish one of the tally's paths and stay below the limit.
+pub spec fn finished_below(tally: [Bucket], rests: [Int], limit: Int) -> Int {
+  tally.sum(bucket => bucket.paths * scores_below(rests, limit - bucket.score))
+}
+
+// The same, if the ways to finish are tallied too.
+pub spec fn joined_below(head: [Bucket], tail: [Bucket], limit: Int) -> Int {
+  head.sum(bucket => bucket.paths * paths_below(tail, limit - bucket.score))
+}
+
+pub fn add_paths(edit buckets: List<Bucket>, tally: Tally, saving: Int) {
+  claim every asked: Question {
+    finished_below(buckets, asked.rests, asked.limit)
+      == finished_below(old buckets, asked.rests, asked.limit)
+        + finished_below(tally, asked.rests, asked.limit + saving)
+  }
+
+  for at, bucket in tally {
+    invariant every asked: Question {
+      finished_below(buckets, asked.rests, asked.limit)
+        == finished_below(old buckets, asked.rests, asked.limit)
+          + finished_below(tally[..at], asked.rests, asked.limit + saving)
+    }
+
+    buckets.push(Bucket { ..bucket, score: bucket.score - saving })
+  }
+}
+
+// Merges the buckets that have the same score.
+pub fn of(take buckets: List<Bucket>) -> Tally {
+  claim is_rising(result)
+  claim every asked: Question {
+    finished_below(result, asked.rests, asked.limit)
+      == finished_below(buckets, asked.rests, asked.limit)
+  }
+
+  buckets.sort_by_int(bucket => bucket.score)
+  var tally = List<Bucket>()
+  for at, bucket in buckets {
+    invariant is_rising(tally)
+    invariant if tally.last() is some(last) { at > 0 and last.score == buckets[at - 1].score }
+    invariant every asked: Question {
+      finished_below(tally, asked.rests, asked.limit)
+        == finished_below(buckets[..at], asked.rests, asked.limit)
+    }
+
+    if edit tally.last() is some(last) and last.score == bucket.score {
+      last.paths += bucket.paths
+    } else {
+      tally.push(bucket)
+    }
+  }
+
+  tally
+}
+
+pub fn count_joined_below(head: Tally, tail: Tally, score: Int) -> Int {
+  proved require is_rising(head), is_rising(tail)
+  claim result == joined_below(head, tail, score)
+
+  // As the first half's score falls, more of the second halves are low enough.
+  var joined = 0, included = 0, paths = 0
+  for at, first in reverse head {
+    invariant joined == joined_below(head[at..], tail, score)
+    invariant 0 <= included <= tail.size and paths == tail[..included].sum(bucket => bucket.paths)
+    invariant included == 0
+      or (at < head.size and head[at].score + tail[included - 1].score < score)
+
+    while included < tail.size and first.score + tail[included].score < score {
+      invariant 0 <= included <= tail.size and paths == tail[..included].sum(bucket => bucket.paths)
+      invariant included == 0 or first.score + tail[included - 1].score < score
+
+      paths += tail[included].paths
+      included += 1
+    }
+
+    proof only_the_first_are_below(tail, included, score - first.score)
+    joined += first.paths * paths
+  }
+
+  joined
+}
+
+proof fn only_the_first_are_below(tally: [Bucket], count: Int, limit: Int) {
+  require 0 <= count <= tally.size,
+    every at, bucket in tally { (bucket.score < limit) == (at < count) }
+  claim paths_below(tally, limit) == tally[..count].sum(bucket => bucket.paths)
+
+  if tally.size > count {
+    only_the_first_are_below(tally[..tally.size - 1], count, limit)
+    prove tally[..tally.size - 1][..count] == tally[..count]
+  }
+}
+
+pub proof fn with_nothing_left(tally: [Bucket], limit: Int) {
+  claim finished_below(tally, [0], limit) == paths_below(tally, limit)
+}
+
+pub proof fn rests_add_up(tally: [Bucket], some_rests: [Int], more: [Int], limit: Int) {
+  claim finished_below(tally, some_rests + more, limit)
+    == finished_below(tally, some_rests, limit) + finished_below(tally, more, limit)
+
+  if tally.size > 0 {
+    rests_add_up(tally[..tally.size - 1], some_rests, more, limit)
+  }
+}
+
+pub spec fn has_sum(head: [Bucket], tail: [Bucket], score: Int) -> Bool {
+  any first in head {
+    any second in tail { first.score + second.score == score }
+  }
+}
+
+proof fn rises_at_a_bucket(tally: [Bucket], score: Int) {
+  claim paths_below(tally, score) <= paths_below(tally, score + 1)
+  claim (paths_below(tally, score) < paths_below(tally, score + 1))
+    == any bucket in tally { bucket.score == score }
+
+  if tally.size > 0 { rises_at_a_bucket(tally[..tally.size - 1], score) }
+}
+
+// The count rises at just those scores that two halves add up to.
+pub proof fn rises_at_a_sum(head: [Bucket], tail: [Bucket], score: Int) {
+  claim joined_below(head, tail, score) <= joined_below(head, tail, score + 1)
+  claim (joined_below(head, tail, score) < joined_below(head, tail, score + 1))
+    == has_sum(head, tail, score)
+
+  if head.last() is some(last) {
+    rises_at_a_sum(head[..head.size - 1], tail, score)
+    rises_at_a_bucket(tail, score - last.score)
+  }
+}
