@@ -3,34 +3,83 @@
 // A map's score is a sum along its path through the atlas. Lengths make nearly every sum different,
 // so tallying whole paths would take as long as listing the maps. Instead the paths are tallied
 // from both ends, as far as a layer in the middle, where the halves can be counted in pairs.
+import ./areas { Area }
 import ./atlas { Atlas, Stage }
-import ./measures { Bond }
+import ./measures { Bond, weight_split }
+import ./proofs/halves {
+  Arrival, all_arriving_below, all_joined_below, are_halves_of, are_tails_of, arriving_below,
+  is_tail_of, rests_of, rests_through, whole_below,
+}
+import ./proofs/paths { is_linked }
 import ./savings { Savings }
-import ./tally { Bucket, Tally, add_paths }
+import ./tally {
+  Bucket, Limit, Question, Tally, add_paths, finished_below, is_rising, paths_below, scores_below,
+}
 
 // For each stage in the middle layer, the paths that lead to it and the paths that finish from it.
-pub type Spread { heads: List<Tally>, tails: List<Tally> }
+pub type Spread {
+  heads: List<Tally>,
+  tails: List<Tally>,
+  pub readonly maps: ProofOnly<List<List<Area>>>,
+  pub readonly bonds: ProofOnly<List<Bond>>,
+}
+  claim are_halves_of(@heads, @tails, scores_of(@maps, @bonds))
+  claim every head in @heads { is_rising(head) }
+  claim every tail in @tails { is_rising(tail) }
+  claim @maps.size > 0 and every score in scores_of(@maps, @bonds) { 0 <= score <= Int.max_value() }
+
+pub spec fn scores_of(maps: [List<Area>], bonds: [Bond]) -> [Int] {
+  maps.map(map => weight_split(bonds, map))
+}
+
+pub spec fn Spread.scores(self) -> [Int] { scores_of(@maps, @bonds) }
 
 pub fn Spread.new(atlas: Atlas, bonds: [Bond]) -> Spread {
   require atlas.map_count() > 0
+  claim result.maps == atlas.maps() and result.bonds == bonds
 
-  savings = Savings.new(atlas.wards, bonds).per_ward
-  var heads: List<Tally> = [[Bucket { score: bonds.sum(bond => bond.weight), paths: 1 }]]
+  amounts = Savings.new(atlas.wards, bonds)
+  total = bonds.sum(bond => bond.weight)
+  var heads: List<Tally> = [[Bucket { score: total, paths: 1 }]]
   var tails: List<Tally> = [[Bucket { score: 0, paths: 1 }]]
   var top = atlas.ward_count(), bottom = 0
+
+  spec scores = scores_of(atlas.maps(), bonds)
+  proof savings.scores_of_maps(atlas.suburb, atlas.maps(), bonds)
+  prove every limit: Limit {
+    whole_below(heads, atlas.layers[top], bonds, limit.value) == scores_below(scores, limit.value)
+  } by {
+    unfold whole_below(heads, atlas.layers[top], bonds, limit.value) 2
+    prove scores_below(rests_of(atlas.maps(), bonds), limit.value - total)
+      == scores_below(scores, limit.value)
+  }
+
   while top > bottom {
+    invariant 0 <= bottom <= top < atlas.layers.size
+    invariant are_tails_of(tails, atlas.layers[bottom], bonds)
+    invariant heads.size == atlas.layers[top].size and every head in heads { is_rising(head) }
+    invariant every limit: Limit {
+      whole_below(heads, atlas.layers[top], bonds, limit.value) == scores_below(scores, limit.value)
+    }
+
     upper = atlas.layers[top]
     lower = atlas.layers[bottom + 1]
     if work_to_extend_heads(heads, upper) < work_to_extend_tails(tails, lower) {
       top -= 1
-      heads = extend_heads(heads, upper, atlas.layers[top].size, savings)
+      heads = extend_heads(heads, upper, atlas.layers[top], amounts)
     } else {
+      tails = lower.map(stage => tail_from(stage, atlas.layers[bottom], tails, amounts))
       bottom += 1
-      tails = extend_tails(tails, lower, savings)
     }
   }
 
-  Spread { heads, tails }
+  prove every limit: Limit {
+    all_joined_below(heads, tails, limit.value) == scores_below(scores, limit.value)
+  } by {
+    halves.halves_meet(heads, tails, atlas.layers[top], bonds, limit.value)
+  }
+
+  Spread { heads, tails, maps: proof_only(atlas.maps()), bonds: proof_only(bonds) }
 }
 
 fn work_to_extend_heads(heads: [Tally], layer: [Stage]) -> Int {
@@ -43,48 +92,182 @@ fn work_to_extend_tails(tails: [Tally], layer: [Stage]) -> Int {
   layer.sum(stage => stage.steps.sum(step => tails[step.next].size))
 }
 
-fn extend_heads(heads: [Tally], layer: [Stage], stages_below: Size, savings: [Int]) -> List<Tally> {
-  var arrivals = List.filled(stages_below, List<(u32, u32)>())
-  for position, stage in layer {
-    for step in stage.steps { arrivals[step.next].push((u32(position), step.ward)) }
+fn extend_heads(heads: [Tally], layer: [Stage], below: [Stage], amounts: Savings) -> List<Tally> {
+  proved require heads.size == layer.size,
+    every stage in layer { is_linked(stage, amounts.wards, below) }
+  claim result.size == below.size and every head in result { is_rising(head) }
+  claim every limit: Limit {
+    whole_below(result, below, amounts.bonds, limit.value)
+      == whole_below(heads, layer, amounts.bonds, limit.value)
   }
 
-  arrivals.map(steps => {
-    var buckets = List<Bucket>()
-    for (from, ward) in steps { add_paths(edit buckets, heads[from], savings[ward]) }
-    tally.of(buckets)
-  })
-}
+  var arrivals = List.filled(below.size, List<Arrival>())
+  prove every limit: Limit {
+    all_arriving_below(arrivals, heads, below, amounts, limit.value) == 0
+  } by {
+    halves.none_arriving(arrivals, heads, below, amounts, limit.value)
+  }
 
-fn extend_tails(tails: [Tally], layer: [Stage], savings: [Int]) -> List<Tally> {
-  layer.map(stage => {
-    var buckets = List<Bucket>()
-    for step in stage.steps {
-      add_paths(edit buckets, tails[step.next], savings[step.ward])
+  for position, stage in layer {
+    invariant arrivals.size == below.size
+    invariant every limit: Limit {
+      all_arriving_below(arrivals, heads, below, amounts, limit.value)
+        == whole_below(heads[..position], layer, amounts.bonds, limit.value)
     }
 
-    tally.of(buckets)
-  })
+    proof unfold is_linked(stage, amounts.wards, below)
+    prove heads[..position + 1][..position] == heads[..position]
+    for at, step in stage.steps {
+      invariant arrivals.size == below.size
+      invariant every limit: Limit {
+        all_arriving_below(arrivals, heads, below, amounts, limit.value)
+          == whole_below(heads[..position], layer, amounts.bonds, limit.value) + finished_below(
+            heads[position],
+            rests_through(stage.steps[..at], below, amounts),
+            limit.value,
+          )
+      }
+
+      spec before = arrivals
+      arrivals[step.next].push((u32(position), step.ward))
+      prove every limit: Limit {
+        all_arriving_below(arrivals, heads, below, amounts, limit.value)
+          == whole_below(heads[..position], layer, amounts.bonds, limit.value) + finished_below(
+            heads[position],
+            rests_through(stage.steps[..at + 1], below, amounts),
+            limit.value,
+          )
+      } by {
+        halves.one_more_arriving(
+          before,
+          heads,
+          below,
+          amounts,
+          limit.value,
+          step.next,
+          (u32(position), step.ward),
+        )
+        halves.head_through_one_more(heads[position], stage.steps, below, amounts, at, limit.value)
+      }
+    }
+  }
+
+  lower = arrivals.map(steps => head_from(steps, heads, amounts))
+  prove every limit: Limit {
+    whole_below(lower, below, amounts.bonds, limit.value)
+      == all_arriving_below(arrivals, heads, below, amounts, limit.value)
+  } by {
+    halves.all_have_arrived(lower, arrivals, heads, below, amounts, limit.value)
+  }
+
+  lower
+}
+
+fn head_from(arrivals: [Arrival], heads: [Tally], amounts: Savings) -> Tally {
+  claim is_rising(result)
+  claim every asked: Question {
+    finished_below(result, asked.rests, asked.limit)
+      == arriving_below(arrivals, heads, amounts, asked.rests, asked.limit)
+  }
+
+  var buckets = List<Bucket>()
+  for at, (from, ward) in arrivals {
+    invariant every asked: Question {
+      finished_below(buckets, asked.rests, asked.limit)
+        == arriving_below(arrivals[..at], heads, amounts, asked.rests, asked.limit)
+    }
+
+    add_paths(edit buckets, heads[from], amounts.per_ward[ward])
+  }
+
+  tally.of(buckets)
+}
+
+fn tail_from(stage: Stage, below: [Stage], tails: [Tally], amounts: Savings) -> Tally {
+  proved require is_linked(stage, amounts.wards, below), are_tails_of(tails, below, amounts.bonds)
+  claim is_rising(result) and is_tail_of(result, rests_of(stage.finishes, amounts.bonds))
+
+  proof unfold is_linked(stage, amounts.wards, below)
+  var buckets = List<Bucket>()
+  for at, step in stage.steps {
+    invariant is_tail_of(buckets, rests_through(stage.steps[..at], below, amounts))
+
+    add_paths(edit buckets, tails[step.next], amounts.per_ward[step.ward])
+    prove every limit: Limit {
+      paths_below(buckets, limit.value)
+        == scores_below(rests_through(stage.steps[..at + 1], below, amounts), limit.value)
+    } by {
+      halves.rests_of_one_more(stage.steps, below, amounts, at, limit.value)
+      raised = Limit { value: limit.value + amounts.per_ward[step.ward] }
+      prove paths_below(tails[step.next], raised.value)
+        == scores_below(rests_of(below[step.next].finishes, amounts.bonds), raised.value)
+    }
+  }
+
+  tally.of(buckets)
 }
 
 pub fn Spread.lowest(self) -> Int {
+  claim @scores().has(result) and every score in @scores() { result <= score }
+
   var lowest = Int.max_value()
-  for at, head in @heads { lowest = min(lowest, head[0].score + @tails[at][0].score) }
+  for at, head in @heads {
+    invariant lowest == Int.max_value() or halves.is_a_score(@heads, @tails, lowest)
+    invariant every done in 0..at {
+      every first in @heads[done] {
+        every second in @tails[done] { lowest <= first.score + second.score }
+      }
+    }
+
+    lowest = min(lowest, head[0].score + @tails[at][0].score)
+  }
+
+  prove every score in @scores() { lowest <= score } by {
+    halves.scores_are_sums(@heads, @tails, @scores(), score)
+  }
+
+  proof halves.scores_are_sums(@heads, @tails, @scores(), lowest)
+  prove lowest <= @scores()[0] <= Int.max_value()
   lowest
 }
 
 pub fn Spread.highest(self) -> Int {
+  claim @scores().has(result) and every score in @scores() { result >= score }
+
   var highest = 0
   for at, head in @heads {
+    invariant highest == 0 or halves.is_a_score(@heads, @tails, highest)
+    invariant every done in 0..at {
+      every first in @heads[done] {
+        every second in @tails[done] { highest >= first.score + second.score }
+      }
+    }
+
     tail = @tails[at]
     highest = max(highest, head[head.size - 1].score + tail[tail.size - 1].score)
   }
 
+  prove every score in @scores() { highest >= score } by {
+    halves.scores_are_sums(@heads, @tails, @scores(), score)
+  }
+
+  proof halves.scores_are_sums(@heads, @tails, @scores(), highest)
+  prove highest >= @scores()[0] >= 0
   highest
 }
 
 pub fn Spread.maps_below(self, score: Int) -> Int {
+  claim result == scores_below(@scores(), score)
+
   var maps = 0
-  for at, head in @heads { maps += tally.count_joined_below(head, @tails[at], score) }
+  for at, head in @heads {
+    invariant maps == all_joined_below(@heads[..at], @tails, score)
+
+    prove @heads[..at + 1][..at] == @heads[..at]
+    maps += tally.count_joined_below(head, @tails[at], score)
+  }
+
+  spec limit = Limit { value: score }
+  prove all_joined_below(@heads, @tails, limit.value) == scores_below(@scores(), limit.value)
   maps
 }

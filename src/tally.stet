@@ -33,6 +33,11 @@ pub spec fn joined_below(head: [Bucket], tail: [Bucket], limit: Int) -> Int {
 }
 
 pub fn add_paths(edit buckets: List<Bucket>, tally: Tally, saving: Int) {
+  claim every limit: Limit {
+    paths_below(buckets, limit.value)
+      == paths_below(old buckets, limit.value) + paths_below(tally, limit.value + saving)
+  }
+
   claim every asked: Question {
     finished_below(buckets, asked.rests, asked.limit)
       == finished_below(old buckets, asked.rests, asked.limit)
@@ -40,6 +45,11 @@ pub fn add_paths(edit buckets: List<Bucket>, tally: Tally, saving: Int) {
   }
 
   for at, bucket in tally {
+    invariant every limit: Limit {
+      paths_below(buckets, limit.value)
+        == paths_below(old buckets, limit.value) + paths_below(tally[..at], limit.value + saving)
+    }
+
     invariant every asked: Question {
       finished_below(buckets, asked.rests, asked.limit)
         == finished_below(old buckets, asked.rests, asked.limit)
@@ -53,6 +63,10 @@ pub fn add_paths(edit buckets: List<Bucket>, tally: Tally, saving: Int) {
 // Merges the buckets that have the same score.
 pub fn of(take buckets: List<Bucket>) -> Tally {
   claim is_rising(result)
+  claim every limit: Limit {
+    paths_below(result, limit.value) == paths_below(buckets, limit.value)
+  }
+
   claim every asked: Question {
     finished_below(result, asked.rests, asked.limit)
       == finished_below(buckets, asked.rests, asked.limit)
@@ -62,6 +76,10 @@ pub fn of(take buckets: List<Bucket>) -> Tally {
   var tally = List<Bucket>()
   for at, bucket in buckets {
     invariant is_rising(tally)
+    invariant every limit: Limit {
+      paths_below(tally, limit.value) == paths_below(buckets[..at], limit.value)
+    }
+
     invariant if tally.last() is some(last) { at > 0 and last.score == buckets[at - 1].score }
     invariant every asked: Question {
       finished_below(tally, asked.rests, asked.limit)
@@ -113,19 +131,6 @@ proof fn only_the_first_are_below(tally: [Bucket], count: Int, limit: Int) {
   if tally.size > count {
     only_the_first_are_below(tally[..tally.size - 1], count, limit)
     prove tally[..tally.size - 1][..count] == tally[..count]
-  }
-}
-
-pub proof fn with_nothing_left(tally: [Bucket], limit: Int) {
-  claim finished_below(tally, [0], limit) == paths_below(tally, limit)
-}
-
-pub proof fn rests_add_up(tally: [Bucket], some_rests: [Int], more: [Int], limit: Int) {
-  claim finished_below(tally, some_rests + more, limit)
-    == finished_below(tally, some_rests, limit) + finished_below(tally, more, limit)
-
-  if tally.size > 0 {
-    rests_add_up(tally[..tally.size - 1], some_rests, more, limit)
   }
 }
 
