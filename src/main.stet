@@ -34,6 +34,8 @@ fn read_file<T: Owned>(file: cli.File, parse: fn(Str) -> T fails Mistake) -> T {
 fn read_suburb(file: cli.File) -> Suburb { read_file(file, text => suburb_file.read(text)) }
 
 fn find_maps(suburb: Suburb, max_maps: Int = Int.max_value()) -> Atlas {
+  claim if succeeds { result.suburb == suburb }
+
   Atlas.new(suburb, max_maps) catch _ {
     fail Problem { message: "there are more than {max_maps.with_commas()} maps" }
   }

@@ -37,6 +37,8 @@ fn percent(part: Int, whole: Int) -> Text {
 }
 
 pub fn count(suburb: Suburb, atlas: Atlas) -> Text {
+  proved require atlas.suburb == suburb
+
   var valid = 0
   ward_search.each_valid_ward(suburb, _ => valid += 1)
   """
@@ -50,6 +52,8 @@ pub fn count(suburb: Suburb, atlas: Atlas) -> Text {
 
 // There can be millions of wards, so each line is passed on as it's made.
 pub fn list<E>(suburb: Suburb, atlas: Atlas, print: fn([u8]) fails E) {
+  proved require atlas.suburb == suburb
+
   var maps_with = Map<Area, Int>()
   for index, maps in atlas.maps_per_ward() { maps_with[atlas.wards[index]] = maps }
 
@@ -70,6 +74,8 @@ pub fn list<E>(suburb: Suburb, atlas: Atlas, print: fn([u8]) fails E) {
 }
 
 pub fn pair_table(suburb: Suburb, atlas: Atlas) -> Text {
+  proved require atlas.suburb == suburb
+
   total = atlas.map_count()
   if total == 0 {
     return "{heading(suburb)}\nThere are no valid maps, so no pairs to count.\n"
@@ -86,6 +92,8 @@ pub fn pair_table(suburb: Suburb, atlas: Atlas) -> Text {
 }
 
 pub fn map(suburb: Suburb, atlas: Atlas, number: Int, chosen: ValidMap) -> Text {
+  proved require atlas.suburb == suburb
+
   names = List.filled_by(chosen.wards.size, index => "{index + 1}")
   var text = "Map {number.with_commas()} of {atlas.map_count().with_commas()}\n\n"
   text.add("{ward_table(suburb, names, chosen)}\n")
@@ -100,6 +108,8 @@ pub fn refusal(suburb: Suburb, proposed: Proposal, faults: [Fault]) -> Text {
 }
 
 pub fn ranking(suburb: Suburb, atlas: Atlas, names: [Text], approved: ValidMap) -> Text {
+  proved require atlas.suburb == suburb
+
   number = atlas.number_of(approved.wards) else panic("the search finds every valid map")
   total = atlas.map_count()
   var text = "The proposal is valid. It's map {number.with_commas()} of {total.with_commas()}.\n\n"
@@ -109,7 +119,7 @@ pub fn ranking(suburb: Suburb, atlas: Atlas, names: [Text], approved: ValidMap) 
     if measure is :communities and suburb.communities.is_empty() { continue }
 
     score = measure.score(suburb, approved.wards)
-    standing = Standing.new(atlas, measure.bonds(suburb), score)
+    standing = Standing.of_map(suburb, atlas, measure, approved.wards)
     text.add("{standing_text(measure, standing, total)}\n{chart(measure, standing.bands, score)}")
   }
 
