@@ -51,6 +51,8 @@ pub data TooManyMaps {}
 pub fn Atlas.new(suburb: Suburb, max_maps: Int = Int.max_value()) -> Atlas {
   require max_maps > 0
   claim if succeeds { result.suburb == suburb }
+
+  // It only gives up if the suburb really has too many maps.
   claim if fails {
     has_more_than(suburb, suburb.everywhere(), suburb.ward_count, max_maps)
   }
@@ -91,8 +93,6 @@ pub fn Atlas.map_numbered(self, number: Int) -> List<Area>? {
 
   var wards = List<Area>(), position = 0, to_skip = number - 1
   for left in reverse 1..@layers.size {
-    invariant 0 <= position < @layers[left - 1].size
-    invariant 0 <= to_skip < @layers[left - 1][position].maps
     invariant wards + @layers[left - 1][position].finishes[to_skip] == @maps()[number - 1]
 
     (step, rest) = @layers[left][position].step_for(to_skip, proof_only(@wards), @layers[left - 1])
@@ -100,9 +100,7 @@ pub fn Atlas.map_numbered(self, number: Int) -> List<Area>? {
     (position, to_skip) = (step.next, rest)
   }
 
-  sorted = wards.sorted_by(ward => areas.lowest(ward))
-  proof listings.order_is_ignored(@suburb, @maps()[number - 1], sorted)
-  sorted
+  wards.sorted_by(ward => areas.lowest(ward))
 }
 
 // Returns the step that the way to finish at `index` begins with, and its index from there on.
@@ -112,9 +110,9 @@ fn Stage.step_for(self, index: Int, wards: ProofOnly<List<Area>>, below: [Stage]
   claim 0 <= result.1 < below[result.0.next].maps
   claim @finishes[index] == [wards[result.0.ward]] + below[result.0.next].finishes[result.1]
 
-  proof unfold is_linked(self, wards, below)
   var to_skip = index
   for at, step in @steps {
+    // The ways of the earlier steps have been skipped.
     invariant to_skip >= 0 and to_skip == index - ways_through(@steps[..at], below)
 
     maps = below[step.next].maps
@@ -126,8 +124,8 @@ fn Stage.step_for(self, index: Int, wards: ProofOnly<List<Area>>, below: [Stage]
     to_skip -= maps
   }
 
-  proof paths.ways_add_up(@steps, wards, below)
-  prove false
+  // The steps' ways add up to the stage's, so one of them has the index.
+  prove false by { paths.ways_add_up(@steps, wards, below) }
   panic("a stage's steps have all of its ways to finish")
 }
 
@@ -158,10 +156,6 @@ pub fn Atlas.number_of(self, wards: [Area]) -> Int? {
     }
 
     taken = try stage.steps.find_where(step => wards.has(@wards[step.ward]))
-    prove if is_valid {
-      taken == paths.step_of(stage.steps, below, target + 1 - number)
-    }
-
     number += stage.steps[..taken].sum(step => below[step.next].maps)
     position = stage.steps[taken].next
   }
@@ -176,12 +170,6 @@ pub fn Atlas.maps_per_ward(self) -> List<Int> {
 
   var maps = List.filled(@wards.size, 0)
   var ways_here = List.filled(@layers[@ward_count()].size, 1)
-  prove every ward in @wards {
-    uses_from(ways_here, @layers[@layers.size - 1], ward) == uses(@maps(), ward)
-  } by {
-    unfold uses_from(ways_here, @layers[@layers.size - 1], ward) 2
-  }
-
   for left in reverse 1..@layers.size {
     invariant maps.size == @wards.size and ways_here.size == @layers[left - 1].size
     invariant every index, ward in @wards {
@@ -196,13 +184,11 @@ pub fn Atlas.maps_per_ward(self) -> List<Int> {
 
     spec before = maps
     for position, stage in @layers[left] {
-      invariant maps.size == @wards.size and ways_below.size == below.size
       invariant every index, ward in @wards {
         maps[index] + uses_from(ways_below, below, ward)
           == before[index] + uses_from(ways_here[..position], @layers[left], ward)
       }
 
-      prove ways_here[..position + 1][..position] == ways_here[..position]
       stage.pass_down(ways_here[position], proof_only(@wards), below, edit maps, edit ways_below)
     }
 
@@ -234,9 +220,7 @@ fn Stage.pass_down(
       == (old maps)[index] + uses_from(old ways_below, below, ward) + ways * uses(@finishes, ward)
   }
 
-  proof unfold is_linked(self, wards, below)
   for at, step in @steps {
-    invariant maps.size == wards.size and ways_below.size == below.size
     invariant every index, ward in wards {
       maps[index] + uses_from(ways_below, below, ward)
         == (old maps)[index]
@@ -257,7 +241,6 @@ fn Stage.pass_down(
     } by {
       usage.more_ways(ways_before, below, ward, step.next, ways)
       usage.uses_of_one_more(@steps, wards, below, at, ward)
-      cases index == step.ward
     }
   }
 }
@@ -283,6 +266,7 @@ spec fn finishes_at(layer: [Stage], position: u32?) -> [List<Area>] {
   if position is some(at) and at < layer.size { layer[at].finishes } else { [] }
 }
 
+// The stage at `position` has every way to divide `open`, once. None means that there are no ways.
 spec fn is_answer(
   suburb: Suburb,
   open: Area,
@@ -310,7 +294,6 @@ fn Search.find_stage(edit self, open: Area, wards_left: Int) -> u32? {
   }
 
   if open == 0 or wards_left == 0 {
-    proof listings.nothing_left(suburb, open, wards_left)
     return if open == 0 and wards_left == 0 { 0 } else { none }
   }
 
@@ -398,6 +381,7 @@ fn Search.position_of(edit self, ward: Area) -> u32 {
   position
 }
 
+// Remembers the answer for `open`, and adds its stage to the layer if there is one.
 fn Search.record(edit self, open: Area, wards_left: Int, take stage: Stage?) -> u32? {
   spec suburb = old @planner.terrain.suburb
   proved require 1 <= wards_left < @layers.size

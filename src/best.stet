@@ -47,7 +47,6 @@ fn best_from(stage: Stage, below: [Stage], bests: [Best], amounts: Savings) -> B
   proved require is_linked(stage, amounts.wards, below), are_the_bests(bests, below, amounts.bonds)
   claim result.is_first_in(stage.finishes, amounts.bonds)
 
-  proof unfold is_linked(stage, amounts.wards, below)
   var best = Best { saving: -1, maps_before: 0 }, skipped = 0
   for at, step in stage.steps {
     spec earlier = through_any(stage.steps[..at], amounts.wards, below)
@@ -58,7 +57,6 @@ fn best_from(stage: Stage, below: [Stage], bests: [Best], amounts: Savings) -> B
     rest = bests[step.next]
     saving = amounts.per_ward[step.ward] + rest.saving
     spec added = paths.through(step, amounts.wards, below)
-    prove stage.steps[..at + 1][..at] == stage.steps[..at]
     prove through_any(stage.steps[..at + 1], amounts.wards, below) == earlier + added
     prove every index, finish in below[step.next].finishes {
       saved_by(amounts.bonds, added[index])

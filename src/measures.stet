@@ -58,9 +58,7 @@ pub fn is_split(area: Area, wards: [Area]) -> Bool {
 pub fn Measure.score(self, suburb: Suburb, wards: [Area]) -> Int {
   claim result == @of(suburb, wards)
 
-  bonds = @bonds(suburb)
-  prove weight_split(bonds, wards) == @of(suburb, wards)
-  bonds.filter(bond => is_split(bond.area, wards)).sum(bond => bond.weight)
+  @bonds(suburb).filter(bond => is_split(bond.area, wards)).sum(bond => bond.weight)
 }
 
 pub fn Measure.score_text(self, score: Int) -> Text {

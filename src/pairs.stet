@@ -98,8 +98,6 @@ fn add_ward(edit together: Grid, ward: Area, maps: Int) {
   claim has_added(together, old together, ward, maps, (max_places, 0))
 
   for a in 0..max_places {
-    invariant has_added(together, old together, ward, maps, (a, 0))
-
     if not areas.has(ward, a) { continue }
     for b in a + 1..max_places {
       invariant has_added(together, old together, ward, maps, (a, b))

@@ -43,12 +43,6 @@ pub fn Planner.next_wards(self, open: Area, wards_left: Int) -> List<Area> {
   }
 
   if wards_left == 1 {
-    prove every finish: List<Area> {
-      if finish.size == 1 and is_division(suburb, open, finish) { finish[0] == open }
-    } by {
-      unfold is_division(suburb, open, finish) 2
-    }
-
     return if @may_divide(open, 1) { [open] } else { [] }
   }
 
@@ -72,8 +66,6 @@ pub fn Planner.next_wards(self, open: Area, wards_left: Int) -> List<Area> {
     divisions.others_divide_the_rest(suburb, open, finish, at)
     divisions.has_enough(suburb, @limits, open ^ finish[at], finish.without(at))
     shapes.part_has_fewer(suburb, finish[at], open)
-    prove is_wanted(suburb, finish[at], open, limits)
-    prove can_divide(suburb, open ^ finish[at], others, others)
   }
 
   found
@@ -104,7 +96,6 @@ fn Planner.promising_wards(
 
   var found = List<Area>(), search = WardSearch.new(@terrain, seed, open, limits)
   while search.next(draft => @leaves_room(draft, open, others)) is some(next) {
-    invariant search.open == open
     invariant every ward: Area {
       search.finds(ward) + Int(found.has(ward))
         <= Int((ward & seed) != 0 and is_wanted(suburb, ward, open, limits))

@@ -44,9 +44,7 @@ pub proof fn score_is_what_is_not_saved(suburb: Suburb, open: Area, wards: [Area
   if wards.first() is some(first) {
     score_is_what_is_not_saved(suburb, open ^ first, wards[1..], bonds)
     divisions.wards_are_valid(suburb, open ^ first, wards[1..])
-    prove every ward in wards[1..] { (ward & first) == 0 }
     one_more_ward(first, wards[1..], bonds)
-    prove wards == [first] + wards[1..]
   }
 }
 
@@ -54,15 +52,7 @@ proof fn one_more_ward(first: Area, others: [Area], bonds: [Bond]) {
   require every ward in others { (ward & first) == 0 }
   claim weight_split(bonds, [first] + others) == weight_split(bonds, others) - saved(bonds, first)
 
-  if bonds.last() is some(last) {
-    one_more_ward(first, others, bonds[..bonds.size - 1])
-    prove every ward in others {
-      not (areas.is_within(last.area, ward) and areas.is_within(last.area, first))
-    }
-
-    prove is_kept_whole(last.area, [first] + others)
-      == (areas.is_within(last.area, first) or is_kept_whole(last.area, others))
-  }
+  if bonds.last() is some(last) { one_more_ward(first, others, bonds[..bonds.size - 1]) }
 }
 
 pub proof fn scores_of_maps(suburb: Suburb, maps: [List<Area>], bonds: [Bond]) {

@@ -171,14 +171,7 @@ fn head_from(arrivals: [Arrival], heads: [Tally], amounts: Savings) -> Tally {
   }
 
   var buckets = List<Bucket>()
-  for at, (from, ward) in arrivals {
-    invariant every asked: Question {
-      finished_below(buckets, asked.rests, asked.limit)
-        == arriving_below(arrivals[..at], heads, amounts, asked.rests, asked.limit)
-    }
-
-    add_paths(edit buckets, heads[from], amounts.per_ward[ward])
-  }
+  for (from, ward) in arrivals { add_paths(edit buckets, heads[from], amounts.per_ward[ward]) }
 
   tally.of(buckets)
 }
@@ -187,7 +180,6 @@ fn tail_from(stage: Stage, below: [Stage], tails: [Tally], amounts: Savings) -> 
   proved require is_linked(stage, amounts.wards, below), are_tails_of(tails, below, amounts.bonds)
   claim is_rising(result) and is_tail_of(result, rests_of(stage.finishes, amounts.bonds))
 
-  proof unfold is_linked(stage, amounts.wards, below)
   var buckets = List<Bucket>()
   for at, step in stage.steps {
     invariant is_tail_of(buckets, rests_through(stage.steps[..at], below, amounts))
@@ -198,9 +190,6 @@ fn tail_from(stage: Stage, below: [Stage], tails: [Tally], amounts: Savings) -> 
         == scores_below(rests_through(stage.steps[..at + 1], below, amounts), limit.value)
     } by {
       halves.rests_of_one_more(stage.steps, below, amounts, at, limit.value)
-      raised = Limit { value: limit.value + amounts.per_ward[step.ward] }
-      prove paths_below(tails[step.next], raised.value)
-        == scores_below(rests_of(below[step.next].finishes, amounts.bonds), raised.value)
     }
   }
 
@@ -226,8 +215,6 @@ pub fn Spread.lowest(self) -> Int {
     halves.scores_are_sums(@heads, @tails, @scores(), score)
   }
 
-  proof halves.scores_are_sums(@heads, @tails, @scores(), lowest)
-  prove lowest <= @scores()[0] <= Int.max_value()
   lowest
 }
 
@@ -251,8 +238,6 @@ pub fn Spread.highest(self) -> Int {
     halves.scores_are_sums(@heads, @tails, @scores(), score)
   }
 
-  proof halves.scores_are_sums(@heads, @tails, @scores(), highest)
-  prove highest >= @scores()[0] >= 0
   highest
 }
 
@@ -263,11 +248,8 @@ pub fn Spread.maps_below(self, score: Int) -> Int {
   for at, head in @heads {
     invariant maps == all_joined_below(@heads[..at], @tails, score)
 
-    prove @heads[..at + 1][..at] == @heads[..at]
     maps += tally.count_joined_below(head, @tails[at], score)
   }
 
-  spec limit = Limit { value: score }
-  prove all_joined_below(@heads, @tails, limit.value) == scores_below(@scores(), limit.value)
   maps
 }

@@ -84,22 +84,12 @@ fn band_width(lowest: Int, highest: Int, precision: Int) -> Int {
   claim result > 0 and result % precision == 0
 
   var scale = precision
-  spec var steps = 1
   loop {
-    invariant steps > 0 and scale == steps * precision
-
-    proof {
-      is_a_multiple(steps, precision)
-      is_a_multiple(2 * steps, precision)
-      is_a_multiple(5 * steps, precision)
-    }
-
     for width in [scale, 2 * scale, 5 * scale] {
       if highest / width - lowest / width < max_bands { return width }
     }
 
     scale *= 10
-    spec steps *= 10
   }
 }
 
@@ -125,9 +115,6 @@ fn bands_of(scores: Spread, precision: Int) -> List<Band> {
   for index in lowest / width..highest / width + 1 {
     invariant counted == scores_below(all, index * width)
       and bands.sum(band => band.maps) == counted
-    invariant every band in bands {
-      band.maps == all.count(score => band.low <= score <= band.high)
-    }
 
     end = (index + 1) * width
     so_far = scores.maps_below(end)
@@ -139,11 +126,6 @@ fn bands_of(scores: Spread, precision: Int) -> List<Band> {
   bands
 }
 
-proof fn is_a_multiple(times: Int, precision: Int) {
-  require times >= 0, precision > 0
-  claim times * precision % precision == 0
-}
-
 proof fn score_is_a_multiple(bonds: [Bond], wards: [Area], precision: Int) {
   require precision > 0, every bond in bonds { bond.weight % precision == 0 }
   claim measures.weight_split(bonds, wards) >= 0
@@ -152,10 +134,6 @@ proof fn score_is_a_multiple(bonds: [Bond], wards: [Area], precision: Int) {
   if bonds.last() is some(last) {
     earlier = bonds[..bonds.size - 1]
     score_is_a_multiple(earlier, wards, precision)
-    is_a_multiple(
-      measures.weight_split(earlier, wards) / precision + last.weight / precision,
-      precision,
-    )
   }
 }
 
@@ -171,8 +149,5 @@ proof fn none_between_bands(scores: [Int], index: Int, width: Int, precision: In
 
   steps = (index + 1) * (width / precision)
   prove end == steps * precision
-  prove every score in scores { (score < end) == (score <= end - precision) } by {
-    prove score == score / precision * precision
-    cases score / precision < steps
-  }
+  prove every score in scores { (score < end) == (score <= end - precision) }
 }

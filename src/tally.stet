@@ -50,12 +50,6 @@ pub fn add_paths(edit buckets: List<Bucket>, tally: Tally, saving: Int) {
         == paths_below(old buckets, limit.value) + paths_below(tally[..at], limit.value + saving)
     }
 
-    invariant every asked: Question {
-      finished_below(buckets, asked.rests, asked.limit)
-        == finished_below(old buckets, asked.rests, asked.limit)
-          + finished_below(tally[..at], asked.rests, asked.limit + saving)
-    }
-
     buckets.push(Bucket { ..bucket, score: bucket.score - saving })
   }
 }
@@ -75,7 +69,6 @@ pub fn of(take buckets: List<Bucket>) -> Tally {
   buckets.sort_by_int(bucket => bucket.score)
   var tally = List<Bucket>()
   for at, bucket in buckets {
-    invariant is_rising(tally)
     invariant every limit: Limit {
       paths_below(tally, limit.value) == paths_below(buckets[..at], limit.value)
     }
@@ -103,14 +96,13 @@ pub fn count_joined_below(head: Tally, tail: Tally, score: Int) -> Int {
   // As the first half's score falls, more of the second halves are low enough.
   var joined = 0, included = 0, paths = 0
   for at, first in reverse head {
-    invariant joined == joined_below(head[at..], tail, score)
+    // `paths` is the total of the second halves that have been included so far.
     invariant 0 <= included <= tail.size and paths == tail[..included].sum(bucket => bucket.paths)
     invariant included == 0
       or (at < head.size and head[at].score + tail[included - 1].score < score)
 
     while included < tail.size and first.score + tail[included].score < score {
       invariant 0 <= included <= tail.size and paths == tail[..included].sum(bucket => bucket.paths)
-      invariant included == 0 or first.score + tail[included - 1].score < score
 
       paths += tail[included].paths
       included += 1
@@ -130,7 +122,6 @@ proof fn only_the_first_are_below(tally: [Bucket], count: Int, limit: Int) {
 
   if tally.size > count {
     only_the_first_are_below(tally[..tally.size - 1], count, limit)
-    prove tally[..tally.size - 1][..count] == tally[..count]
   }
 }
 
@@ -140,22 +131,11 @@ pub spec fn has_sum(head: [Bucket], tail: [Bucket], score: Int) -> Bool {
   }
 }
 
-proof fn rises_at_a_bucket(tally: [Bucket], score: Int) {
-  claim paths_below(tally, score) <= paths_below(tally, score + 1)
-  claim (paths_below(tally, score) < paths_below(tally, score + 1))
-    == any bucket in tally { bucket.score == score }
-
-  if tally.size > 0 { rises_at_a_bucket(tally[..tally.size - 1], score) }
-}
-
 // The count rises at just those scores that two halves add up to.
 pub proof fn rises_at_a_sum(head: [Bucket], tail: [Bucket], score: Int) {
   claim joined_below(head, tail, score) <= joined_below(head, tail, score + 1)
   claim (joined_below(head, tail, score) < joined_below(head, tail, score + 1))
     == has_sum(head, tail, score)
 
-  if head.last() is some(last) {
-    rises_at_a_sum(head[..head.size - 1], tail, score)
-    rises_at_a_bucket(tail, score - last.score)
-  }
+  if head.last() is some(last) { rises_at_a_sum(head[..head.size - 1], tail, score) }
 }

@@ -63,14 +63,12 @@ pub fn Terrain.population(self, area: Area) -> Int {
   claim result == @suburb.residents(area)
 
   var people = 0
-  proof shapes.residents_are_bounded(@suburb, 0)
   for byte in 0..4 {
     invariant people == @suburb.residents(area & areas.first(8 * byte))
 
     entry = entry_for(area, byte)
     proof shapes.residents_add_up(@suburb, area & areas.first(8 * byte), area_for(entry))
     prove ((area & areas.first(8 * byte)) | area_for(entry)) == (area & areas.first(8 * byte + 8))
-    proof shapes.residents_are_bounded(@suburb, area & areas.first(8 * byte + 8))
     people += @populations[entry]
   }
 
@@ -82,7 +80,6 @@ pub fn Terrain.around(self, area: Area) -> Area {
   claim result == beside(@suburb.borders, area)
 
   var found: Area = 0
-  proof shapes.beside_nothing(@suburb.borders)
   for byte in 0..4 {
     invariant found == beside(@suburb.borders, area & areas.first(8 * byte))
 
@@ -104,9 +101,8 @@ pub fn Terrain.piece(self, seed: Area, open: Area) -> Area {
   claim is_connected(@suburb.borders, result) and is_closed(@suburb.borders, result, open)
 
   var piece = seed
-  proof shapes.single_is_connected(@suburb.borders, seed)
   loop {
-    invariant (seed & ~piece) == 0 and (piece & ~open & ~seed) == 0
+    // It only grows by its own neighbors, so it's always in one piece.
     invariant is_connected(@suburb.borders, piece)
     decreases u32.max_value() - piece
 

@@ -48,7 +48,6 @@ pub fn WardSearch.new(terrain: Terrain, seed: Area, open: Area, limits: Limits) 
     result.finds(ward) == Int((ward & seed) != 0 and is_wanted(terrain.suburb, ward, open, limits))
   }
 
-  proof shapes.single_is_connected(terrain.suburb.borders, seed)
   WardSearch { terrain, open, limits, drafts: [Draft { ward: seed, left_out: 0 }] }
 }
 
@@ -158,8 +157,6 @@ pub fn each_valid_ward<E>(suburb: Suburb, visit: fn(Area) fails E) {
   var open = suburb.everywhere()
   prove every ward: Area {
     is_listed(suburb, ward) == (ward != 0 and is_wanted(suburb, ward, open, limits))
-  } by {
-    shapes.residents_are_bounded(suburb, ward)
   }
 
   while open != 0 {

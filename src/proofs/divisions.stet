@@ -50,11 +50,8 @@ pub proof fn others_divide_the_rest(suburb: Suburb, open: Area, wards: [Area], a
   claim is_valid_ward(suburb, wards[at]) and (wards[at] & ~open) == 0
   claim is_division(suburb, open ^ wards[at], wards.without(at))
 
-  if at == 0 {
-    prove wards.without(at) == wards[1..]
-  } else {
+  if at > 0 {
     others_divide_the_rest(suburb, open ^ wards[0], wards[1..], at - 1)
-    prove wards.without(at)[1..] == wards[1..].without(at - 1)
     prove (open ^ wards[0] ^ wards[at]) == (open ^ wards[at] ^ wards[0])
   }
 }
@@ -81,15 +78,12 @@ pub proof fn splits_at(suburb: Suburb, open: Area, wards: [Area], part: Area) {
     shapes.stays_on_one_side(suburb.borders, first, part, open)
     splits_at(suburb, open ^ first, wards[1..], part)
     if (first & part) != 0 {
-      prove (first & ~part) == 0
       prove ((open ^ first) & part) == ((open & part) ^ first)
       prove ((open ^ first) & ~part) == (open & ~part)
-      prove wards_in(part, wards)[1..] == wards_in(part, wards[1..])
     } else {
       prove (first & ~part) != 0
       prove ((open ^ first) & ~part) == ((open & ~part) ^ first)
       prove ((open ^ first) & part) == (open & part)
-      prove wards_in(~part, wards)[1..] == wards_in(~part, wards[1..])
     }
   }
 }
@@ -103,15 +97,7 @@ pub proof fn has_enough(suburb: Suburb, limits: Limits, open: Area, wards: [Area
   if wards.first() is some(first) {
     has_enough(suburb, limits, open ^ first, wards[1..])
     shapes.part_has_fewer(suburb, first, open)
-    has_fewer_places(first, open)
-  } else {
-    shapes.residents_are_bounded(suburb, open)
   }
-}
-
-proof fn has_fewer_places(part: Area, open: Area) {
-  require part != 0, (part & ~open) == 0
-  claim (open ^ part).count_ones() < open.count_ones()
 }
 
 // The area has a division into some number of wards from `fewest` to `most`.

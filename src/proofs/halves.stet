@@ -60,8 +60,6 @@ pub proof fn rests_of_one_more(
       limit + amounts.per_ward[steps[at].ward],
     )
 
-  prove steps[..at + 1][..at] == steps[..at]
-
   rests_starting_with(
     amounts.wards[steps[at].ward],
     below[steps[at].next].finishes,
@@ -183,12 +181,8 @@ pub proof fn one_more_arriving(
     )
 
   last = arrivals.size - 1
-  changed = arrivals.with_item_at(at, arrivals[at] + [arrival])
   if at < last {
     one_more_arriving(arrivals[..last], heads, below, amounts, limit, at, arrival)
-    prove changed[..last] == arrivals[..last].with_item_at(at, arrivals[at] + [arrival])
-  } else {
-    prove changed[..last] == arrivals[..last]
   }
 }
 
@@ -214,20 +208,6 @@ pub proof fn all_have_arrived(
   if lower.size > 0 {
     at = lower.size - 1
     all_have_arrived(lower[..at], arrivals[..at], heads, below, amounts, limit)
-    asked = tally.Question { rests: rests_of(below[at].finishes, amounts.bonds), limit }
-    prove finished_below(lower[at], asked.rests, asked.limit)
-      == arriving_below(arrivals[at], heads, amounts, asked.rests, asked.limit)
-  }
-}
-
-proof fn one_head_meets(head: [Bucket], tail: [Bucket], rests: [Int], limit: Int) {
-  require is_tail_of(tail, rests)
-  claim joined_below(head, tail, limit) == finished_below(head, rests, limit)
-
-  if head.last() is some(last) {
-    one_head_meets(head[..head.size - 1], tail, rests, limit)
-    rest = Limit { value: limit - last.score }
-    prove paths_below(tail, rest.value) == scores_below(rests, rest.value)
   }
 }
 
@@ -244,7 +224,6 @@ pub proof fn halves_meet(
   if heads.size > 0 {
     at = heads.size - 1
     halves_meet(heads[..at], tails, layer, bonds, limit)
-    one_head_meets(heads[at], tails[at], rests_of(layer[at].finishes, bonds), limit)
   }
 }
 
@@ -276,10 +255,5 @@ pub proof fn scores_are_sums(heads: [Tally], tails: [Tally], scores: [Int], scor
   require are_halves_of(heads, tails, scores)
   claim scores.has(score) == is_a_score(heads, tails, score)
 
-  (here, above) = (Limit { value: score }, Limit { value: score + 1 })
-  prove all_joined_below(heads, tails, here.value) == scores_below(scores, here.value)
-  prove all_joined_below(heads, tails, above.value) == scores_below(scores, above.value)
   rises_at_a_score(heads, tails, score)
-  prove scores_below(scores, score + 1)
-    == scores_below(scores, score) + scores.count(other => other == score)
 }

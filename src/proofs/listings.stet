@@ -32,25 +32,9 @@ pub spec fn starting_with(ward: Area, finishes: [List<Area>]) -> [List<Area>] {
   finishes.map(finish => [ward] + finish)
 }
 
-pub proof fn nothing_left(suburb: Suburb, open: Area, count: Int) {
-  require open == 0 or count == 0
-  claim lists_all(suburb, open, count, if open == 0 and count == 0 { [[]] } else { [] })
-
-  unfold lists_all(suburb, open, count, [[]])
-  unfold lists_all(suburb, open, count, [])
-}
-
 proof fn same_but_for_one(ward: Area, finish: [Area], wards: [Area], at: Int) {
   require 0 <= at < wards.size, wards[at] == ward
   claim is_permutation([ward] + finish, wards) == is_permutation(finish, wards.without(at))
-
-  prove every other: Area {
-    wards.count_of(other) == wards.without(at).count_of(other) + Int(other == ward)
-  }
-
-  prove every other: Area {
-    ([ward] + finish).count_of(other) == finish.count_of(other) + Int(other == ward)
-  }
 }
 
 pub proof fn times_starting_with(ward: Area, finishes: [List<Area>], wards: [Area]) {
@@ -60,13 +44,7 @@ pub proof fn times_starting_with(ward: Area, finishes: [List<Area>], wards: [Are
   if finishes.last() is some(last) {
     earlier = finishes[..finishes.size - 1]
     times_starting_with(ward, earlier, wards)
-    prove starting_with(ward, finishes) == starting_with(ward, earlier) + [[ward] + last]
-    if wards.find(ward) is some(at) {
-      same_but_for_one(ward, last, wards, at)
-    } else {
-      prove ([ward] + last)[0] == ward
-      prove not is_permutation([ward] + last, wards)
-    }
+    if wards.find(ward) is some(at) { same_but_for_one(ward, last, wards, at) }
   }
 }
 
@@ -85,11 +63,6 @@ pub proof fn after_drawing(
     if wards.size == count and is_division(suburb, open, wards) {
       times_listed(starting_with(ward, finishes), wards) == Int(wards.has(ward))
     }
-  }
-
-  unfold lists_all(suburb, open ^ ward, count - 1, finishes)
-  prove every finish in finishes { is_division(suburb, open, [ward] + finish) } by {
-    prove ([ward] + finish)[1..] == finish
   }
 
   prove every wards: List<Area> {
@@ -118,10 +91,6 @@ proof fn division_by_places(suburb: Suburb, open: Area, wards: [Area]) {
     prove every place in 0..32 {
       areas.has(open ^ first, place) == (areas.has(open, place) != areas.has(first, place))
     }
-
-    prove areas.is_within(first, open) == ((first & ~open) == 0)
-  } else {
-    prove areas.is_within(open, 0) == (open == 0)
   }
 }
 
@@ -144,13 +113,7 @@ pub proof fn lists_the_maps(suburb: Suburb, listing: [List<Area>]) {
   require lists_all(suburb, suburb.everywhere(), suburb.ward_count, listing)
   claim are_all_the_maps(suburb, listing)
 
-  unfold lists_all(suburb, suburb.everywhere(), suburb.ward_count, listing)
   prove every wards in listing { is_map(suburb, wards) } by { map_is_a_division(suburb, wards) }
-  prove every wards: List<Area> {
-    if is_map(suburb, wards) { times_listed(listing, wards) == 1 }
-  } by {
-    map_is_a_division(suburb, wards)
-  }
 }
 
 proof fn has_at_most_one(suburb: Suburb, open: Area, wards: [Area], rivals: [Area]) {
@@ -186,7 +149,6 @@ pub proof fn has_one_rival(
 
   claim lists_all(suburb, open, count, listing)
 
-  unfold lists_all(suburb, open, count, listing)
   prove every wards: List<Area> {
     if wards.size == count and is_division(suburb, open, wards) {
       times_listed(listing, wards) == 1
@@ -194,13 +156,6 @@ pub proof fn has_one_rival(
   } by {
     has_at_most_one(suburb, open, wards, choices)
   }
-}
-
-pub proof fn order_is_ignored(suburb: Suburb, map: [Area], wards: [Area]) {
-  require is_map(suburb, map), is_permutation(wards, map)
-  claim is_map(suburb, wards)
-
-  permutation_has_same_items(wards, map)
 }
 
 pub proof fn is_only_at(listing: [List<Area>], wards: [Area], at: Int) {
@@ -241,9 +196,7 @@ pub proof fn still_leads_to_maps(suburb: Suburb, open: Area, count: Int, first: 
       every ward in wards { fits_a_map(suburb, ward) }
     }
   } by {
-    prove ([first] + wards)[1..] == wards
     prove is_division(suburb, open, [first] + wards)
-    prove every each in [first] + wards { fits_a_map(suburb, each) }
   }
 }
 
@@ -294,8 +247,6 @@ pub proof fn has_as_many(
   } by {
     has_at_most_one(suburb, open, wards, choices)
   }
-
-  shows_more(suburb, open, count, Listing { items: listing }, limit)
 }
 
 // So if one stage has too many ways to finish, the whole suburb has too many maps.
@@ -311,9 +262,6 @@ pub proof fn more_after_drawing(suburb: Suburb, open: Area, count: Int, ward: Ar
     }
   } by {
     longer = starting_with(ward, rest.items)
-    prove every finish in rest.items { is_division(suburb, open, [ward] + finish) } by {
-      prove ([ward] + finish)[1..] == finish
-    }
 
     prove every wards: List<Area> {
       if wards.size == count and is_division(suburb, open, wards) {

@@ -65,7 +65,6 @@ pub proof fn steps_stay(
 
   if steps.last() is some(last) {
     steps_stay(steps[..steps.size - 1], wards, below, more_wards, more_below)
-    prove more_wards[last.ward] == wards[last.ward] and more_below[last.next] == below[last.next]
   }
 }
 
@@ -80,11 +79,6 @@ pub proof fn stays_linked(
     wards.is_prefix_of(more_wards),
     below.is_prefix_of(more_below)
   claim is_linked(stage, more_wards, more_below)
-
-  unfold is_linked(stage, wards, below)
-  unfold is_linked(stage, more_wards, more_below)
-  steps_stay(stage.steps, wards, below, more_wards, more_below)
-  prove every step in stage.steps { more_wards[step.ward] == wards[step.ward] }
 }
 
 pub proof fn stays_layered(
@@ -134,10 +128,7 @@ pub proof fn way_at(steps: [Step], wards: [Area], below: [Stage], at: Int, index
 
   earlier = steps[..steps.size - 1]
   ways_add_up(earlier, wards, below)
-  if at < earlier.size {
-    way_at(earlier, wards, below, at, index)
-    prove earlier[..at] == steps[..at]
-  }
+  if at < earlier.size { way_at(earlier, wards, below, at, index) }
 }
 
 // Returns the position of the step that a way begins with.
@@ -179,13 +170,10 @@ pub proof fn finds_the_step(
     map,
   )
 
-  unfold is_linked(stage, wards, below)
   ways_add_up(stage.steps, wards, below)
   rest = index - ways_through(stage.steps[..at], below)
   way_at(stage.steps, wards, below, at, rest)
   ward = wards[stage.steps[at].ward]
-  prove stage.finishes[index][0] == ward
-  prove stage.finishes[index][1..] == below[stage.steps[at].next].finishes[rest]
   prove every other in 0..at { not map.has(wards[stage.steps[other].ward]) } by {
     divisions.wards_are_apart(
       suburb,

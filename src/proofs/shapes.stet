@@ -33,8 +33,6 @@ pub proof fn beside_union(borders: [Border], a: Area, b: Area) {
   }
 }
 
-pub proof fn beside_nothing(borders: [Border]) { claim beside(borders, 0) == 0 }
-
 // This ties `beside` to the words of the rules.
 proof fn cut_off_by_neighbors(borders: [Border], part: Area, ward: Area) {
   claim is_cut_off(borders, part, ward) == ((beside(borders, part & ward) & ward & ~part) == 0)
@@ -52,11 +50,6 @@ proof fn beside_is_mutual(borders: [Border], a: Area, b: Area) {
     beside_is_mutual(borders[..borders.size - 1], a, b)
     prove ((across(last, a) & b) == 0) == ((across(last, b) & a) == 0)
   }
-}
-
-pub proof fn single_is_connected(borders: [Border], place: Area) {
-  require is_single(place)
-  claim is_connected(borders, place)
 }
 
 // Any part of a connected ward has a neighbor in the rest of it.
@@ -120,5 +113,4 @@ pub proof fn part_has_fewer(suburb: Suburb, part: Area, whole: Area) {
 
   residents_add_up(suburb, part, whole ^ part)
   prove (part | (whole ^ part)) == whole
-  residents_are_bounded(suburb, whole ^ part)
 }

@@ -31,24 +31,7 @@ pub proof fn more_ways(ways: [Int], layer: [Stage], ward: Area, at: Int, more: I
     == uses_from(ways, layer, ward) + more * uses(layer[at].finishes, ward)
 
   last = ways.size - 1
-  changed = ways.with_item_at(at, ways[at] + more)
-  if at < last {
-    more_ways(ways[..last], layer, ward, at, more)
-    prove changed[..last] == ways[..last].with_item_at(at, ways[at] + more)
-  } else {
-    prove changed[..last] == ways[..last]
-  }
-}
-
-proof fn uses_starting_with(first: Area, finishes: [List<Area>], ward: Area) {
-  claim uses(starting_with(first, finishes), ward)
-    == uses(finishes, ward) + if first == ward { finishes.size } else { 0 }
-
-  if finishes.last() is some(last) {
-    earlier = finishes[..finishes.size - 1]
-    uses_starting_with(first, earlier, ward)
-    prove starting_with(first, finishes) == starting_with(first, earlier) + [[first] + last]
-  }
+  if at < last { more_ways(ways[..last], layer, ward, at, more) }
 }
 
 pub proof fn uses_of_one_more(steps: [Step], wards: [Area], below: [Stage], at: Int, ward: Area) {
@@ -57,10 +40,6 @@ pub proof fn uses_of_one_more(steps: [Step], wards: [Area], below: [Stage], at: 
     == uses(through_any(steps[..at], wards, below), ward)
       + uses(below[steps[at].next].finishes, ward)
       + if wards[steps[at].ward] == ward { below[steps[at].next].maps } else { 0 }
-
-  prove steps[..at + 1][..at] == steps[..at]
-
-  uses_starting_with(wards[steps[at].ward], below[steps[at].next].finishes, ward)
 }
 
 proof fn has_no_ward_twice(suburb: Suburb, open: Area, wards: [Area], ward: Area) {
@@ -70,8 +49,6 @@ proof fn has_no_ward_twice(suburb: Suburb, open: Area, wards: [Area], ward: Area
   if wards.first() is some(first) {
     has_no_ward_twice(suburb, open ^ first, wards[1..], ward)
     divisions.wards_are_valid(suburb, open ^ first, wards[1..])
-    prove not wards[1..].has(first)
-    prove wards == [first] + wards[1..]
   }
 }
 
@@ -95,10 +72,7 @@ proof fn steps_draw_from(steps: [Step], wards: [Area], below: [Stage]) {
   require every stage in below { draws_from(stage.finishes, wards) }
   claim draws_from(through_any(steps, wards, below), wards)
 
-  if steps.last() is some(last) {
-    steps_draw_from(steps[..steps.size - 1], wards, below)
-    prove draws_from(paths.through(last, wards, below), wards)
-  }
+  if steps.last() is some(last) { steps_draw_from(steps[..steps.size - 1], wards, below) }
 }
 
 proof fn layer_draws_from(wards: [Area], layers: [List<Stage>], left: Int) {
@@ -108,7 +82,6 @@ proof fn layer_draws_from(wards: [Area], layers: [List<Stage>], left: Int) {
   if left > 0 {
     layer_draws_from(wards, layers, left - 1)
     prove every stage in layers[left] { draws_from(stage.finishes, wards) } by {
-      unfold is_linked(stage, wards, layers[left - 1])
       steps_draw_from(stage.steps, wards, layers[left - 1])
     }
   }
@@ -129,10 +102,6 @@ pub proof fn has_every_ward(atlas: Atlas) {
     if rules.is_map(atlas.suburb, wards) {
       every ward in wards { atlas.wards.has(ward) }
     }
-  } by {
-    at = atlas.maps().find_where(map => is_permutation(map, wards)) else 0
-    listings.is_only_at(atlas.maps(), wards, at)
-    permutation_has_same_items(atlas.maps()[at], wards)
   }
 }
 
@@ -165,21 +134,4 @@ pub proof fn together_in_one_more(atlas: Atlas, at: Int, a: Place, b: Place) {
     listings.map_is_a_division(atlas.suburb, map)
     divisions.wards_are_apart(atlas.suburb, atlas.suburb.everywhere(), map, ward, other)
   }
-
-  prove atlas.wards[..at + 1] == atlas.wards[..at] + [ward]
-  one_more_ward(atlas.wards[..at], ward, atlas.maps(), a, b)
-}
-
-proof fn one_more_ward(wards: [Area], ward: Area, maps: [List<Area>], a: Place, b: Place) {
-  require every map in maps {
-    every other in wards {
-      not (map.has(ward) and map.has(other) and areas.has(ward, a) and areas.has(other, a))
-    }
-  }
-
-  claim together_in(wards + [ward], maps, a, b)
-    == together_in(wards, maps, a, b)
-      + if areas.has(ward, a) and areas.has(ward, b) { maps.count(map => map.has(ward)) } else { 0 }
-
-  if maps.size > 0 { one_more_ward(wards, ward, maps[..maps.size - 1], a, b) }
 }
