@@ -163,6 +163,26 @@ pub fn Atlas.number_of(self, wards: [Area]) -> Int? {
   number
 }
 
+// A board can't get another map, or another number, by calling its wards something else.
+pub proof fn renaming_changes_nothing(atlas: Atlas, wards: [Area], renamed: [Area]) {
+  require is_map(atlas.suburb, wards), is_permutation(wards, renamed)
+  claim atlas.number_of(wards) == atlas.number_of(renamed)
+
+  prove is_map(atlas.suburb, renamed)
+}
+
+// Nobody is left without a ward, or given two votes, by any map that's counted.
+pub proof fn everyone_is_counted_once(atlas: Atlas, map: [Area]) {
+  spec suburb = atlas.suburb
+
+  require atlas.maps().has(map)
+
+  claim map.sum(ward => suburb.residents(ward)) == suburb.neighborhoods.sum(each => each.population)
+
+  listings.map_is_a_division(suburb, map)
+  divisions.people_add_up(suburb, suburb.everywhere(), map)
+}
+
 // Returns how many maps have each of `wards`.
 pub fn Atlas.maps_per_ward(self) -> List<Int> {
   claim result.size == @wards.size

@@ -32,7 +32,11 @@ pub fn Border.ends(self) -> Area { areas.only(@a) | areas.only(@b) }
 
 pub fn Border.is_corner(self) -> Bool { @length == 0 }
 
-pub fn Suburb.everywhere(self) -> Area { areas.first(@neighborhoods.size) }
+pub fn Suburb.everywhere(self) -> Area {
+  claim every place: Place { areas.has(result, place) == (place < @neighborhoods.size) }
+
+  areas.first(@neighborhoods.size)
+}
 
 pub spec fn Suburb.residents(self, area: Area) -> Int {
   range_list(0, @neighborhoods.size).sum(place => {

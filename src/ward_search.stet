@@ -167,6 +167,16 @@ pub fn each_valid_ward<E>(suburb: Suburb, visit: fn(Area) fails E) {
 
     seed = areas.lowest(open)
     var search = WardSearch.new(terrain, seed, open, limits)
+
+    // This search finds the wards whose first place is the seed.
+    prove every ward: Area {
+      Int(is_listed(suburb, ward) and (ward & ~open) != 0) + search.finds(ward)
+        == Int(is_listed(suburb, ward) and (ward & ~(open ^ seed)) != 0)
+    } by {
+      prove ((ward & ~(open ^ seed)) != 0) == ((ward & ~open) != 0 or (ward & seed) != 0)
+      cases (ward & ~open) != 0
+    }
+
     while search.next(_ => true) is some(found) {
       invariant every ward: Area {
         report(ward).calls.size + search.finds(ward)

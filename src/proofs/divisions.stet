@@ -140,3 +140,13 @@ pub proof fn wards_are_apart(suburb: Suburb, open: Area, wards: [Area], a: Area,
   wards_are_valid(suburb, open ^ wards[0], wards[1..])
   if wards[0] != a and wards[0] != b { wards_are_apart(suburb, open ^ wards[0], wards[1..], a, b) }
 }
+
+pub proof fn people_add_up(suburb: Suburb, open: Area, wards: [Area]) {
+  require is_division(suburb, open, wards)
+  claim wards.sum(ward => suburb.residents(ward)) == suburb.residents(open)
+
+  if wards.first() is some(first) {
+    people_add_up(suburb, open ^ first, wards[1..])
+    shapes.part_has_fewer(suburb, first, open)
+  }
+}
