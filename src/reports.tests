@@ -1,4 +1,5 @@
 import ./model
+import ./town
 
 test "a share is rounded to a tenth of a percent" {
   expect [percent(1, 3), percent(2, 3), percent(1, 2), percent(1, 2000)]
@@ -46,4 +47,54 @@ test "a refusal has a line for each rule that the model says is broken" (seed: u
   }
 
   expect expected.is_empty()
+}
+
+test "a standing's figures each go on their own line" {
+  standing = Standing {
+    better: 1000,
+    tied: 600,
+    worse: 2400,
+    lowest: 1500,
+    highest: 9250,
+    best_map: 1234,
+    bands: [],
+  }
+
+  expect standing_text(:boundary, standing, 4000) == """
+    Rank 1,001 of 4,000 maps:
+      1,000  25.0%  shorter
+        600  15.0%  tied, including the proposal
+      2,400  60.0%  longer
+    The maps range from 1.5 to 9.25. Map 1,234 has the lowest.
+
+    """
+}
+
+test "a chart marks the proposal's band, and has a bar for each band that has a map" {
+  bands = [
+    Band { low: 1000, high: 1900, maps: 1 },
+    Band { low: 2000, high: 2900, maps: 0 },
+    Band { low: 3000, high: 3900, maps: 500 },
+    Band { low: 4000, high: 4900, maps: 1000 },
+  ]
+
+  expect chart(:boundary, bands, each(3000, 3400, 3900)) == """
+      1 to 1.9      1  #
+      2 to 2.9      0
+      3 to 3.9    500  ############### <- the proposal
+      4 to 4.9  1,000  ##############################
+
+    """
+}
+
+test "each pair's share is of all the maps" {
+  suburb = town.random_town(2, 25)
+  maps = town.valid_maps(suburb).size
+  table = pair_table(suburb, Atlas.new(suburb))
+  rows = table.lines().filter(line => line.ends_with("%"))
+  expect rows.size == 300
+  for row in rows {
+    [_, _, together, share] = row.words().list() else panic("a row has four cells")
+    expect share == percent(together.replace(",", "").to_int() else panic("it's a count"), maps)
+  }
 }

@@ -75,3 +75,8 @@ test "a damaged file is read or refused, and never crashes the reader" (at: u16,
   if byte is some(other) { damaged[index] = other } else { damaged.truncate(index) }
   _ = mistake_in(damaged.utf8_lossy())
 }
+
+test "neighborhoods are in the order of their names, whatever their case" {
+  suburb = read(sample.replace("neighborhood,Mill", "neighborhood,mill"))
+  expect suburb.neighborhoods.map(each => each.name) == ["mill", "Oak", "Quay"]
+}

@@ -33,5 +33,10 @@ expect_text out "Juniper isn't in any ward."
 expect_exit 2 "$PROGRAM" list missing
 expect_text err 'no such file or folder'
 
+if [ -w /dev/full ]; then
+  expect_exit 3 sh -c '"$PROGRAM" list "$1" > /dev/full' sh "$examples/millbrook.csv"
+  expect_text err 'the output is incomplete'
+fi
+
 expect_exit 0 "$PROGRAM" --help
 expect_text out usage
