@@ -22,8 +22,10 @@
   the number of wards and the tolerance. The order of the rows, the lengths of the borders and the
   communities don't affect it. A lower number doesn't mean a better map.
 - A valid ward is connected and within the tolerance. It's listed even if it fits into no map.
-- A ward needs at least one neighborhood, even if the tolerance would allow it no people.
-- A suburb with no valid maps isn't an error. Its count is 0.
+- A ward needs at least one neighborhood, even if the tolerance would allow it no people. A proposal's
+  empty ward is reported as empty, and not also as having too few people.
+- A suburb with no valid maps isn't an error. Its count is 0. One with too many to count is, and
+  gives exit code 2.
 - Names match whatever their case, and neighborhoods are shown in the order of their names.
 - A border is given once, in either direction. A second row for the same pair is a mistake.
 - A proposal that names an unknown neighborhood, lists one twice in a ward or repeats a ward's name

@@ -59,19 +59,45 @@ borders than a flat map can have. The program then stops with no answer.
 
 ## How sure it is
 
-**Proved,** for the suburb and the proposal as they were read:
-- A proposal is accepted exactly when it has the right number of wards, every neighborhood is in
-  exactly one, and each ward has a neighborhood, is connected and is within the tolerance. One that
-  isn't accepted is never ranked.
-- Corners never hold a ward together.
-- The population limits allow exactly the whole numbers that are within the tolerance.
-- Each fault that's found in a proposal is really there. Putting it into words, and finding all of
-  the faults and not just one, are only tested.
+**Proved,** for any suburb and proposal as they were read. A valid map has the right number of wards,
+every neighborhood is in exactly one, and each ward has a neighborhood, is connected and is within
+the tolerance. src/rules.stet says that in the words that the proofs use.
+- Corners never hold a ward together, and the population limits allow exactly the whole numbers that
+  are within the tolerance.
+- A proposal is accepted exactly when it's a valid map. Otherwise it's never ranked, and its refusal
+  is made from all of its faults and no others.
+- The search for wards finds each valid ward once, and nothing else.
+- Every map that's counted is valid, and every valid map is counted once. Its wards' populations add
+  up to the suburb's.
+- Each number from 1 to the count gives a different valid map, and no other number gives one. A valid
+  proposal gets the number of its own map, whatever the order of its wards.
+- The wards that are said to fit into a map are exactly those that do. The count for each of them,
+  and for each pair of neighborhoods, is taken over all of the valid maps. Each pair is given once.
+- A map's scores are its boundary length and its communities split. A proposal's rank, the numbers of
+  better, tied and worse maps, the range, the first map with the lowest score and the count in each
+  band of a chart are all exact, and are taken over all of the valid maps.
+- The search reports more than 9,223,372,036,854,775,807 maps only if there really are.
 
-**Checked on every run:** a map shown by number passes those same rules, and an accepted proposal is
-among the maps that were counted. A count too large for 64 bits is reported as an error.
+**Where the proofs stop.** They start after the files are read, and end at the figures, before those
+are put into words and tables. They're about runs that finish, so they don't rule out a crash, or
+running out of time or memory. They don't say which map gets which number.
 
-**Only tested:** reading the files, the wording of the reports, and all of the counting, which is the
-list of wards, the number of maps, their numbering, the pairs, the scores and the ranks. The counting
-is compared with a slow, obvious version on random suburbs of up to 8 neighborhoods, and the number
-of maps with published figures for grids of up to 25.
+**Checked on every run:** no sum overflows unnoticed, and a proposal's wards have only the suburb's
+own neighborhoods.
+
+**Only tested:**
+- Reading the files and the arguments, and the exit codes for mistakes and lost output.
+- The reports: their wording, percentages, order of rows and widths of bands, counting the valid
+  wards that were found, and putting each figure in the right place.
+- That a map's number doesn't depend on the order of the rows, the borders' directions or lengths,
+  the corners or the communities. That's tried on random towns of up to 25 neighborhoods.
+- That the program does finish. Its figures are compared with a slow, obvious version on random
+  suburbs of up to 8 neighborhoods, with a plain search on towns of up to 32 whose populations all
+  differ, and with published counts for grids of up to 25.
+- The message for too many maps, with a small limit.
+
+The scripts in slow/ are run by hand, with `PROGRAM` set to the built program. One checks a published
+total, and the other tries a count on each side of the real limit.
+
+The claims are on the functions that they're about. Their lemmas are beside them or in src/proofs/,
+and `stet prove --list-claims` lists them.
