@@ -205,6 +205,16 @@ test "a proposal is the same map whatever its wards are called" with scenarios {
   })
 }
 
+test "a comment doesn't hide the rows after it, in a file whose lines end in CR" with scenarios {
+  with_tool(() => {
+    report = rank_proposal("# The board's map\rward,X,Ash,Birch\rward,Y,Cedar,Dale\r")
+    expect report.stdout.starts_with("The proposal is valid. It's map 2 of 2.\n")
+
+    write_file("added", "{square}\n# Added later\rcommunity,South,Cedar,Dale\r")
+    expect run_command("map added 1").stdout.ends_with("split: 2 of 2 (North, South)\n")
+  })
+}
+
 test "a proposal that breaks rules gets each reason, and no ranking" with scenarios {
   with_tool(() => {
     expect rank_proposal("ward,X,Ash,Dale\nward,Y,Birch,Cedar") == refused([
