@@ -26,6 +26,7 @@
   empty ward is reported as empty, and not also as having too few people.
 - A suburb with no valid maps isn't an error. Its count is 0. One with too many to count is, and
   gives exit code 2.
+- Lines may end in LF, CR LF or CR, even within one file.
 - Names match whatever their case, and neighborhoods are shown in the order of their names.
 - A border is given once, in either direction. A second row for the same pair is a mistake.
 - A proposal that names an unknown neighborhood, lists one twice in a ward or repeats a ward's name

@@ -13,7 +13,7 @@ pub fn Row.mistake(self, message: Str) -> Mistake { Mistake { line: @line, messa
 // Leaves out blank lines and comments, and the empty cells that a spreadsheet pads its rows with.
 pub fn read(text: Str) -> List<Row> {
   var rows = List<Row>()
-  for index, content in text.trim_prefix("\u{feff}").lines() {
+  for index, content in with_lf_endings(text).lines() {
     if unicode.trim(content).starts_with("#") { continue }
     line = index + 1
     cells = read_cells(content) catch e { fail Mistake { line, message: "{e.kind.message()}" } }
@@ -25,6 +25,9 @@ pub fn read(text: Str) -> List<Row> {
 
   rows
 }
+
+// A spreadsheet on a Mac may end its lines in CR alone.
+fn with_lf_endings(text: Str) -> Text { text.replace("\r\n", "\n").replace("\r", "\n") }
 
 fn read_cells(line: Str) -> List<Text> {
   var cells = List<Text>()
