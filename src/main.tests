@@ -215,6 +215,24 @@ test "a comment doesn't hide the rows after it, in a file whose lines end in CR"
   })
 }
 
+test "a comment's cell may have line breaks, as a spreadsheet saves them" with scenarios {
+  with_tool(() => {
+    comment = each("\"# The square\nfrom the census\",,", "# Source,\"The census,\nas revised\",")
+
+    write_file("noted", "{comment}\n{square}")
+    expect run_command("count noted") == run_command("count square")
+  })
+}
+
+// It could be one comment from a spreadsheet, or two typed ones with a real border between them.
+test "a row that may be inside a comment is neither counted nor dropped" with scenarios {
+  with_tool(() => {
+    write_file("noted", "# Dropped,\"\nborder,Birch,Cedar,1\n# in the survey\"\n{square}")
+    expect run_command("count noted")
+      == problem("noted, line 1: this comment's quote ends on line 3, with a row in between")
+  })
+}
+
 test "a proposal that breaks rules gets each reason, and no ranking" with scenarios {
   with_tool(() => {
     expect rank_proposal("ward,X,Ash,Dale\nward,Y,Birch,Cedar") == refused([
