@@ -29,3 +29,32 @@ test "each row is read from its own line, however lines end" (lines: [(Typed, En
 
   expect read(text) == expected
 }
+
+// What a clerk might put in a spreadsheet's cell.
+table Cell    | text: Str {
+  name        | "Oak"
+  comma       | "Mill, East"
+  quote       | "The \"Flats\""
+  note        | "# a note"
+  two_lines   | "# a note\nthat goes on"
+  like_a_file | "was:\n\n# old\nward,\"Elm\"\nward,Ash"
+}
+
+test "a spreadsheet's rows are read as they were saved, whatever is in their cells" (
+  sheet: [(Cell, List<Cell>)],
+  ending: Ending,
+) {
+  var writer = csv.Writer.for_programs(',', line_ending: :lf)
+  var text = "", expected = List<Row>()
+  for (first, others) in sheet {
+    cells = others.map(cell => "{cell.text}")
+    if not first.text.starts_with("#") {
+      expected.push(Row { line: text.count("\n") + 1, kind: first.text.lower_ascii(), cells })
+    }
+
+    writer.write_row(["{first.text}"] + cells)
+    text.add(writer.take_text())
+  }
+
+  expect read(text.replace("\n", ending.text)) == expected
+}
