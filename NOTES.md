@@ -27,6 +27,9 @@
 - A suburb with no valid maps isn't an error. Its count is 0. One with too many to count is, and
   gives exit code 2.
 - Lines may end in LF, CR LF or CR, even within one file.
+- A comment's quoted cell may have line breaks, and a typed comment may have a stray quote. If a quote
+  opens on one line that starts with `#` and closes on another, with other text between them, the
+  file could mean either, and is refused.
 - Names match whatever their case, and neighborhoods are shown in the order of their names.
 - A border is given once, in either direction. A second row for the same pair is a mistake.
 - A proposal that names an unknown neighborhood, lists one twice in a ward or repeats a ward's name

@@ -12,6 +12,7 @@ table Typed | text: Str {
   comment   | "# a note"
   old_row   | "#ward,\"Mill, East\""
   one_quote | "  # a \"note"
+  left_open | "# Source,\"the census"
 }
 
 test "each row is read from its own line, however lines end" (lines: [(Typed, Ending)]) {
@@ -57,4 +58,12 @@ test "a spreadsheet's rows are read as they were saved, whatever is in their cel
   }
 
   expect read(text.replace("\n", ending.text)) == expected
+}
+
+test "two exports can be joined, each with its byte-order mark" {
+  expect read("\u{feff}ward,A\n\u{feff}# two\n\u{feff}\"ward\",B").map(row => row.line) == [1, 3]
+}
+
+test "a quote may span typed comments that have no row between them" {
+  expect read("# She said,\"keep these\n\n# together\"\nward,A").map(row => row.line) == [4]
 }

@@ -33,6 +33,7 @@ table BadRow     | row: Str                      | reason: Str {
   same_name      | "neighborhood,OAK,1"          | "already a neighborhood named \"OAK\""
   no_name        | "neighborhood,,1"             | "needs a name"
   escape         | "neighborhood,E\u{1b}lm,1"    | "control character"
+  two_lines      | "community,\"A\nB\",Oak"      | "control character"
   thousands      | "neighborhood,Elm,1,200"      | "expected neighborhood,NAME,POPULATION"
   negative       | "neighborhood,Elm,-1"         | "a population must be"
   crowded        | "neighborhood,Elm,1000000001" | "a population must be"
