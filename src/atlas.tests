@@ -67,6 +67,10 @@ test "the last of 32 places counts too" {
   expect Atlas.new(model.grid(2, 16, 16, 0)).map_count() == 1597  // A Fibonacci number.
 }
 
+test "one map is found quickly, even if the tolerance rules nothing out" {
+  expect Atlas.new(model.all_bordering(32, 32, 10_000)).map_count() == 1
+}
+
 test "a suburb with fewer people than wards has no maps" {
   var suburb = model.grid(2, 2, 3, 100)
   for place, edit neighborhood in suburb.neighborhoods { neighborhood.population = Int(place == 3) }

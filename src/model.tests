@@ -140,3 +140,13 @@ pub fn grid(width: Int, height: Int, ward_count: WardCount, tolerance: Tolerance
 
   Suburb { neighborhoods, borders, communities: [], ward_count, tolerance }
 }
+
+// Equal neighborhoods that all border each other, so that every area is connected.
+pub fn all_bordering(size: Int, ward_count: WardCount, tolerance: Tolerance) -> Suburb {
+  var suburb = Suburb { ..grid(size, 1, ward_count, tolerance), borders: [] }
+  for b in 0..size {
+    for a in 0..b { suburb.borders.push(Border { a, b, length: 1 }) }
+  }
+
+  suburb
+}
