@@ -1,4 +1,5 @@
 import ./model
+import ./suburb { Tolerance }
 
 test "there are as many maps as the model finds" (seed: u64) {
   suburb = model.random_suburb(seed)
@@ -69,6 +70,30 @@ test "the last of 32 places counts too" {
 
 test "one map is found quickly, even if the tolerance rules nothing out" {
   expect Atlas.new(model.all_bordering(32, 32, 10_000)).map_count() == 1
+}
+
+type LargeSize = Int where 25 <= it <= 32
+type Spare = Int where 0 <= it <= 2
+
+// Trying every area that the tolerance allows would run out of time.
+test "nearly as many wards as neighborhoods are counted quickly, at any tolerance" (
+  size: LargeSize,
+  spare: Spare,
+  tolerance: Tolerance,
+) {
+  suburb = model.all_bordering(size, size - spare, tolerance)
+  (one, two, three) = (
+    Int(model.is_balanced(suburb, 0b1)),
+    Int(model.is_balanced(suburb, 0b11)),
+    Int(model.is_balanced(suburb, 0b111)),
+  )
+
+  // The neighborhoods that aren't alone make one pair, or else two pairs or one triple.
+  pairs = size * (size - 1) / 2
+  two_pairs = pairs * (size - 2) * (size - 3) / 4
+  triples = pairs * (size - 2) / 3
+  expected = [1, two * pairs, two * two_pairs + three * triples]
+  expect Atlas.new(suburb).map_count() == one * expected[spare]
 }
 
 test "a suburb with fewer people than wards has no maps" {
