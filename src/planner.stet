@@ -128,7 +128,8 @@ spec fn can_lead_to(suburb: Suburb, draft: Draft, ward: Area, open: Area, others
 }
 
 // As a draft grows, the pieces around it can only shrink or split. So each piece that has a place
-// that's left out will need one of the `others` wards, and enough people for it.
+// that's left out will need one of the `others` wards, and enough people for it. Each of those
+// wards needs a place too, which a loose tolerance doesn't see to.
 fn Planner.leaves_room(self, draft: Draft, open: Area, others: Int) -> Bool {
   spec suburb = @terrain.suburb
   claim never panics
@@ -136,6 +137,14 @@ fn Planner.leaves_room(self, draft: Draft, open: Area, others: Int) -> Bool {
   claim every ward: Area {
     if can_lead_to(suburb, draft, ward, open, others) { result }
   }
+
+  prove every ward: Area {
+    if can_lead_to(suburb, draft, ward, open, others) { others <= (open ^ draft.ward).count_ones() }
+  } by {
+    divisions.needs_places(suburb, @limits, open ^ ward, open ^ draft.ward, others)
+  }
+
+  if (open ^ draft.ward).count_ones() < others { return false }
 
   var left_out = draft.left_out, pieces = 0
   spec var rest = open ^ draft.ward  // What's outside the draft and the pieces so far.

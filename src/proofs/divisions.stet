@@ -107,6 +107,20 @@ pub spec fn can_divide(suburb: Suburb, open: Area, fewest: Int, most: Int) -> Bo
   }
 }
 
+// Each ward needs a place of its own, in `open` and so in any area that includes it.
+pub proof fn needs_places(suburb: Suburb, limits: Limits, open: Area, outer: Area, count: Int) {
+  require are_limits_of(limits, suburb), can_divide(suburb, open, count, count)
+  require (open & ~outer) == 0
+  claim count <= outer.count_ones()
+
+  prove open.count_ones() <= outer.count_ones()
+  prove every wards: List<Area> {
+    if is_division(suburb, open, wards) { wards.size <= open.count_ones() }
+  } by {
+    has_enough(suburb, limits, open, wards)
+  }
+}
+
 pub proof fn piece_needs_a_ward(
   suburb: Suburb,
   limits: Limits,
