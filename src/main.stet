@@ -67,6 +67,7 @@ fn rank(suburb: Suburb, proposed: Proposal) -> (Text, u8) {
   }
 
   claim if not rules.is_valid_map(suburb, proposed.wards) { reports.ranking never called }
+  claim if not rules.is_valid_map(suburb, proposed.wards) { succeeds and Atlas.new never called }
   claim if succeeds and result.1 != 0 {
     any reports.refusal(_, _, faults) returned report {
       report == result.0 and rules.are_the_faults(faults, suburb, proposed.wards)
