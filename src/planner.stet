@@ -14,9 +14,6 @@ pub fn Planner.new(suburb: Suburb) -> Planner {
   claim result.terrain.suburb == suburb
 
   limits = suburb.limits()
-  prove every ward: Area { 0 <= suburb.residents(ward) <= 32_000_000_000 } by {
-    shapes.residents_are_bounded(suburb, ward)
-  }
 
   Planner { terrain: Terrain.new(suburb), limits }
 }
@@ -150,6 +147,8 @@ fn Planner.leaves_room(self, draft: Draft, open: Area, others: Int) -> Bool {
   spec var rest = open ^ draft.ward  // What's outside the draft and the pieces so far.
   while left_out != 0 {
     decreases left_out
+
+    // Each piece takes a place from `left_out`, so their count can't overflow.
     invariant 0 <= pieces <= draft.left_out - left_out
     invariant (left_out & ~draft.left_out) == 0 and (rest & ~(open ^ draft.ward)) == 0
     invariant if draft.is_inside(open) { (left_out & ~rest) == 0 }
@@ -167,7 +166,6 @@ fn Planner.leaves_room(self, draft: Draft, open: Area, others: Int) -> Bool {
           and can_divide(suburb, rest & ~piece & ~ward, 0, others - pieces - 1)
       }
     } by {
-      prove (areas.lowest(left_out) & piece & rest & ~ward) != 0
       prove shapes.is_closed(suburb.borders, piece, rest & ~ward)
       divisions.piece_needs_a_ward(suburb, @limits, rest & ~ward, others - pieces, piece)
       prove (rest & ~piece & ~ward) == (rest & ~ward & ~piece)

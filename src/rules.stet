@@ -199,8 +199,6 @@ pub fn first_piece(borders: [Border], ward: Area) -> Area {
 
   var piece = areas.lowest(ward)
   loop {
-    invariant piece != 0 and areas.is_within(piece, ward)
-
     // The piece only grows along borders, so it never straddles a gap in the ward.
     invariant every part: Area {
       if is_cut_off(borders, part, ward) { not divides(part, piece) }

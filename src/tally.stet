@@ -44,12 +44,7 @@ pub fn add_paths(edit buckets: List<Bucket>, tally: Tally, saving: Int) {
         + finished_below(tally, asked.rests, asked.limit + saving)
   }
 
-  for at, bucket in tally {
-    invariant every limit: Limit {
-      paths_below(buckets, limit.value)
-        == paths_below(old buckets, limit.value) + paths_below(tally[..at], limit.value + saving)
-    }
-
+  for bucket in tally {
     buckets.push(Bucket { ..bucket, score: bucket.score - saving })
   }
 }

@@ -113,7 +113,6 @@ pub proof fn needs_places(suburb: Suburb, limits: Limits, open: Area, outer: Are
   require (open & ~outer) == 0
   claim count <= outer.count_ones()
 
-  prove open.count_ones() <= outer.count_ones()
   prove every wards: List<Area> {
     if is_division(suburb, open, wards) { wards.size <= open.count_ones() }
   } by {

@@ -100,9 +100,6 @@ pub proof fn map_is_a_division(suburb: Suburb, wards: [Area]) {
     == (wards.size == suburb.ward_count and is_division(suburb, suburb.everywhere(), wards))
 
   division_by_places(suburb, suburb.everywhere(), wards)
-  prove every place in 0..32 {
-    areas.has(suburb.everywhere(), place) == (place < suburb.neighborhoods.size)
-  }
 
   if is_division(suburb, suburb.everywhere(), wards) {
     divisions.wards_are_valid(suburb, suburb.everywhere(), wards)
@@ -218,11 +215,6 @@ pub spec fn has_more_than(suburb: Suburb, open: Area, count: Int, limit: Int) ->
   }
 }
 
-proof fn shows_more(suburb: Suburb, open: Area, count: Int, listing: Listing, limit: Int) {
-  require listing.items.size > limit, lists_some(suburb, open, count, listing.items)
-  claim has_more_than(suburb, open, count, limit)
-}
-
 pub proof fn has_as_many(
   suburb: Suburb,
   open: Area,
@@ -271,7 +263,5 @@ pub proof fn more_after_drawing(suburb: Suburb, open: Area, count: Int, ward: Ar
       times_starting_with(ward, rest.items, wards)
       if wards.find(ward) is some(at) { divisions.others_divide_the_rest(suburb, open, wards, at) }
     }
-
-    shows_more(suburb, open, count, Listing { items: longer }, limit)
   }
 }
