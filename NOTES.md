@@ -3,11 +3,17 @@
 ## Open questions
 - **What is the tolerance measured from?** Here each ward may be that percentage above or below an
   equal share of the population, and a ward exactly at the limit passes. Some laws limit the gap
-  between the largest and the smallest ward instead, which would allow other maps.
+  between the largest and the smallest ward instead, which would allow other maps. Of the example's
+  17 maps at 10%, only 8 have a gap that's within 10% of an equal share.
 - **What is a community?** SPEC.md ranks by communities split, but doesn't list them among the
   inputs. Here the clerk may name any groups of neighborhoods, which may overlap. A community counts
   as split once, however many wards it's spread over.
-- **How many is "about twenty-five"?** Up to 32 neighborhoods are accepted.
+- **How many is "about twenty-five"?** Up to 32 neighborhoods are accepted. Ranking that many can
+  take gigabytes at a tolerance of 25% or more, and there's no warning before the memory runs out.
+- **Should a name that has a comma be quoted in reports?** Here it isn't, so "Mill, East" reads like
+  two neighborhoods in a ward's list.
+- **Should a population be accepted as "1,180", as a spreadsheet may save it?** Here it's refused,
+  since a comma is a decimal point in some places.
 
 ## Rules that must always hold
 1. In every map, each neighborhood is in exactly one ward, and there are as many wards as I asked for.

@@ -54,8 +54,9 @@ Ranking a proposal in a suburb of 25 neighborhoods and 56 borders took:
 | 8 | 100% | 1.4 billion | 3 s | 1.1 GB |
 | 8 | 300% | 9.7 billion | 40 s | 10 GB |
 
-A very loose tolerance can use up the memory, most of all with over 25 neighborhoods, or with more
-borders than a flat map can have. The program then stops with no answer.
+More borders or neighborhoods cost more. With 8 wards, a suburb of 25 neighborhoods and 60 borders
+took 3 GB at 100%, and one of 32 neighborhoods and 79 borders took 7.5 GB at 50%. If the memory runs
+out, the program stops with no answer, and gives exit code 102 unless the system kills it first.
 
 ## How sure it is
 
@@ -64,8 +65,8 @@ every neighborhood is in exactly one, and each ward has a neighborhood, is conne
 the tolerance. src/rules.stet says that in the words that the proofs use.
 - Corners never hold a ward together, and the population limits allow exactly the whole numbers that
   are within the tolerance.
-- A proposal is accepted exactly when it's a valid map. Otherwise it's never ranked, and its refusal
-  is made from all of its faults and no others.
+- A proposal is accepted exactly when it's a valid map. Otherwise it's never ranked, and it gets a
+  refusal that's made from all of its faults and no others, without waiting for the search.
 - The search for wards finds each valid ward once, and nothing else.
 - Every map that's counted is valid, and every valid map is counted once. Its wards' populations add
   up to the suburb's.
@@ -87,8 +88,8 @@ own neighborhoods.
 
 **Only tested:**
 - Reading the files and the arguments, and the exit codes for mistakes and lost output.
-- The reports: their wording, percentages, order of rows and widths of bands, counting the valid
-  wards that were found, and putting each figure in the right place.
+- The reports: their wording, percentages, order of rows and widths of bands, listing and counting
+  the valid wards that were found, and putting each figure in the right place.
 - That a map's number doesn't depend on the order of the rows, the borders' directions or lengths,
   the corners or the communities. That's tried on random towns of up to 25 neighborhoods.
 - That the program does finish. Its figures are compared with a slow, obvious version on random
