@@ -1,19 +1,8 @@
 # Notes
 
 ## Open questions
-- **What is the tolerance measured from?** Here each ward may be that percentage above or below an
-  equal share of the population, and a ward exactly at the limit passes. Some laws limit the gap
-  between the largest and the smallest ward instead, which would allow other maps. Of the example's
-  17 maps at 10%, only 8 have a gap that's within 10% of an equal share.
-- **What is a community?** SPEC.md ranks by communities split, but doesn't list them among the
-  inputs. Here the clerk may name any groups of neighborhoods, which may overlap. A community counts
-  as split once, however many wards it's spread over.
-- **How many is "about twenty-five"?** Up to 32 neighborhoods are accepted. Ranking that many can
-  take gigabytes at a tolerance of 25% or more, and there's no warning before the memory runs out.
 - **Should a name that has a comma be quoted in reports?** Here it isn't, so "Mill, East" reads like
   two neighborhoods in a ward's list.
-- **Should a population be accepted as "1,180", as a spreadsheet may save it?** Here it's refused,
-  since a comma is a decimal point in some places.
 
 ## Rules that must always hold
 1. In every map, each neighborhood is in exactly one ward, and there are as many wards as I asked for.
@@ -22,8 +11,15 @@
 4. Every valid map is counted once and has one number. Renaming wards never makes another map.
 5. A proposal that breaks a rule is told why, and gets no ranking. One that breaks none is ranked.
 6. The counts for pairs and rankings are exact, and are taken over all of the valid maps.
+7. A population gives the same answers with its separators as without them, and a misplaced comma is
+   never read as a number.
 
 ## Other rules
+- The tolerance is measured from an equal share, and a ward exactly at the limit passes.
+- A community is any group of neighborhoods that the clerk names, and communities may overlap. One
+  counts as split once, however many wards it's spread over.
+- A suburb has at most 32 neighborhoods.
+- There's no warning or refusal before the memory runs short.
 - A map's number depends on the neighborhoods' names and populations, which of them share borders,
   the number of wards and the tolerance. The order of the rows, the lengths of the borders and the
   communities don't affect it. A lower number doesn't mean a better map.
@@ -41,5 +37,8 @@
 - A proposal that names an unknown neighborhood, lists one twice in a ward or repeats a ward's name
   has a mistake in its file, and isn't judged.
 - Populations and lengths go up to a billion, and the tolerance up to 10,000%. It needs its % sign.
+- A population's digits may be grouped by commas: one to three digits that don't begin with 0, and
+  then groups of exactly three, with no sign. Any other comma in it is a mistake. So is any comma in
+  a length or the tolerance, where it could be a decimal point.
 - A share is shown as 0.0% or 100.0% only if it's exactly that.
 - If a suburb has no communities, a proposal isn't ranked by them.
