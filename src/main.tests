@@ -250,6 +250,144 @@ test "a proposal that breaks rules gets each reason, and no ranking" with scenar
   })
 }
 
+// "Mill, East"  Mill
+// Park          East
+const mills = """
+  wards,2
+  tolerance,10%
+  neighborhood,"Mill, East",100
+  neighborhood,Mill,100
+  neighborhood,East,100
+  neighborhood,Park,100
+  border,"Mill, East",Mill,1
+  border,Mill,East,2
+  border,East,Park,1
+  border,Park,"Mill, East",2
+  border,East,"Mill, East",0
+  """
+
+const mills_heading = """
+  4 neighborhoods, 400 people, 2 wards.
+  A ward needs 180 to 220 people, to be within 10% of an equal share.
+  """
+
+test "list and pairs quote a name that has a comma" with scenarios {
+  with_tool(() => {
+    write_file("mills", mills)
+    expect run_command("list mills") == printed("""
+      {mills_heading}
+
+      People  Maps  Neighborhoods
+         200     1  East, Park
+         200     1  East, Mill
+         200     1  Mill, "Mill, East"
+         200     1  "Mill, East", Park
+
+      4 valid wards, 2 maps.
+      """)
+    expect run_command("pairs mills") == printed("""
+      {mills_heading}
+
+      How often each pair shares a ward, out of 2 maps:
+
+      Neighborhood  With          Maps  Share
+      East          Mill             1  50.0%
+      East          Park             1  50.0%
+      Mill          "Mill, East"     1  50.0%
+      "Mill, East"  Park             1  50.0%
+      East          "Mill, East"     0   0.0%
+      Mill          Park             0   0.0%
+      """)
+  })
+}
+
+test "map quotes neighborhoods and communities, and doubles the quotes in a name" with scenarios {
+  with_tool(() => {
+    flats = `"The ""Flats"""`
+    write_file(
+      "flats",
+      """
+        wards,2
+        tolerance,10%
+        neighborhood,Ash,100
+        neighborhood,O'Hare (North),100
+        neighborhood,{flats},100
+        neighborhood,"Zion, Upper",100
+        border,Ash,O'Hare (North),1
+        border,O'Hare (North),{flats},2
+        border,{flats},"Zion, Upper",1
+        community,"Church, School",O'Hare (North),{flats}
+        community,Riverside,Ash,"Zion, Upper"
+        """,
+    )
+    expect run_command("map flats 1") == printed("""
+      Map 1 of 1
+
+      Ward  People  Neighborhoods
+      1        200  Ash, O'Hare (North)
+      2        200  {flats}, "Zion, Upper"
+
+      Boundary length: 2
+      Communities split: 2 of 2 ("Church, School", Riverside)
+      """)
+  })
+}
+
+test "a refusal quotes wards and neighborhoods" with scenarios {
+  with_tool(() => {
+    write_file("square", mills)
+    expect rank_proposal("""
+      ward,"One, North",East,"Mill, East"
+      ward,Two,"Mill, East",Park
+      """)
+      == refused([
+        "Mill isn't in any ward.",
+        `"Mill, East" is in more than one ward: "One, North", Two.`,
+        `Ward "One, North" isn't connected. Its pieces are (East) and ("Mill, East"). `
+          + `East and "Mill, East" only touch at a corner.`,
+      ])
+  })
+}
+
+test "a ranking quotes wards and neighborhoods" with scenarios {
+  with_tool(() => {
+    write_file("square", mills)
+    expect rank_proposal("""
+      ward,"One, North",Park,"Mill, East"
+      ward,Two,Mill,East
+      """)
+      == printed("""
+        The proposal is valid. It's map 2 of 2.
+
+        Ward          People  Neighborhoods
+        "One, North"     200  "Mill, East", Park
+        Two              200  East, Mill
+
+        Boundary length: 2
+        Rank 1 of 2 maps:
+          0   0.0%  shorter
+          1  50.0%  tied, including the proposal
+          1  50.0%  longer
+        The maps range from 2 to 4. Map 2 has the lowest.
+
+          2  1  ############################## <- the proposal
+          3  0
+          4  1  ##############################
+
+        Communities split: 0 of 0
+        """)
+  })
+}
+
+test "a mistake in a file gives a name as it is, in one pair of quotes" with scenarios {
+  with_tool(() => {
+    expect rank_proposal(`ward,X,"The ""Flats"", East"`)
+      == problem(`proposal, line 1: the suburb has no neighborhood named "The "Flats", East"`)
+    expect rank_proposal("ward,\"One, North\",Ash\nward,\"One, North\",Birch")
+      == problem(`proposal, line 2: there's already a ward named "One, North"`)
+  })
+}
+
 test "a proposal that can't be read is a mistake in its file" with scenarios {
   with_tool(() => {
     expect rank_proposal("ward,X,Ash,Elm")
