@@ -1,5 +1,8 @@
 // These tests run the real main on a simulated machine.
+import csv
+import unicode
 import server/scenarios { CommandResult, run_command, start_command, write_file }
+import ./areas
 import ./measures { Measure }
 import ./model
 import ./town
@@ -376,6 +379,97 @@ test "a ranking quotes wards and neighborhoods" with scenarios {
 
         Communities split: 0 of 0
         """)
+  })
+}
+
+// What a name might be made of.
+table Part | text: Str {
+  word     | "Mill"
+  accent   | "é"
+  space    | " "
+  comma    | ","
+  quote    | "\""
+  bracket  | ")"
+}
+
+data DrawnName { start: List<Part>, end: List<Part> }
+
+// The number in the middle of each name keeps it from being empty, or the same as another.
+fn names_from(drawn: [DrawnName]) -> List<Text> {
+  List.filled_by(drawn.size, index => {
+    (start, end) = (drawn[index].start, drawn[index].end)
+    name = "{start.map(part => part.text).join("")}{index}{end.map(part => part.text).join("")}"
+    "{name.trim()}"
+  })
+}
+
+// The ticket's rule for showing a name is also CSV's rule for saving a cell.
+fn as_cell(name: Text) -> Text {
+  var row = ""
+  csv.add_exact_row(edit row, [name], ',', line_ending: :lf)
+  row.trim_suffix("\n")
+}
+
+// Any area is a valid ward here, and the bits of its population say which neighborhoods it has.
+test "a ward's list reads back as exactly its neighborhoods, whatever their names are" (
+  drawn: [DrawnName; 4],
+) with scenarios {
+  names = names_from(drawn)
+  var text = "wards,2\ntolerance,100%\n"
+  for place, name in names {
+    text.add("neighborhood,{as_cell(name)},{1 << place}\n")
+    for other in names[..place] { text.add("border,{as_cell(name)},{as_cell(other)},1\n") }
+  }
+
+  with_tool(() => {
+    write_file("named", text)
+    lines = run_command("list named").stdout.lines().map(line => "{line}")
+    expect lines.last() == "15 valid wards, 7 maps."
+    for line in lines[4..lines.size - 2] {
+      ward = line[..6].trim().to_int() else panic("a line starts with a population")
+      list = csv.repair(line[14..], ',', csv.Leniency { trim_around_quotes: true })
+      expect csv.rows(list, ',')[0].map(cell => "{cell.trim()}").sorted()
+        == areas.places(u32(ward)).map(place => names[place]).sorted()
+    }
+  })
+}
+
+fn words_of(text: Str) -> List<List<Text>> {
+  text.lines().map(line => line.words().map(word => "{word}"))
+}
+
+// The square's neighborhoods in order, its community, and two wards.
+const plain_names: List<Text> = ["Ash", "Birch", "Cedar", "Dale", "North", "Upper", "Lower"]
+
+fn renamed(text: Str, names: [Text]) -> Text {
+  var changed = "{text}"
+  for index, name in names { changed = changed.replace(plain_names[index], as_cell(name)) }
+  changed
+}
+
+// The new names are in the same order as the old, so only the widths of columns may change. Between
+// them, the last two proposals get every reason for a refusal.
+test "every report shows each name by the same rule, and is otherwise the same" (
+  drawn: [DrawnName; 7],
+) with scenarios {
+  var names = names_from(drawn)
+  names[..4].sort_by(name => unicode.name_key(name))
+  with_tool(() => {
+    write_file("named", renamed(square, names))
+    for command in ["count FILE", "list FILE", "pairs FILE", "map FILE 1", "map FILE 2"] {
+      expect words_of(run_command(command.replace("FILE", "named")).stdout)
+        == words_of(renamed(run_command(command.replace("FILE", "square")).stdout, names))
+    }
+
+    for proposed in [
+      "ward,Upper,Ash,Cedar\nward,Lower,Birch,Dale",
+      "ward,Upper,Ash,Dale\nward,Lower,Ash",
+      "ward,Upper",
+    ] {
+      write_file("named_proposal", renamed(proposed, names))
+      expect words_of(run_command("rank named named_proposal").stdout)
+        == words_of(renamed(rank_proposal(proposed).stdout, names))
+    }
   })
 }
 
