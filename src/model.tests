@@ -2,7 +2,7 @@
 // program's records, but none of its functions.
 import random
 import ./measures { Measure }
-import ./suburb { Border, Community, Distance, Neighborhood, Suburb, Tolerance, WardCount }
+import ./suburb { Border, Community, Distance, Name, Neighborhood, Suburb, Tolerance, WardCount }
 
 pub fn has(area: u32, place: Int) -> Bool { (area >> place) % 2 == 1 }
 
@@ -106,7 +106,7 @@ pub fn random_suburb(seed: u64) -> Suburb {
 
   var neighborhoods = List<Neighborhood>(), borders = List<Border>()
   for b in 0..size {
-    neighborhoods.push(Neighborhood { name: "N{b}", population: rng.below(spread + 1) })
+    neighborhoods.push(Neighborhood { name: Name("N{b}"), population: rng.below(spread + 1) })
     for a in 0..b {
       if rng.below(10) < density {
         borders.push(Border { a, b, length: Distance.units(rng.below(spread + 3)) })
@@ -117,7 +117,10 @@ pub fn random_suburb(seed: u64) -> Suburb {
   var communities = List<Community>()
   for index in 0..rng.below(5) {
     first = rng.below(1 << size) & rng.below(1 << size)
-    communities.push(Community { name: "C{index}", members: u32(first | (1 << rng.below(size))) })
+    communities.push(Community {
+      name: Name("C{index}"),
+      members: u32(first | (1 << rng.below(size))),
+    })
   }
 
   ward_count = 1 + rng.below(6)
@@ -128,7 +131,7 @@ pub fn random_suburb(seed: u64) -> Suburb {
 pub fn grid(width: Int, height: Int, ward_count: WardCount, tolerance: Tolerance) -> Suburb {
   var neighborhoods = List<Neighborhood>(), borders = List<Border>()
   for b in 0..width * height {
-    neighborhoods.push(Neighborhood { name: "N{b.zero_pad(2)}", population: 100 })
+    neighborhoods.push(Neighborhood { name: Name("N{b.zero_pad(2)}"), population: 100 })
     for a in 0..b {
       match ((a % width - b % width).abs(), b / width - a / width) {
         (1, 0) | (0, 1) => borders.push(Border { a, b, length: 1 })

@@ -2,14 +2,14 @@
 import ./areas { Area, Place }
 import ./rows
 import ./rules { Fault }
-import ./suburb { Suburb }
+import ./suburb { Name, Suburb }
 import ./suburb_file
 
-pub data Proposal { names: List<Text>, wards: List<Area> } where names.size == wards.size
+pub data Proposal { names: List<Name>, wards: List<Area> } where names.size == wards.size
 
 // The wards needn't obey any of the rules for a map, since it's `rules.approve` that judges those.
 pub fn read(text: Str, suburb: Suburb) -> Proposal {
-  var names = List<Text>(), wards = List<Area>(), taken = Set<Text>()
+  var names = List<Name>(), wards = List<Area>(), taken = Set<Text>()
   for row in rows.read(text) {
     if row.kind != "ward" { fail row.mistake("expected ward,NAME,NEIGHBORHOOD,...") }
     (name, ward) = suburb_file.read_group(row, suburb.neighborhoods, edit taken)
@@ -36,7 +36,7 @@ pub fn Proposal.reason(self, suburb: Suburb, fault: Fault) -> Text {
 fn Proposal.homes_of(self, place: Place) -> List<Text> {
   var homes = List<Text>()
   for index, ward in @wards {
-    if areas.has(ward, place) { homes.push(@names[index]) }
+    if areas.has(ward, place) { homes.push("{@names[index]}") }
   }
 
   homes

@@ -7,7 +7,7 @@ import ./pairs
 import ./proposal { Proposal }
 import ./rules { Fault, ValidMap }
 import ./standing { Band, Standing }
-import ./suburb { Suburb }
+import ./suburb { Name, Suburb }
 import ./ward_search
 
 fn heading(suburb: Suburb) -> Text {
@@ -84,7 +84,7 @@ pub fn pair_table(suburb: Suburb, atlas: Atlas) -> Text {
   var rows: List<List<Text>> = [["Neighborhood", "With", "Maps", "Share"]]
   for pair in pairs.find(suburb, atlas) {
     (a, b) = (suburb.neighborhoods[pair.a], suburb.neighborhoods[pair.b])
-    rows.push([a.name, b.name, pair.maps.with_commas(), percent(pair.maps, total)])
+    rows.push(["{a.name}", "{b.name}", pair.maps.with_commas(), percent(pair.maps, total)])
   }
 
   "{heading(suburb)}\nHow often each pair shares a ward, out of {total.with_noun("map")}:\n\n"
@@ -94,7 +94,7 @@ pub fn pair_table(suburb: Suburb, atlas: Atlas) -> Text {
 pub fn map(suburb: Suburb, atlas: Atlas, number: Int, chosen: ValidMap) -> Text {
   proved require atlas.suburb == suburb
 
-  names = List.filled_by(chosen.wards.size, index => "{index + 1}")
+  names = List.filled_by(chosen.wards.size, index => Name("{index + 1}"))
   var text = "Map {number.with_commas()} of {atlas.map_count().with_commas()}\n\n"
   text.add("{ward_table(suburb, names, chosen)}\n")
   for measure in Measure.all { text.add("{score_line(suburb, measure, chosen)}\n") }
@@ -107,7 +107,7 @@ pub fn refusal(suburb: Suburb, proposed: Proposal, faults: [Fault]) -> Text {
   text
 }
 
-pub fn ranking(suburb: Suburb, atlas: Atlas, names: [Text], approved: ValidMap) -> Text {
+pub fn ranking(suburb: Suburb, atlas: Atlas, names: [Name], approved: ValidMap) -> Text {
   proved require atlas.suburb == suburb
 
   number = atlas.number_of(approved.wards) else panic("the search finds every valid map")
@@ -163,10 +163,11 @@ fn chart(measure: Measure, bands: [Band], score: Int) -> Text {
   unicode.format_table(rows, [:left, :right, :right])
 }
 
-fn ward_table(suburb: Suburb, names: [Text], chosen: ValidMap) -> Text {
+fn ward_table(suburb: Suburb, names: [Name], chosen: ValidMap) -> Text {
   var rows: List<List<Text>> = [["Ward", "People", "Neighborhoods"]]
   for index, ward in chosen.wards {
-    rows.push([names[index], suburb.population(ward).with_commas(), suburb.names(ward).join(", ")])
+    population = suburb.population(ward).with_commas()
+    rows.push(["{names[index]}", population, suburb.names(ward).join(", ")])
   }
 
   unicode.format_table(rows, [:left, :right])
@@ -178,7 +179,7 @@ fn score_line(suburb: Suburb, measure: Measure, chosen: ValidMap) -> Text {
     :boundary => line
     :communities => {
       split = suburb.communities.filter(each => measures.is_split(each.members, chosen.wards))
-      names = if split.is_empty() { "" } else { " ({split.map(each => each.name).join(", ")})" }
+      names = if split.is_empty() { "" } else { " ({split.map(each => "{each.name}").join(", ")})" }
       "{line} of {suburb.communities.size.with_commas()}{names}"
     }
   }

@@ -16,7 +16,7 @@ test "only never is shown as 0%, and only always as 100%" {
 test "a refusal has a line for each rule that the model says is broken" (seed: u64, drawn: [u8]) {
   suburb = model.random_suburb(seed)
   wards = drawn.map(bits => u32(bits) & suburb.everywhere())
-  proposed = Proposal { names: List.filled_by(wards.size, index => "W{index}"), wards }
+  proposed = Proposal { names: List.filled_by(wards.size, index => Name("W{index}")), wards }
 
   var expected = List<Text>()
   if wards.size != suburb.ward_count { expected.push("- It has {wards.size.with_commas()} ward") }

@@ -9,12 +9,16 @@ pub type Percent = Decimal(2)
 pub type Tolerance = Percent where 0 <= it <= 10_000
 pub type WardCount = Int where 1 <= it <= max_places
 
-pub data Neighborhood { name: Text, population: Population }
+// The name of a neighborhood, a community or a ward. `"{name}"` is how a report shows it, and
+// `Str(name)` is the name itself, for matching and sorting.
+pub type Name = distinct Text
+
+pub data Neighborhood { name: Name, population: Population }
 
 // A border of length 0 is a corner.
 pub data Border { a: Place, b: Place, length: Length }
 
-pub data Community { name: Text, members: Area } where members != 0
+pub data Community { name: Name, members: Area } where members != 0
 
 pub data Suburb {
   neighborhoods: List<Neighborhood>,
@@ -82,6 +86,7 @@ pub fn Suburb.limits(self) -> Limits {
   }
 }
 
+// Returns the names as a report shows them.
 pub fn Suburb.names(self, area: Area) -> List<Text> {
-  areas.places(area).map(place => @neighborhoods[place].name)
+  areas.places(area).map(place => "{@neighborhoods[place].name}")
 }

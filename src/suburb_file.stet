@@ -3,7 +3,7 @@ import unicode
 import ./areas { Area, Place, max_places }
 import ./rows { Mistake, Row }
 import ./suburb {
-  Border, Community, Distance, Length, Neighborhood, Percent, Population, Suburb, Tolerance,
+  Border, Community, Distance, Length, Name, Neighborhood, Percent, Population, Suburb, Tolerance,
   WardCount,
 }
 
@@ -28,7 +28,7 @@ pub fn read(text: Str) -> Suburb {
 
 // Reads a row that names a group of neighborhoods and then lists them. `taken` has the keys of the
 // names that earlier groups used.
-pub fn read_group(row: Row, neighborhoods: [Neighborhood], edit taken: Set<Text>) -> (Text, Area) {
+pub fn read_group(row: Row, neighborhoods: [Neighborhood], edit taken: Set<Text>) -> (Name, Area) {
   name = row.cells.first() else fail row.mistake("expected {row.kind},NAME,NEIGHBORHOOD,...")
   take_name(row, name, edit taken)
 
@@ -39,7 +39,7 @@ pub fn read_group(row: Row, neighborhoods: [Neighborhood], edit taken: Set<Text>
     members |= areas.only(place)
   }
 
-  (name, members)
+  (Name(name), members)
 }
 
 fn rows_of(all: [Row], kind: Kind) -> List<Row> { all.filter(row => row.kind == kind.name) }
@@ -63,7 +63,7 @@ fn take_name(row: Row, name: Str, edit taken: Set<Text>) {
 
 fn find_place(row: Row, name: Str, neighborhoods: [Neighborhood]) -> Place {
   key = unicode.name_key(name)
-  neighborhoods.find_where(each => unicode.name_key(each.name) == key)
+  neighborhoods.find_where(each => unicode.name_key(Str(each.name)) == key)
     else fail row.mistake("the suburb has no neighborhood named \"{name}\"")
 }
 
@@ -100,10 +100,10 @@ fn read_neighborhoods(found: [Row]) -> List<Neighborhood> {
     take_name(row, name, edit taken)
     population = parse_population(cell)
       else fail row.mistake("a population must be a whole number from 0 to 1000000000")
-    neighborhoods.push(Neighborhood { name, population })
+    neighborhoods.push(Neighborhood { name: Name(name), population })
   }
 
-  neighborhoods.sorted_by(each => unicode.name_key(each.name))
+  neighborhoods.sorted_by(each => unicode.name_key(Str(each.name)))
 }
 
 fn parse_population(cell: Str) -> Population? { Population.of(try cell.to_int()) }

@@ -2,7 +2,7 @@
 // Like the model, it uses none of the program's functions.
 import random
 import ./model
-import ./suburb { Border, Community, Distance, Neighborhood, Suburb, Tolerance }
+import ./suburb { Border, Community, Distance, Name, Neighborhood, Suburb, Tolerance }
 
 // A flat town, five blocks wide, in which no two populations are the same. Some borders are missing
 // or only corners, and the places are shuffled, so neighbors are seldom close in the list.
@@ -13,7 +13,7 @@ pub fn random_town(seed: u64, size: Int) -> Suburb {
   var neighborhoods = List<Neighborhood>(), borders = List<Border>()
   for cell in 0..size {
     population = (10 + rng.below(50)) * 32 + places[cell]
-    neighborhoods.push(Neighborhood { name: "N{cell.zero_pad(2)}", population })
+    neighborhoods.push(Neighborhood { name: Name("N{cell.zero_pad(2)}"), population })
     for other in 0..cell {
       is_border = match (cell % 5 - other % 5, cell / 5 - other / 5) {
         (1, 0) | (0, 1) => rng.below(12) > 0
@@ -29,7 +29,7 @@ pub fn random_town(seed: u64, size: Int) -> Suburb {
   communities = List.filled_by(4, index => {
     (one, other) = (borders[rng.below(borders.size)], borders[rng.below(borders.size)])
     third = if index == 0 { other.a } else { one.a }
-    Community { name: "C{index}", members: u32((1 << one.a) | (1 << one.b) | (1 << third)) }
+    Community { name: Name("C{index}"), members: u32((1 << one.a) | (1 << one.b) | (1 << third)) }
   })
 
   ward_count = size / 4 + rng.below(2)
@@ -98,7 +98,7 @@ pub fn rows(suburb: Suburb) -> List<Text> {
 }
 
 pub fn names_in(suburb: Suburb, area: u32) -> List<Text> {
-  model.members(suburb, area).map(place => suburb.neighborhoods[place].name)
+  model.members(suburb, area).map(place => Text(suburb.neighborhoods[place].name))
 }
 
 test "on small suburbs, this finds what trying everything does" (seed: u64) {
