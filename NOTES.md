@@ -1,8 +1,9 @@
 # Notes
 
 ## Open questions
-- **Should a name that has a comma be quoted in reports?** Here it isn't, so "Mill, East" reads like
-  two neighborhoods in a ward's list.
+- **Should any other names be quoted?** Only a comma or a double quote calls for it. So a reason for a
+  refusal can still be misread if a name has its words or brackets, as in "Oak and Elm and Park only
+  touch at a corner". And a character that looks like a comma, such as `，`, isn't one.
 
 ## Rules that must always hold
 1. In every map, each neighborhood is in exactly one ward, and there are as many wards as I asked for.
@@ -13,6 +14,7 @@
 6. The counts for pairs and rankings are exact, and are taken over all of the valid maps.
 7. A population gives the same answers with its separators as without them, and a misplaced comma is
    never read as a number.
+8. From a ward's list of neighborhoods I can tell exactly which ones it has, whatever their names are.
 
 ## Other rules
 - The tolerance is measured from an equal share, and a ward exactly at the limit passes.
@@ -33,6 +35,9 @@
   opens on one line that starts with `#` and closes on another, with other text between them, the
   file could mean either, and is refused.
 - Names match whatever their case, and neighborhoods are shown in the order of their names.
+- The quotes that a report puts around a name count toward a column's width, and don't affect any
+  order or map's number. A message about a mistake in a file gives the name as it is, in one pair of
+  quotes.
 - A border is given once, in either direction. A second row for the same pair is a mistake.
 - A proposal that names an unknown neighborhood, lists one twice in a ward or repeats a ward's name
   has a mistake in its file, and isn't judged.

@@ -24,6 +24,10 @@ A map's boundary length is the total length of the borders between its wards, wi
 outer edge. A community is split if it isn't all in one ward. Rank 1 is the lowest, and maps that tie
 share a rank.
 
+In every report, the name of a neighborhood, a community or a ward goes in double quotes if it has a
+comma or a double quote, and each double quote inside it is doubled. So `"Mill, East", Park` is two
+neighborhoods, and The "Flats" is shown as `"The ""Flats"""`.
+
 A proposal that breaks a rule gets the reasons instead, and exit code 1. A mistake in a file or an
 argument gives 2, and output that couldn't be written gives 3.
 
@@ -90,6 +94,8 @@ own neighborhoods.
 - Reading the files and the arguments, and the exit codes for mistakes and lost output.
 - The reports: their wording, percentages, order of rows and widths of bands, listing and counting
   the valid wards that were found, and putting each figure in the right place.
+- How names are quoted, and that a ward's list reads back as exactly its neighborhoods. Both are tried
+  on random names.
 - That a map's number doesn't depend on the order of the rows, the borders' directions or lengths,
   the corners or the communities. That's tried on random towns of up to 25 neighborhoods.
 - That the program does finish. Its figures are compared with a slow, obvious version on random

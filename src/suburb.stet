@@ -13,6 +13,15 @@ pub type WardCount = Int where 1 <= it <= max_places
 // `Str(name)` is the name itself, for matching and sorting.
 pub type Name = distinct Text
 
+// Reports put commas between names, so a name that has its own is quoted, and so is one that could
+// pass for a quoted name.
+pub Name is Shown {
+  fn text(self) -> Text {
+    name = Str(self)
+    if name.has(',') or name.has('"') { "\"{name.replace("\"", "\"\"")}\"" } else { name }
+  }
+}
+
 pub data Neighborhood { name: Name, population: Population }
 
 // A border of length 0 is a corner.
