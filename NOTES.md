@@ -4,6 +4,8 @@
 - **Should any other names be quoted?** Only a comma or a double quote calls for it. So a reason for a
   refusal can still be misread if a name has its words or brackets, as in "Oak and Elm and Park only
   touch at a corner". And a character that looks like a comma, such as `，`, isn't one.
+- **Should a misplaced comma in a map's number be refused too?** Rule 7 is taken to be about
+  populations, so the `map` command ignores every comma in its number, and `1,6` shows map 16.
 
 ## Rules that must always hold
 1. In every map, each neighborhood is in exactly one ward, and there are as many wards as I asked for.

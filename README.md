@@ -40,7 +40,7 @@ and a row that starts with `#` is a comment. A suburb has these rows:
 |-|-|
 | `wards,3` | The number of wards. |
 | `tolerance,10%` | How far a ward may be above or below an equal share of the people, with up to 2 decimals. |
-| `neighborhood,Ashgrove,1180` | A name and a population. There can be up to 32. |
+| `neighborhood,Ashgrove,1180` | A name and a population, which may have thousands separators if it's in quotes: `"1,180"`. There can be up to 32. |
 | `border,Ashgrove,Elmstead,0.9` | A shared border and its length, in any one unit, with up to 3 decimals. **A corner has length 0,** or can be left out. |
 | `community,Old Town,Ashgrove,Elmstead` | Optional. A name, and neighborhoods that would like to stay together. |
 
@@ -83,15 +83,19 @@ the tolerance. src/rules.stet says that in the words that the proofs use.
   band of a chart are all exact, and are taken over all of the valid maps.
 - The search reports more than 9,223,372,036,854,775,807 maps only if there really are.
 
-**Where the proofs stop.** They start after the files are read, and end at the figures, before those
-are put into words and tables. They're about runs that finish, so they don't rule out a crash, or
-running out of time or memory. They don't say which map gets which number.
+One part of reading a file is proved too: a cell that has a population from 0 to a billion is read as
+that number, with its thousands separators or without them.
+
+**Where the proofs stop.** Apart from that, they start after the files are read, and end at the
+figures, before those are put into words and tables. They're about runs that finish, so they don't
+rule out a crash, or running out of time or memory. They don't say which map gets which number.
 
 **Checked on every run:** no sum overflows unnoticed, and a proposal's wards have only the suburb's
-own neighborhoods.
+own neighborhoods. A population that has a comma is accepted only if writing the number back with
+separators gives the same cell.
 
 **Only tested:**
-- Reading the files and the arguments, and the exit codes for mistakes and lost output.
+- The rest of reading the files and the arguments, and the exit codes for mistakes and lost output.
 - The reports: their wording, percentages, order of rows and widths of bands, listing and counting
   the valid wards that were found, and putting each figure in the right place.
 - How names are quoted, and that a ward's list reads back as exactly its neighborhoods. Both are tried

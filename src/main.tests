@@ -503,6 +503,47 @@ test "a file that can't be used is named, with the line if there is one" with sc
   })
 }
 
+// Three neighborhoods in a line. The first border is on line 6.
+fn census(birch: Str, cedar: Str, length: Str) -> Text {
+  """
+    wards,2
+    tolerance,0%
+    neighborhood,Ash,"1,180"
+    neighborhood,Birch,{birch}
+    neighborhood,Cedar,{cedar}
+    border,Ash,Birch,{length}
+    border,Birch,Cedar,1
+    """
+}
+
+test "one file may have populations with separators and without" with scenarios {
+  with_tool(() => {
+    write_file("census", census(birch: "998820", cedar: `"1,000,000"`, length: "1"))
+    expect run_command("map census 1") == printed("""
+      Map 1 of 1
+
+      Ward     People  Neighborhoods
+      1     1,000,000  Ash, Birch
+      2     1,000,000  Cedar
+
+      Boundary length: 1
+      Communities split: 0 of 0
+      """)
+  })
+}
+
+test "a misplaced comma in a population, or any in a length, is a mistake" with scenarios {
+  with_tool(() => {
+    write_file("census", census(birch: `"1,18"`, cedar: "1298", length: "1"))
+    expect run_command("count census")
+      == problem("census, line 4: a population must be a whole number from 0 to 1000000000")
+
+    write_file("census", census(birch: "820", cedar: `"2,000"`, length: `"1,180"`))
+    expect run_command("count census")
+      == problem("census, line 6: a length must be from 0 to 1000000000, with at most 3 decimals")
+  })
+}
+
 test "a reader that goes away ends the tool with 141" with scenarios {
   with_tool(() => {
     process = start_command("list square")

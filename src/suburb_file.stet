@@ -106,7 +106,39 @@ fn read_neighborhoods(found: [Row]) -> List<Neighborhood> {
   neighborhoods.sorted_by(each => unicode.name_key(Str(each.name)))
 }
 
-fn parse_population(cell: Str) -> Population? { Population.of(try cell.to_int()) }
+// Commas have to be just where a report would put them, since any other may be a slip or a decimal
+// point.
+fn parse_population(cell: Str) -> Population? {
+  claim every people: Population {
+    if cell == "{people}" or cell == people.with_commas() { result == people }
+  } by {
+    removing_commas_filters(cell.bytes)
+    decimal_without_commas(people)
+    int_reads_back(people, 0)
+  }
+
+  claim if cell.has(',') and result is some(people) { cell == people.with_commas() }
+
+  number = try cell.replace(",", "").to_int()
+  if cell.has(',') and cell != number.with_commas() { return none }
+  Population.of(number)
+}
+
+proof fn removing_commas_filters(text: [u8]) {
+  decreases text.size
+  claim text.replace(",", "") == text.filter(byte => byte != ',')
+
+  if text.find_bytes(",") is some(at) {
+    removing_commas_filters(text[at + 1..])
+    prove every byte in text[..at] { byte != ',' }
+    filter_all(text[..at], byte => byte != ',')
+    prove text == text[..at] + [','] + text[at + 1..]
+    filter_join(text[..at] + [','], text[at + 1..], byte => byte != ',')
+    filter_join(text[..at], [','], byte => byte != ',')
+  } else {
+    filter_all(text, byte => byte != ',')
+  }
+}
 
 fn read_borders(found: [Row], neighborhoods: [Neighborhood]) -> List<Border> {
   var borders = List<Border>(), taken = Set<Area>()

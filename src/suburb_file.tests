@@ -62,6 +62,51 @@ test "the number of wards and the tolerance are required, and in range" {
   expect mistake_in(sample.replace("7.5%", each("0.05", "-1%", "1.234%", "10001%")))?.line == 3
 }
 
+fn with_population(cell: Str) -> Text { sample.replace("Oak,30", "Oak,\"{cell}\"") }
+
+test "a population means the same with its separators as without them" (people: Population) {
+  expect read(with_population(people.with_commas())) == read(with_population("{people}"))
+}
+
+test "a population with separators has the same upper limit" {
+  expect read(with_population("1,000,000,000")).neighborhoods[1].population == 1_000_000_000
+  expect mistake_in(with_population(each("1,000,000,001", "9,223,372,036,854,775,808")))?.line == 4
+}
+
+test "any other comma in a population is a mistake" {
+  cell =
+    each("1,18", "1,1800", "1234,567", "0,180", ",180", "1,,180", "1,180,", "1, 180", "1,180.0")
+  expect mistake_in(with_population(cell))
+    == Mistake { line: 4, message: "a population must be a whole number from 0 to 1000000000" }
+}
+
+// One to three digits that don't begin with 0, and then groups of exactly three.
+fn is_in_threes(cell: Str) -> Bool {
+  groups = cell.split(',').list()
+  groups.all(group => group.bytes.all(byte => byte.is_digit()))
+    and 1 <= groups[0].size <= 3
+    and not cell.starts_with("0")
+    and groups[1..].all(group => group.size == 3)
+}
+
+test "a short cell that has a comma is a population exactly if its digits are in threes" {
+  var cells: List<Text> = ["", "+", "-"]
+  for _ in 0..9 {
+    cells = cells.flat_map(cell => ["0", "7", ","].map(next => "{cell}{next}"))
+    for cell in cells {
+      if not cell.has(',') { continue }
+      expected = if is_in_threes(cell) { cell.replace(",", "").to_int() } else { none }
+      expect parse_population(cell) == expected
+    }
+  }
+}
+
+test "a comma in a length or the tolerance is a mistake" {
+  cell = each("1,180", "1,5")
+  expect mistake_in(sample.replace("1.25", "\"{cell}\""))?.line == 1
+  expect mistake_in(sample.replace("7.5%", "\"{cell}%\""))?.line == 3
+}
+
 test "a suburb has from 1 to 32 neighborhoods" {
   var text = "wards,1\ntolerance,0%\n"
   expect mistake_in(text)?.message == "there's no neighborhood row"
