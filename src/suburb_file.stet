@@ -114,7 +114,6 @@ fn parse_population(cell: Str) -> Population? {
   } by {
     removing_commas_filters(cell.bytes)
     decimal_without_commas(people)
-    int_reads_back(people, 0)
   }
 
   claim if cell.has(',') and result is some(people) { cell == people.with_commas() }
@@ -131,10 +130,6 @@ proof fn removing_commas_filters(text: [u8]) {
   if text.find_bytes(",") is some(at) {
     removing_commas_filters(text[at + 1..])
     prove every byte in text[..at] { byte != ',' }
-    filter_all(text[..at], byte => byte != ',')
-    prove text == text[..at] + [','] + text[at + 1..]
-    filter_join(text[..at] + [','], text[at + 1..], byte => byte != ',')
-    filter_join(text[..at], [','], byte => byte != ',')
   } else {
     filter_all(text, byte => byte != ',')
   }
