@@ -62,11 +62,13 @@ pub fn list<E>(suburb: Suburb, atlas: Atlas, print: fn([u8]) fails E) {
   print("{heading(suburb)}\n")
   print("{"People".pad_start(people_width)}  {"Maps".pad_start(maps_width)}  Neighborhoods\n")
 
+  // Each name is quoted once, and not again for every ward that has it.
+  names = suburb.names(suburb.everywhere())
   var listed = 0
   ward_search.each_valid_ward(suburb, ward => {
     population = suburb.population(ward).with_commas().pad_start(people_width)
     maps = (maps_with.get(ward) else 0).with_commas().pad_start(maps_width)
-    print("{population}  {maps}  {suburb.names(ward).join(", ")}\n")
+    print("{population}  {maps}  {areas.places(ward).map(place => names[place]).join(", ")}\n")
     listed += 1
   })
 
