@@ -1,11 +1,9 @@
 # Notes
 
 ## Open questions
-- **Should any other names be quoted?** Only a comma or a double quote calls for it. So a reason for a
-  refusal can still be misread if a name has its words or brackets, as in "Oak and Elm and Park only
-  touch at a corner". And a character that looks like a comma, such as `，`, isn't one.
-- **Should a misplaced comma in a map's number be refused too?** Rule 7 is taken to be about
-  populations, so the `map` command ignores every comma in its number, and `1,6` shows map 16.
+- **What should `changes` say if the proposal breaks a rule and the number is bad too?** The mistake
+  comes first, with exit code 2 and no refusal, as a mistake in a file does. But a proposal that stops
+  at its refusal gets it without a search, so then a whole number isn't checked against the maps.
 
 ## Rules that must always hold
 1. In every map, each neighborhood is in exactly one ward, and there are as many wards as I asked for.
@@ -17,6 +15,11 @@
 7. A population gives the same answers with its separators as without them, and a misplaced comma is
    never read as a number.
 8. From a ward's list of neighborhoods I can tell exactly which ones it has, whatever their names are.
+9. No better map is missed. Each is counted, and some row of the table equals or beats it in people
+   moved, boundary length and communities split.
+10. People moved is the fewest that any pairing gives, and is the same in `better` and `changes`,
+    however the proposal's wards are named or ordered.
+11. Making the listed moves turns the proposal into exactly the map shown.
 
 ## Other rules
 - The tolerance is measured from an equal share, and a ward exactly at the limit passes.
@@ -40,6 +43,8 @@
 - The quotes that a report puts around a name count toward a column's width, and don't affect any
   order or map's number. A message about a mistake in a file gives the name as it is, in one pair of
   quotes.
+- Only a comma or a double quote gets a name quoted. The word "and", a bracket or a character that
+  looks like a comma doesn't.
 - A border is given once, in either direction. A second row for the same pair is a mistake.
 - A proposal that names an unknown neighborhood, lists one twice in a ward or repeats a ward's name
   has a mistake in its file, and isn't judged.
@@ -47,5 +52,11 @@
 - A population's digits may be grouped by commas: one to three digits that don't begin with 0, and
   then groups of exactly three, with no sign. Any other comma in it is a mistake. So is any comma in
   a length or the tolerance, where it could be a decimal point.
+- A map's number follows the populations' rule for commas, so `1,6` isn't a map's number.
 - A share is shown as 0.0% or 100.0% only if it's exactly that.
 - If a suburb has no communities, a proposal isn't ranked by them.
+- Of the pairings that move the fewest people, `changes` uses one that moves the fewest neighborhoods.
+  If several do, the proposal's first row takes the lowest ward number that it can, as `map` numbers
+  them, then its second row, and so on.
+- A neighborhood with nobody in it is listed if it moves, so there can be moves when no people move.
+- If several maps tie as a row of `better`, or as the nearest valid map, the lowest number is given.
