@@ -3,6 +3,7 @@ import cli
 import io
 import system
 import ./atlas { Atlas }
+import ./numbers
 import ./proposal { Proposal }
 import ./reports
 import ./rows { Mistake }
@@ -43,8 +44,7 @@ fn find_maps(suburb: Suburb, max_maps: Int = Int.max_value()) -> Atlas {
 
 // The number may have commas, since that's how it's printed.
 fn show_map(suburb: Suburb, typed: Str) -> Text {
-  number = typed.replace(",", "").to_int()
-    else fail Problem { message: "\"{typed}\" isn't a map's number" }
+  number = numbers.parse(typed) else fail Problem { message: "\"{typed}\" isn't a map's number" }
   atlas = find_maps(suburb)
   wards = atlas.map_numbered(number) else {
     known = if atlas.map_count() == 0 {

@@ -138,6 +138,19 @@ test "a number that no map has is refused" with scenarios {
   })
 }
 
+test "a map's number has commas only where a population could" with scenarios {
+  with_tool(() => {
+    write_file("grid", town.rows(model.grid(5, 5, 5, 0)).join("\n"))
+    expect run_command("map grid 1,006").stdout.starts_with("Map 1,006 of 4,006\n")
+    expect run_command("map grid 1,006") == run_command("map grid 1006")
+    for typed in ["1,6", ",16", "16,", "0,016", "10,06", "1,,006", "+1,006"] {
+      expect run_command("map grid {typed}") == problem("\"{typed}\" isn't a map's number")
+    }
+
+    expect run_command("map grid -- -1,006") == problem(`"-1,006" isn't a map's number`)
+  })
+}
+
 test "the order of the rows doesn't change a map's number" with scenarios {
   with_tool(() => {
     write_file("reversed", square.lines().reversed().join("\n"))

@@ -1,6 +1,7 @@
 // Reads the file that describes a suburb. README.md has its format.
 import unicode
 import ./areas { Area, Place, max_places }
+import ./numbers
 import ./rows { Mistake, Row }
 import ./suburb {
   Border, Community, Distance, Length, Name, Neighborhood, Percent, Population, Suburb, Tolerance,
@@ -106,33 +107,14 @@ fn read_neighborhoods(found: [Row]) -> List<Neighborhood> {
   neighborhoods.sorted_by(each => unicode.name_key(Str(each.name)))
 }
 
-// Commas have to be just where a report would put them, since any other may be a slip or a decimal
-// point.
 fn parse_population(cell: Str) -> Population? {
   claim every people: Population {
     if cell == "{people}" or cell == people.with_commas() { result == people }
-  } by {
-    removing_commas_filters(cell.bytes)
-    decimal_without_commas(people)
   }
 
   claim if cell.has(',') and result is some(people) { cell == people.with_commas() }
 
-  number = try cell.replace(",", "").to_int()
-  if cell.has(',') and cell != number.with_commas() { return none }
-  Population.of(number)
-}
-
-proof fn removing_commas_filters(text: [u8]) {
-  decreases text.size
-  claim text.replace(",", "") == text.filter(byte => byte != ',')
-
-  if text.find_bytes(",") is some(at) {
-    removing_commas_filters(text[at + 1..])
-    prove every byte in text[..at] { byte != ',' }
-  } else {
-    filter_all(text, byte => byte != ',')
-  }
+  Population.of(try numbers.parse(cell))
 }
 
 fn read_borders(found: [Row], neighborhoods: [Neighborhood]) -> List<Border> {
