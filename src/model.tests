@@ -95,6 +95,38 @@ pub fn score(suburb: Suburb, wards: [u32], measure: Measure) -> Int {
   }
 }
 
+// Returns the neighborhoods that aren't in the ward that's paired with their old one.
+pub fn movers(suburb: Suburb, proposed: [u32], paired: [u32]) -> List<Int> {
+  List
+    .filled_by(suburb.neighborhoods.size, place => place)
+    .filter(place => not has(paired[ward_of(proposed, place)], place))
+}
+
+pub fn people_moved(suburb: Suburb, proposed: [u32], paired: [u32]) -> Int {
+  movers(suburb, proposed, paired).sum(place => suburb.neighborhoods[place].population)
+}
+
+fn orders(wards: [u32]) -> List<List<u32>> {
+  if wards.is_empty() { return [[]] }
+  wards.flat_map(first => orders(wards.filter(ward => ward != first)).map(rest => [first] + rest))
+}
+
+// Tries every pairing. A ward's number is its position in `map`.
+pub fn best_pairing(suburb: Suburb, proposed: [u32], map: [u32]) -> List<u32> {
+  orders(map).min_by(paired => (
+    people_moved(suburb, proposed, paired),
+    movers(suburb, proposed, paired).size,
+    paired.map(ward => map.find(ward) else panic("it's one of the map's")),
+  )) else panic("there's always a pairing")
+}
+
+// Puts each neighborhood in any one ward, so some wards may be empty or in pieces.
+pub fn random_wards(suburb: Suburb, seed: u64) -> List<u32> {
+  var rng = random.new(seed), wards = List.filled(suburb.ward_count, u32(0))
+  for place in 0..suburb.neighborhoods.size { wards[rng.below(wards.size)] += u32(1 << place) }
+  wards
+}
+
 // Has up to 8 neighborhoods, and often islands, corners, ties and neighborhoods with nobody in
 // them.
 pub fn random_suburb(seed: u64) -> Suburb {

@@ -1,0 +1,68 @@
+// Pairs each of a proposal's wards with a different ward of a map, so that the fewest people move.
+// A pairing is the map's wards in another order, with each at the position of its partner.
+import ./areas { Area }
+import ./assignment
+import ./terrain { Terrain }
+
+// A pairing's cost counts the people that it moves, and then the neighborhoods. So one person costs
+// more than all of the neighborhoods.
+const person_cost = areas.max_places + 1
+
+fn cost_of(terrain: Terrain, before: Area, after: Area) -> Int {
+  leaving = before & ~after
+  terrain.population(leaving) * person_cost + leaving.count_ones()
+}
+
+// No pairing costs less than this, whatever the prices are. Each proposed ward is charged its
+// price, and each of the map's wards then picks its cheapest partner, even if another has picked it
+// too.
+fn floor(terrain: Terrain, proposed: [Area], prices: [Int], map: [Area]) -> Int {
+  var total = prices.sum()
+  for ward in map {
+    var least = Int.max_value()
+    for index, partner in proposed {
+      least = min(least, cost_of(terrain, partner, ward) - prices[index])
+    }
+
+    total += least
+  }
+
+  total
+}
+
+// The least that any pairing costs, and the prices whose floor that is.
+data Cheapest { cost: Int, prices: List<Int> }
+
+fn cheapest(terrain: Terrain, proposed: [Area], map: [Area]) -> Cheapest {
+  var costs = List<Int>()
+  for partner in proposed {
+    for ward in map { costs.push(cost_of(terrain, partner, ward)) }
+  }
+
+  found = assignment.solve(map.size, costs)
+  paired = found.columns.map(column => map[column])
+  var cost = 0
+  for index, partner in proposed { cost += cost_of(terrain, partner, paired[index]) }
+
+  if paired.sorted() != map.sorted() or cost != floor(terrain, proposed, found.prices, map) {
+    panic("the solver's answer is a pairing, and no other costs less")
+  }
+
+  Cheapest { cost, prices: take found.prices }
+}
+
+// Returns the pairing that moves the fewest people, and then the fewest neighborhoods. If several
+// do, the first proposed ward takes the earliest of `map` that it can, then the second, and so on.
+pub fn best(terrain: Terrain, proposed: [Area], map: [Area]) -> List<Area> {
+  require proposed.size == map.size
+
+  first = proposed.first() else return []
+  costs = List.filled_by(map.size, at => {
+    cost_of(terrain, first, map[at]) + cheapest(terrain, proposed[1..], all_but(map, at)).cost
+  })
+
+  chosen = costs.find_min_by(cost => cost) else panic("the map has a ward")
+  [map[chosen]] + best(terrain, proposed[1..], all_but(map, chosen))
+}
+
+fn all_but(wards: [Area], at: Int) -> List<Area> { wards[..at] + wards[at + 1..] }
