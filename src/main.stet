@@ -7,7 +7,7 @@ import ./numbers
 import ./proposal { Proposal }
 import ./reports
 import ./rows { Mistake }
-import ./rules
+import ./rules { ValidMap }
 import ./suburb { Suburb }
 import ./suburb_file
 
@@ -18,6 +18,7 @@ type Command =
   | pairs(suburb: cli.File)  // show how often each pair of neighborhoods stays together
   | rank(suburb: cli.File, proposal: cli.File)  // rank a proposed map among all the valid ones
   | map(suburb: cli.File, number: Text)  // show the map that has a number
+  | changes(suburb: cli.File, proposal: cli.File, number: Text)  // show who a map would move
 
 Command is cli.Cli
 
@@ -34,6 +35,10 @@ fn read_file<T: Owned>(file: cli.File, parse: fn(Str) -> T fails Mistake) -> T {
 
 fn read_suburb(file: cli.File) -> Suburb { read_file(file, text => suburb_file.read(text)) }
 
+fn read_proposal(file: cli.File, suburb: Suburb) -> Proposal {
+  read_file(file, text => proposal.read(text, suburb))
+}
+
 fn find_maps(suburb: Suburb, max_maps: Int = Int.max_value()) -> Atlas {
   claim if succeeds { result.suburb == suburb }
 
@@ -43,9 +48,11 @@ fn find_maps(suburb: Suburb, max_maps: Int = Int.max_value()) -> Atlas {
 }
 
 // The number may have commas, since that's how it's printed.
-fn show_map(suburb: Suburb, typed: Str) -> Text {
-  number = numbers.parse(typed) else fail Problem { message: "\"{typed}\" isn't a map's number" }
-  atlas = find_maps(suburb)
+fn read_number(typed: Str) -> Int {
+  numbers.parse(typed) else fail Problem { message: "\"{typed}\" isn't a map's number" }
+}
+
+fn find_map(suburb: Suburb, atlas: Atlas, number: Int, typed: Str) -> ValidMap {
   wards = atlas.map_numbered(number) else {
     known = if atlas.map_count() == 0 {
       "this suburb has no valid maps"
@@ -56,8 +63,13 @@ fn show_map(suburb: Suburb, typed: Str) -> Text {
     fail Problem { message: "there's no map {typed}: {known}" }
   }
 
-  chosen = rules.approve(suburb, wards) catch _ { panic("the search only finds valid maps") }
-  reports.map(suburb, atlas, number, chosen)
+  rules.approve(suburb, wards) catch _ { panic("the search only finds valid maps") }
+}
+
+fn show_map(suburb: Suburb, typed: Str) -> Text {
+  number = read_number(typed)
+  atlas = find_maps(suburb)
+  reports.map(suburb, atlas, number, find_map(suburb, atlas, number, typed))
 }
 
 // Returns the report and the exit code. A refusal doesn't wait for the search.
@@ -81,6 +93,21 @@ fn rank(suburb: Suburb, proposed: Proposal) -> (Text, u8) {
   (reports.ranking(suburb, find_maps(suburb), proposed.names, approved), 0)
 }
 
+// Returns the report and the exit code.
+fn show_changes(suburb: Suburb, proposed: Proposal, typed: Str) -> (Text, u8) {
+  number = read_number(typed)
+  var opening = "", code: u8 = 0
+  _ = rules.approve(suburb, proposed.wards) catch refusal {
+    reasons = reports.refusal(suburb, proposed, refusal.faults)
+    if not rules.is_complete(suburb, proposed.wards) { return (reasons, 1) }
+    (opening, code) = ("{reasons}\n", 1)
+  }
+
+  atlas = find_maps(suburb)
+  chosen = find_map(suburb, atlas, number, typed)
+  (opening + reports.changes(suburb, atlas, proposed, number, chosen), code)
+}
+
 fn run(command: Command, print: fn([u8]) fails io.Error) -> u8 {
   match command {
     :count(file) => {
@@ -97,11 +124,17 @@ fn run(command: Command, print: fn([u8]) fails io.Error) -> u8 {
     }
     :rank(file, proposal_file) => {
       suburb = read_suburb(file)
-      (report, code) = rank(suburb, read_file(proposal_file, text => proposal.read(text, suburb)))
+      (report, code) = rank(suburb, read_proposal(proposal_file, suburb))
       print(report)
       return code
     }
     :map(file, number) => print(show_map(read_suburb(file), number))
+    :changes(file, proposal_file, number) => {
+      suburb = read_suburb(file)
+      (report, code) = show_changes(suburb, read_proposal(proposal_file, suburb), number)
+      print(report)
+      return code
+    }
   }
 
   0

@@ -395,6 +395,158 @@ test "a ranking quotes wards and neighborhoods" with scenarios {
   })
 }
 
+const millbrook: Str = embed "../examples/millbrook.csv"
+
+const boards_map = """
+  ward,North,Ashgrove,Beacon Hill,Cedar Park,Dunmore
+  ward,Central,Fairview,Glebe,Harbor,Lakeside
+  ward,South,Elmstead,Ironworks,Juniper,Kingsmead
+  """
+
+const outdated_map = """
+  ward,North,Ashgrove,Beacon Hill,Cedar Park
+  ward,Central,Dunmore,Fairview,Glebe,Harbor,Lakeside
+  ward,South,Elmstead,Ironworks,Juniper,Kingsmead
+  """
+
+const outdated_reasons = """
+  The proposal isn't a valid map, so it has no ranking.
+  - Ward North has 3,440 people, which is 475 below the minimum of 3,915.
+  - Ward Central has 5,330 people, which is 545 above the maximum of 4,785.
+  """
+
+fn changes_to(suburb: Str, proposed: Str, number: Str) -> CommandResult {
+  write_file("suburb", suburb)
+  write_file("proposal", proposed)
+  run_command("changes suburb proposal {number}")
+}
+
+const map_16 = """
+  Map 16 of 17
+
+  Ward     People  Neighborhoods
+  North     4,200  Ashgrove, Beacon Hill, Cedar Park, Dunmore
+  Central   4,380  Glebe, Harbor, Kingsmead, Lakeside
+  South     4,470  Elmstead, Fairview, Ironworks, Juniper
+
+  Boundary length: 5.4
+  Communities split: 2 of 4 (Old Town, North School)
+  """
+
+test "changes shows a map with the proposal's names, and who would move" with scenarios {
+  with_tool(() => {
+    expect changes_to(millbrook, boards_map, "16") == printed("""
+      {map_16}
+
+      People moved: 3,030
+
+      Neighborhood  People  From     To
+      Fairview       1,610  Central  South
+      Kingsmead      1,420  South    Central
+      """)
+  })
+}
+
+test "changes has a table only if a neighborhood moves, even one with no people" with scenarios {
+  with_tool(() => {
+    proposed = "ward,X,Cedar,Dale\nward,Y,Ash,Birch"
+    expect changes_to(square, proposed, "2").stdout.ends_with("0 of 1\n\nPeople moved: 0\n")
+
+    deserted = square.replace("1100", "0").replace("900", "0")
+    expect changes_to(deserted, proposed, "1").stdout.ends_with("""
+      People moved: 0
+
+      Neighborhood  People  From  To
+      Birch              0  Y     X
+
+      """)
+  })
+}
+
+test "changes quotes names, and in a tie gives the first row the lowest ward" with scenarios {
+  with_tool(() => {
+    proposed = """
+      ward,"Town, Old",Mill,"Mill, East"
+      ward,Green,East,Park
+      """
+    expect changes_to(mills, proposed, "2") == printed("""
+      Map 2 of 2
+
+      Ward         People  Neighborhoods
+      "Town, Old"     200  East, Mill
+      Green           200  "Mill, East", Park
+
+      Boundary length: 2
+      Communities split: 0 of 0
+
+      People moved: 200
+
+      Neighborhood  People  From         To
+      East             100  Green        "Town, Old"
+      "Mill, East"     100  "Town, Old"  Green
+      """)
+    expect changes_to(mills, proposed.lines().reversed().join("\n"), "2").stdout
+      .contains("Neighborhoods\nGreen           200  East, Mill\n")
+  })
+}
+
+test "changes follows the refusal of a proposal that has every neighborhood once" with scenarios {
+  with_tool(() => {
+    expect changes_to(millbrook, outdated_map, "16") == CommandResult {
+      exit_code: 1,
+      stdout: """
+        {outdated_reasons}
+
+        {map_16}
+
+        People moved: 3,790
+
+        Neighborhood  People  From     To
+        Dunmore          760  Central  North
+        Fairview       1,610  Central  South
+        Kingsmead      1,420  South    Central
+
+        """,
+    }
+
+    report = changes_to(square, "ward,New\nward,All,Ash,Birch,Cedar,Dale", "2")
+    expect report.exit_code == 1 and report.stdout.contains("- Ward New has no neighborhoods.\n")
+    expect report.stdout.ends_with(
+      "Cedar            900  All   New\nDale           1,000  All   New\n"
+    )
+  })
+}
+
+const incomplete_proposals: List<Text> = [
+  "",
+  "ward,X,Ash,Birch,Cedar,Dale",
+  "ward,X,Ash,Birch\nward,Y,Cedar,Dale\nward,Z",
+  "ward,X,Ash,Birch\nward,Y,Cedar",
+  "ward,X,Ash,Birch\nward,Y,Ash,Cedar,Dale",
+]
+
+test "changes stops at the refusal of any other proposal" with scenarios {
+  with_tool(() => {
+    for proposed in incomplete_proposals {
+      expect changes_to(square, proposed, each("1", "3")) == rank_proposal(proposed)
+    }
+  })
+}
+
+test "a bad number is the same mistake in changes as in map" with scenarios {
+  with_tool(() => {
+    for number in ["0", "-1", "18", "1,000", "1,6", "first"] {
+      for proposed in [boards_map, outdated_map] {
+        report = changes_to(millbrook, proposed, number)
+        expect report.exit_code == 2 and report == run_command("map suburb {number}")
+      }
+    }
+
+    expect changes_to(square, "", "1,6") == problem(`"1,6" isn't a map's number`)
+    expect changes_to(square, "ward,X,Elm", "1") == rank_proposal("ward,X,Elm")
+  })
+}
+
 // What a name might be made of.
 table Part | text: Str {
   word     | "Mill"
@@ -482,6 +634,8 @@ test "every report shows each name by the same rule, and is otherwise the same" 
       write_file("named_proposal", renamed(proposed, names))
       expect words_of(run_command("rank named named_proposal").stdout)
         == words_of(renamed(rank_proposal(proposed).stdout, names))
+      expect words_of(run_command("changes named named_proposal 2").stdout)
+        == words_of(renamed(run_command("changes square proposal 2").stdout, names))
     }
   })
 }

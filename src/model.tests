@@ -113,11 +113,13 @@ fn orders(wards: [u32]) -> List<List<u32>> {
 
 // Tries every pairing. A ward's number is its position in `map`.
 pub fn best_pairing(suburb: Suburb, proposed: [u32], map: [u32]) -> List<u32> {
-  orders(map).min_by(paired => (
-    people_moved(suburb, proposed, paired),
-    movers(suburb, proposed, paired).size,
-    paired.map(ward => map.find(ward) else panic("it's one of the map's")),
-  )) else panic("there's always a pairing")
+  orders(map).min_by(
+    paired => (
+      people_moved(suburb, proposed, paired),
+      movers(suburb, proposed, paired).size,
+      paired.map(ward => map.find(ward) else panic("it's one of the map's")),
+    )
+  ) else panic("there's always a pairing")
 }
 
 // Puts each neighborhood in any one ward, so some wards may be empty or in pieces.

@@ -3,6 +3,7 @@ import unicode
 import ./areas { Area }
 import ./atlas { Atlas }
 import ./measures { Measure }
+import ./moves { Changes }
 import ./pairs
 import ./proposal { Proposal }
 import ./rules { Fault, ValidMap }
@@ -97,10 +98,39 @@ pub fn map(suburb: Suburb, atlas: Atlas, number: Int, chosen: ValidMap) -> Text 
   proved require atlas.suburb == suburb
 
   names = List.filled_by(chosen.wards.size, index => Name("{index + 1}"))
+  named_map(suburb, atlas, number, names, chosen)
+}
+
+fn named_map(suburb: Suburb, atlas: Atlas, number: Int, names: [Name], chosen: ValidMap) -> Text {
   var text = "Map {number.with_commas()} of {atlas.map_count().with_commas()}\n\n"
   text.add("{ward_table(suburb, names, chosen)}\n")
   for measure in Measure.all { text.add("{score_line(suburb, measure, chosen)}\n") }
   text
+}
+
+pub fn changes(
+  suburb: Suburb,
+  atlas: Atlas,
+  proposed: Proposal,
+  number: Int,
+  chosen: ValidMap,
+) -> Text {
+  proved require atlas.suburb == suburb
+
+  found = Changes.new(suburb, proposed.wards, chosen.wards)
+  paired = rules.approve(suburb, found.wards) catch _ { panic("a map is valid in any order") }
+  var text = named_map(suburb, atlas, number, proposed.names, paired)
+  text.add("\nPeople moved: {found.people.with_commas()}\n")
+  if found.moves.is_empty() { return text }
+
+  var rows: List<List<Text>> = [["Neighborhood", "People", "From", "To"]]
+  for move in found.moves {
+    moved = suburb.neighborhoods[move.place]
+    (from, to) = (proposed.names[move.from], proposed.names[move.to])
+    rows.push(["{moved.name}", moved.population.with_commas(), "{from}", "{to}"])
+  }
+
+  "{text}\n{unicode.format_table(rows, [:left, :right])}"
 }
 
 pub fn refusal(suburb: Suburb, proposed: Proposal, faults: [Fault]) -> Text {

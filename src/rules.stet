@@ -107,6 +107,13 @@ pub fn approve(suburb: Suburb, wards: [Area]) -> ValidMap {
   ValidMap { wards: copy wards }
 }
 
+// A proposal can be compared with a map, ward for ward, only if this is true of it.
+pub fn is_complete(suburb: Suburb, wards: [Area]) -> Bool {
+  claim result == (wards.size == suburb.ward_count and is_placed_once(suburb, wards))
+
+  wards.size == suburb.ward_count and placement_faults(suburb, wards).is_empty()
+}
+
 // Corners alone never hold a neighborhood in its ward. Unless it's the whole ward, it shares a
 // border of some length with another neighborhood there.
 pub proof fn nobody_is_stranded(suburb: Suburb, ward: Area, place: Place) {
