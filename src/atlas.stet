@@ -5,6 +5,7 @@
 // How a map can be finished depends only on what's open and how many wards are left, which is a
 // *stage*. The maps are then the paths from the first stage to the last.
 import ./areas { Area }
+import ./map_reader { MapReader }
 import ./planner { Planner }
 import ./proofs/divisions { is_division }
 import ./proofs/listings { has_more_than, leads_to_maps, lists_all, lists_only, times_listed }
@@ -91,42 +92,9 @@ pub fn Atlas.map_numbered(self, number: Int) -> List<Area>? {
 
   if not (1 <= number <= @map_count()) { return none }
 
-  var wards = List<Area>(), position = 0, to_skip = number - 1
-  for left in reverse 1..@layers.size {
-    invariant wards + @layers[left - 1][position].finishes[to_skip] == @maps()[number - 1]
-
-    (step, rest) = @layers[left][position].step_for(to_skip, proof_only(@wards), @layers[left - 1])
-    wards.push(@wards[step.ward])
-    (position, to_skip) = (step.next, rest)
-  }
-
-  wards.sorted_by(ward => areas.lowest(ward))
-}
-
-// Returns the step that the way to finish at `index` begins with, and its index from there on.
-fn Stage.step_for(self, index: Int, wards: ProofOnly<List<Area>>, below: [Stage]) -> (Step, Int) {
-  proved require is_linked(self, wards, below), 0 <= index < @maps
-  claim result.0.ward < wards.size and result.0.next < below.size
-  claim 0 <= result.1 < below[result.0.next].maps
-  claim @finishes[index] == [wards[result.0.ward]] + below[result.0.next].finishes[result.1]
-
-  var to_skip = index
-  for at, step in @steps {
-    // The ways of the earlier steps have been skipped.
-    invariant to_skip >= 0 and to_skip == index - ways_through(@steps[..at], below)
-
-    maps = below[step.next].maps
-    if to_skip < maps {
-      proof paths.way_at(@steps, wards, below, at, to_skip)
-      return (step, to_skip)
-    }
-
-    to_skip -= maps
-  }
-
-  // The steps' ways add up to the stage's, so one of them has the index.
-  prove false by { paths.ways_add_up(@steps, wards, below) }
-  panic("a stage's steps have all of its ways to finish")
+  var reader = MapReader.new(self)
+  reader.turn_to(number)
+  reader.wards.sorted_by(ward => areas.lowest(ward))
 }
 
 // Returns the number of the map that has these wards in any order, or none if there's no such map.
