@@ -2,6 +2,7 @@
 // program's records, but none of its functions.
 import random
 import ./measures { Measure }
+import ./shortlist { Choice }
 import ./suburb { Border, Community, Distance, Name, Neighborhood, Suburb, Tolerance, WardCount }
 
 pub fn has(area: u32, place: Int) -> Bool { (area >> place) % 2 == 1 }
@@ -120,6 +121,19 @@ pub fn best_pairing(suburb: Suburb, proposed: [u32], map: [u32]) -> List<u32> {
       paired.map(ward => map.find(ward) else panic("it's one of the map's")),
     )
   ) else panic("there's always a pairing")
+}
+
+// Returns the rows of the table, from the better maps.
+pub fn table_of(better: [Choice]) -> List<Choice> {
+  better
+    .filter(map => not better.any(other => {
+      is_no_higher =
+        other.people <= map.people and other.boundary <= map.boundary and other.split <= map.split
+      is_lower =
+        other.people < map.people or other.boundary < map.boundary or other.split < map.split
+      is_no_higher and (is_lower or other.number < map.number)
+    }))
+    .sorted_by(map => (map.people, map.boundary))
 }
 
 // Puts each neighborhood in any one ward, so some wards may be empty or in pieces.
