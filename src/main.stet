@@ -18,6 +18,7 @@ type Command =
   | pairs(suburb: cli.File)  // show how often each pair of neighborhoods stays together
   | rank(suburb: cli.File, proposal: cli.File)  // rank a proposed map among all the valid ones
   | map(suburb: cli.File, number: Text)  // show the map that has a number
+  | better(suburb: cli.File, proposal: cli.File)  // show the maps that are better than a proposal
   | changes(suburb: cli.File, proposal: cli.File, number: Text)  // show who a map would move
 
 Command is cli.Cli
@@ -94,6 +95,15 @@ fn rank(suburb: Suburb, proposed: Proposal) -> (Text, u8) {
 }
 
 // Returns the report and the exit code.
+fn show_better(suburb: Suburb, proposed: Proposal) -> (Text, u8) {
+  approved = rules.approve(suburb, proposed.wards) catch refusal {
+    return (reports.refusal(suburb, proposed, refusal.faults), 1)
+  }
+
+  (reports.better(suburb, find_maps(suburb), approved), 0)
+}
+
+// Returns the report and the exit code.
 fn show_changes(suburb: Suburb, proposed: Proposal, typed: Str) -> (Text, u8) {
   number = read_number(typed)
   var opening = "", code: u8 = 0
@@ -129,6 +139,12 @@ fn run(command: Command, print: fn([u8]) fails io.Error) -> u8 {
       return code
     }
     :map(file, number) => print(show_map(read_suburb(file), number))
+    :better(file, proposal_file) => {
+      suburb = read_suburb(file)
+      (report, code) = show_better(suburb, read_proposal(proposal_file, suburb))
+      print(report)
+      return code
+    }
     :changes(file, proposal_file, number) => {
       suburb = read_suburb(file)
       (report, code) = show_changes(suburb, read_proposal(proposal_file, suburb), number)

@@ -547,6 +547,81 @@ test "a bad number is the same mistake in changes as in map" with scenarios {
   })
 }
 
+fn better_than(suburb: Str, proposed: Str) -> CommandResult {
+  write_file("suburb", suburb)
+  write_file("proposal", proposed)
+  run_command("better suburb proposal")
+}
+
+test "better counts the better maps, and lists those that no other beats" with scenarios {
+  with_tool(() => {
+    expect better_than(millbrook, boards_map) == printed("""
+      The proposal is valid. It's map 15 of 17.
+
+      Boundary length: 8.8
+      Communities split: 3 of 4 (Old Town, Waterfront, North School)
+
+      Better maps: 9 of 17 (52.9%)
+
+      Map  People moved  Boundary length  Communities split
+       14         2,640              8.7                  2
+       16         3,030              5.4                  2
+       10         5,570              6.5                  1
+      """)
+  })
+}
+
+test "better has no table if no map is better" with scenarios {
+  with_tool(() => {
+    proposed = """
+      ward,North,Ashgrove,Beacon Hill,Cedar Park,Dunmore
+      ward,West,Elmstead,Fairview,Ironworks,Juniper
+      ward,East,Glebe,Harbor,Kingsmead,Lakeside
+      """
+    expect better_than(millbrook, proposed) == printed("""
+      The proposal is valid. It's map 16 of 17.
+
+      Boundary length: 5.4
+      Communities split: 2 of 4 (Old Town, North School)
+
+      Better maps: 0 of 17 (0.0%)
+      """)
+  })
+}
+
+test "better counts maps that tie, and shows the one with the lowest number" with scenarios {
+  with_tool(() => {
+    suburb = """
+      wards,2
+      tolerance,0%
+      neighborhood,Ash,1000
+      neighborhood,Birch,1000
+      neighborhood,Cedar,1000
+      neighborhood,Dale,1000
+      neighborhood,Elm,1000
+      neighborhood,Fir,1000
+      border,Ash,Birch,1
+      border,Birch,Cedar,1
+      border,Dale,Elm,1
+      border,Elm,Fir,1
+      border,Ash,Dale,2
+      border,Birch,Elm,2
+      border,Cedar,Fir,2
+      """
+    expect better_than(suburb, "ward,Upper,Ash,Birch,Cedar\nward,Lower,Dale,Elm,Fir") == printed("""
+      The proposal is valid. It's map 3 of 3.
+
+      Boundary length: 6
+      Communities split: 0 of 0
+
+      Better maps: 2 of 3 (66.7%)
+
+      Map  People moved  Boundary length  Communities split
+        1         2,000                4                  0
+      """)
+  })
+}
+
 // What a name might be made of.
 table Part | text: Str {
   word     | "Mill"
@@ -634,6 +709,8 @@ test "every report shows each name by the same rule, and is otherwise the same" 
       write_file("named_proposal", renamed(proposed, names))
       expect words_of(run_command("rank named named_proposal").stdout)
         == words_of(renamed(rank_proposal(proposed).stdout, names))
+      expect words_of(run_command("better named named_proposal").stdout)
+        == words_of(renamed(run_command("better square proposal").stdout, names))
       expect words_of(run_command("changes named named_proposal 2").stdout)
         == words_of(renamed(run_command("changes square proposal 2").stdout, names))
     }

@@ -2,6 +2,7 @@
 // A pairing is the map's wards in another order, with each at the position of its partner.
 import ./areas { Area }
 import ./assignment
+import ./suburb { Suburb }
 import ./terrain { Terrain }
 
 // A pairing's cost counts the people that it moves, and then the neighborhoods. So one person costs
@@ -66,3 +67,14 @@ pub fn best(terrain: Terrain, proposed: [Area], map: [Area]) -> List<Area> {
 }
 
 fn all_but(wards: [Area], at: Int) -> List<Area> { wards[..at] + wards[at + 1..] }
+
+// Measures how far each of many maps is from one proposal.
+pub type Gauge { terrain: Terrain, proposed: List<Area> }
+
+pub fn Gauge.new(suburb: Suburb, proposed: [Area]) -> Gauge {
+  Gauge { terrain: Terrain.new(suburb), proposed }
+}
+
+pub fn Gauge.people_moved(self, map: [Area]) -> Int {
+  cheapest(@terrain, @proposed, map).cost / person_cost
+}

@@ -1,5 +1,6 @@
 // The words and tables that the commands print.
 import unicode
+import ./alternatives
 import ./areas { Area }
 import ./atlas { Atlas }
 import ./measures { Measure }
@@ -139,13 +140,43 @@ pub fn refusal(suburb: Suburb, proposed: Proposal, faults: [Fault]) -> Text {
   text
 }
 
+fn approval(atlas: Atlas, approved: ValidMap) -> Text {
+  number = atlas.number_of(approved.wards) else panic("the search finds every valid map")
+  "The proposal is valid. It's map {number.with_commas()} of {atlas.map_count().with_commas()}.\n"
+}
+
+pub fn better(suburb: Suburb, atlas: Atlas, approved: ValidMap) -> Text {
+  proved require atlas.suburb == suburb
+
+  var text = "{approval(atlas, approved)}\n"
+  for measure in Measure.all { text.add("{score_line(suburb, measure, approved)}\n") }
+
+  found = alternatives.better_than(suburb, atlas, approved.wards)
+  total = atlas.map_count()
+  share = percent(found.maps, total)
+  text.add("\nBetter maps: {found.maps.with_commas()} of {total.with_commas()} ({share})\n")
+  if found.rows.is_empty() { return text }
+
+  var rows: List<List<Text>> = [
+    ["Map", "People moved", Measure.boundary.title, Measure.communities.title],
+  ]
+  for choice in found.rows {
+    rows.push([
+      choice.number.with_commas(),
+      choice.people.with_commas(),
+      Measure.boundary.score_text(choice.boundary),
+      Measure.communities.score_text(choice.split),
+    ])
+  }
+
+  "{text}\n{unicode.format_table(rows, [:right, :right, :right, :right])}"
+}
+
 pub fn ranking(suburb: Suburb, atlas: Atlas, names: [Name], approved: ValidMap) -> Text {
   proved require atlas.suburb == suburb
 
-  number = atlas.number_of(approved.wards) else panic("the search finds every valid map")
   total = atlas.map_count()
-  var text = "The proposal is valid. It's map {number.with_commas()} of {total.with_commas()}.\n\n"
-  text.add(ward_table(suburb, names, approved))
+  var text = "{approval(atlas, approved)}\n{ward_table(suburb, names, approved)}"
   for measure in Measure.all {
     text.add("\n{score_line(suburb, measure, approved)}\n")
     if measure is :communities and suburb.communities.is_empty() { continue }
