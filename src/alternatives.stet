@@ -42,3 +42,20 @@ pub fn better_than(suburb: Suburb, atlas: Atlas, proposed: [Area]) -> Better {
 
   Better { maps, rows: shortlist.rows() }
 }
+
+pub data Nearest { number: Int, people: Int }
+
+// Returns the first of the maps that move the fewest people, or none if there are no maps.
+pub fn nearest_to(suburb: Suburb, atlas: Atlas, proposed: [Area]) -> Nearest? {
+  gauge = Gauge.new(suburb, proposed)
+  var reader = MapReader.new(atlas), nearest: Nearest? = none
+  for index in 0..atlas.map_count() {
+    number = index + 1
+    reader.turn_to(number)
+    people = gauge.people_moved(reader.wards)
+    if nearest is some(earlier) and earlier.people <= people { continue }
+    nearest = Nearest { number, people }
+  }
+
+  nearest
+}

@@ -42,3 +42,23 @@ test "so are a town's" (seed: u64, size: TownSize) {
   suburb = Suburb { ..town.random_town(seed, size), tolerance: 30 }
   check_better(suburb, town.valid_maps(suburb), seed)
 }
+
+fn check_nearest(suburb: Suburb, maps: [List<Area>], seed: u64) {
+  (atlas, proposed) = (Atlas.new(suburb), model.random_wards(suburb, seed))
+  expected = figures_of(suburb, atlas, proposed, maps)
+    .map(map => Nearest { number: map.number, people: map.people })
+    .min_by(map => (map.people, map.number))
+  expect nearest_to(suburb, atlas, proposed) == expected
+}
+
+test "the nearest map is the model's" (seed: u64, other_seed: u64) {
+  set_time_limit(120s)
+  suburb = model.random_suburb(seed)
+  check_nearest(suburb, model.valid_maps(suburb), other_seed)
+}
+
+test "so is a town's" (seed: u64, size: TownSize) {
+  set_time_limit(120s)
+  suburb = Suburb { ..town.random_town(seed, size), tolerance: 30 }
+  check_nearest(suburb, town.valid_maps(suburb), seed)
+}

@@ -97,7 +97,9 @@ fn rank(suburb: Suburb, proposed: Proposal) -> (Text, u8) {
 // Returns the report and the exit code.
 fn show_better(suburb: Suburb, proposed: Proposal) -> (Text, u8) {
   approved = rules.approve(suburb, proposed.wards) catch refusal {
-    return (reports.refusal(suburb, proposed, refusal.faults), 1)
+    reasons = reports.refusal(suburb, proposed, refusal.faults)
+    if not rules.is_complete(suburb, proposed.wards) { return (reasons, 1) }
+    return ("{reasons}\n{reports.nearest(suburb, find_maps(suburb), proposed)}", 1)
   }
 
   (reports.better(suburb, find_maps(suburb), approved), 0)

@@ -525,10 +525,11 @@ const incomplete_proposals: List<Text> = [
   "ward,X,Ash,Birch\nward,Y,Ash,Cedar,Dale",
 ]
 
-test "changes stops at the refusal of any other proposal" with scenarios {
+test "changes and better stop at the refusal of any other proposal" with scenarios {
   with_tool(() => {
     for proposed in incomplete_proposals {
       expect changes_to(square, proposed, each("1", "3")) == rank_proposal(proposed)
+      expect run_command("better square proposal") == rank_proposal(proposed)
     }
   })
 }
@@ -619,6 +620,35 @@ test "better counts maps that tie, and shows the one with the lowest number" wit
       Map  People moved  Boundary length  Communities split
         1         2,000                4                  0
       """)
+  })
+}
+
+test "better follows a refusal with the nearest valid map" with scenarios {
+  with_tool(() => {
+    expect better_than(millbrook, outdated_map) == CommandResult {
+      exit_code: 1,
+      stdout: "{outdated_reasons}\n\nThe nearest valid map is map 15, which moves 760 people.\n",
+    }
+  })
+}
+
+test "the nearest map is the first of those that tie, and may move 1 person" with scenarios {
+  with_tool(() => {
+    for (population, moved) in [("1", "1 person"), ("1200", "1,200 people")] {
+      report = better_than(
+        mills.replace("100", population),
+        `ward,X,"Mill, East"` + "\nward,Y,Mill,East,Park",
+      )
+      expect report.stdout.ends_with(".\n\nThe nearest valid map is map 1, which moves {moved}.\n")
+    }
+  })
+}
+
+test "better says so if a refused proposal has no valid map to be near" with scenarios {
+  with_tool(() => {
+    report = better_than(square.replace("10%", "0%"), "ward,X,Ash,Birch,Cedar,Dale\nward,Y")
+    expect report.exit_code == 1
+    expect report.stdout.ends_with("has no neighborhoods.\n\nThere are no valid maps.\n")
   })
 }
 

@@ -172,6 +172,14 @@ pub fn better(suburb: Suburb, atlas: Atlas, approved: ValidMap) -> Text {
   "{text}\n{unicode.format_table(rows, [:right, :right, :right, :right])}"
 }
 
+pub fn nearest(suburb: Suburb, atlas: Atlas, proposed: Proposal) -> Text {
+  proved require atlas.suburb == suburb
+
+  found =
+    alternatives.nearest_to(suburb, atlas, proposed.wards) else return "There are no valid maps.\n"
+  "The nearest valid map is map {found.number.with_commas()}, which moves {people(found.people)}.\n"
+}
+
 pub fn ranking(suburb: Suburb, atlas: Atlas, names: [Name], approved: ValidMap) -> Text {
   proved require atlas.suburb == suburb
 
