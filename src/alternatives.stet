@@ -28,8 +28,8 @@ pub fn better_than(suburb: Suburb, atlas: Atlas, proposed: [Area]) -> Better {
   own = (Measure.boundary.score(suburb, proposed), Measure.communities.score(suburb, proposed))
   boundaries = Scorer.new(suburb, atlas, :boundary)
   communities = Scorer.new(suburb, atlas, :communities)
-  gauge = Gauge.new(suburb, proposed)
-  var reader = MapReader.new(atlas), shortlist = Shortlist.new(), maps = 0
+  var reader = MapReader.new(atlas), gauge = Gauge.new(suburb, proposed)
+  var shortlist = Shortlist.new(), maps = 0
   for index in 0..atlas.map_count() {
     number = index + 1
     reader.turn_to(number)
@@ -37,7 +37,9 @@ pub fn better_than(suburb: Suburb, atlas: Atlas, proposed: [Area]) -> Better {
     if boundary > own.0 or split > own.1 or (boundary, split) == own { continue }
 
     maps += 1
-    shortlist.add(Choice { number, people: gauge.people_moved(reader.wards), boundary, split })
+    at_best = Choice { number, people: gauge.at_least(reader.wards), boundary, split }
+    if shortlist.rules_out(at_best) { continue }
+    shortlist.add(Choice { ..at_best, people: gauge.fewest(reader.wards) })
   }
 
   Better { maps, rows: shortlist.rows() }
@@ -47,12 +49,14 @@ pub data Nearest { number: Int, people: Int }
 
 // Returns the first of the maps that move the fewest people, or none if there are no maps.
 pub fn nearest_to(suburb: Suburb, atlas: Atlas, proposed: [Area]) -> Nearest? {
-  gauge = Gauge.new(suburb, proposed)
-  var reader = MapReader.new(atlas), nearest: Nearest? = none
+  var reader = MapReader.new(atlas), gauge = Gauge.new(suburb, proposed)
+  var nearest: Nearest? = none
   for index in 0..atlas.map_count() {
     number = index + 1
     reader.turn_to(number)
-    people = gauge.people_moved(reader.wards)
+    if nearest is some(earlier) and earlier.people <= gauge.at_least(reader.wards) { continue }
+
+    people = gauge.fewest(reader.wards)
     if nearest is some(earlier) and earlier.people <= people { continue }
     nearest = Nearest { number, people }
   }

@@ -14,21 +14,19 @@ fn cost_of(terrain: Terrain, before: Area, after: Area) -> Int {
   terrain.population(leaving) * person_cost + leaving.count_ones()
 }
 
-// No pairing costs less than this, whatever the prices are. Each proposed ward is charged its
-// price, and each of the map's wards then picks its cheapest partner, even if another has picked it
-// too.
+// No pairing costs less than this, whatever the prices are. Each proposed ward pays its price, and
+// each of the map's wards then picks its cheapest partner, even if another has picked it too.
 fn floor(terrain: Terrain, proposed: [Area], prices: [Int], map: [Area]) -> Int {
-  var total = prices.sum()
-  for ward in map {
-    var least = Int.max_value()
-    for index, partner in proposed {
-      least = min(least, cost_of(terrain, partner, ward) - prices[index])
-    }
+  prices.sum() + map.sum(ward => charge_for(terrain, proposed, prices, ward))
+}
 
-    total += least
+fn charge_for(terrain: Terrain, proposed: [Area], prices: [Int], ward: Area) -> Int {
+  var least = Int.max_value()
+  for index, partner in proposed {
+    least = min(least, cost_of(terrain, partner, ward) - prices[index])
   }
 
-  total
+  least
 }
 
 // The least that any pairing costs, and the prices whose floor that is.
@@ -68,13 +66,43 @@ pub fn best(terrain: Terrain, proposed: [Area], map: [Area]) -> List<Area> {
 
 fn all_but(wards: [Area], at: Int) -> List<Area> { wards[..at] + wards[at + 1..] }
 
-// Measures how far each of many maps is from one proposal.
-pub type Gauge { terrain: Terrain, proposed: List<Area> }
+data Charge { ward: Area, amount: Int }
 
-pub fn Gauge.new(suburb: Suburb, proposed: [Area]) -> Gauge {
-  Gauge { terrain: Terrain.new(suburb), proposed }
+// Measures how far each of many maps is from one proposal. Maps with nearby numbers share most of
+// their wards, so the prices from pairing one give the next a high floor, with few new charges.
+pub type Gauge {
+  terrain: Terrain,
+  proposed: List<Area>,
+  prices: List<Int>,
+  charges: List<Charge?>,  // For each ward of the last map, at these prices.
 }
 
-pub fn Gauge.people_moved(self, map: [Area]) -> Int {
-  cheapest(@terrain, @proposed, map).cost / person_cost
+pub fn Gauge.new(suburb: Suburb, proposed: [Area]) -> Gauge {
+  Gauge {
+    terrain: Terrain.new(suburb),
+    proposed,
+    prices: List.filled(proposed.size, 0),
+    charges: List.filled(proposed.size, none),
+  }
+}
+
+// No pairing moves fewer people than this, which is much quicker to find than the fewest.
+pub fn Gauge.at_least(edit self, map: [Area]) -> Int {
+  var total = @prices.sum()
+  for index, ward in map { total += @charge_at(index, ward) }
+  total.floor_div(person_cost)
+}
+
+fn Gauge.charge_at(edit self, index: Int, ward: Area) -> Int {
+  if @charges[index] is some(known) and known.ward == ward { return known.amount }
+
+  amount = charge_for(@terrain, @proposed, @prices, ward)
+  @charges[index] = Charge { ward, amount }
+  amount
+}
+
+pub fn Gauge.fewest(edit self, map: [Area]) -> Int {
+  Cheapest { cost, prices } = cheapest(@terrain, @proposed, map)
+  (@prices, @charges) = (prices, List.filled(map.size, none))
+  cost / person_cost
 }

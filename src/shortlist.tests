@@ -11,7 +11,11 @@ test "the rows are the model's, in whatever order the choices come" (seed: u64, 
   })
 
   rng.shuffle(edit choices)
-  for choice in choices { shortlist.add(choice) }
+  may_skip = each(false, true)
+  for choice in choices {
+    if not (may_skip and shortlist.rules_out(choice)) { shortlist.add(choice) }
+  }
+
   expect shortlist.rows() == model.table_of(choices)
 }
 

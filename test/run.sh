@@ -36,6 +36,11 @@ expect_text err 'no such file or folder'
 if [ -w /dev/full ]; then
   expect_exit 3 sh -c '"$PROGRAM" list "$1" > /dev/full' sh "$examples/millbrook.csv"
   expect_text err 'the output is incomplete'
+
+  expect_exit 3 sh -c '"$PROGRAM" better "$1" "$2" > /dev/full' sh \
+    "$examples/millbrook.csv" "$examples/proposal.csv"
+  expect_exit 3 sh -c '"$PROGRAM" changes "$1" "$2" 16 > /dev/full' sh \
+    "$examples/millbrook.csv" unfinished.csv
 fi
 
 expect_exit 0 "$PROGRAM" --help
