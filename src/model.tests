@@ -112,13 +112,14 @@ fn orders(wards: [u32]) -> List<List<u32>> {
   wards.flat_map(first => orders(wards.filter(ward => ward != first)).map(rest => [first] + rest))
 }
 
-// Tries every pairing. A ward's number is its position in `map`.
+// Tries every pairing. A map's wards are numbered in the order of their first neighborhoods.
 pub fn best_pairing(suburb: Suburb, proposed: [u32], map: [u32]) -> List<u32> {
+  numbered = map.sorted_by(ward => members(suburb, ward)[0])
   orders(map).min_by(
     paired => (
       people_moved(suburb, proposed, paired),
       movers(suburb, proposed, paired).size,
-      paired.map(ward => map.find(ward) else panic("it's one of the map's")),
+      paired.map(ward => numbered.find(ward) else panic("it's one of the map's")),
     )
   ) else panic("there's always a pairing")
 }

@@ -1,6 +1,8 @@
 // What it takes to turn a proposal into a map.
 import ./areas { Area, Place }
 import ./pairing
+import ./proofs/pairings
+import ./rules
 import ./suburb { Suburb }
 import ./terrain { Terrain }
 
@@ -10,8 +12,11 @@ pub data Move { place: Place, from: Size, to: Size }
 // `wards` are the map's, in the order of their partners. `moves` are in the order of their places.
 pub data Changes { wards: List<Area>, moves: List<Move>, people: Int }
 
-// Both lists of wards have every neighborhood exactly once.
 pub fn Changes.new(suburb: Suburb, proposed: [Area], map: [Area]) -> Changes {
+  require rules.is_complete(suburb, proposed), rules.is_complete(suburb, map)
+  claim pairing.is_best(suburb, proposed, map, result.wards)
+
+  proof pairings.complete_wards_are_apart(suburb, proposed)
   wards = pairing.best(Terrain.new(suburb), proposed, map)
   var moves = List<Move>(), people = 0
   for place, neighborhood in suburb.neighborhoods {

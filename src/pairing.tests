@@ -28,7 +28,7 @@ test "one person outweighs any number of neighborhoods" {
   expect best_in_a_line(populations, [0, 0xffff_ffff], [1, 0xffff_fffe]) == [0xffff_fffe, 1]
 }
 
-test "a tie in people goes to the fewest neighborhoods, and then to the earliest wards" {
+test "a tie in people goes to the fewest neighborhoods, and then to the lowest ward numbers" {
   expect best_in_a_line([2, 1, 1], [0b111, 0], [0b001, 0b110]) == [0b110, 0b001]
   expect best_in_a_line([1, 1, 1], [0, 0b111, 0], [0b001, 0b010, 0b100]) == [0b001, 0b010, 0b100]
 }

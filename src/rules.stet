@@ -49,6 +49,12 @@ pub spec fn is_placed_once(suburb: Suburb, wards: [Area]) -> Bool {
   every place in 0..suburb.neighborhoods.size { wards.count(ward => areas.has(ward, place)) == 1 }
 }
 
+// The wards have each of the suburb's places once, and no others.
+pub spec fn places_each_once(suburb: Suburb, wards: [Area]) -> Bool {
+  is_placed_once(suburb, wards)
+    and every ward in wards { areas.is_within(ward, suburb.everywhere()) }
+}
+
 pub spec fn is_valid_map(suburb: Suburb, wards: [Area]) -> Bool {
   wards.size == suburb.ward_count
     and is_placed_once(suburb, wards)
@@ -109,9 +115,11 @@ pub fn approve(suburb: Suburb, wards: [Area]) -> ValidMap {
 
 // A proposal can be compared with a map, ward for ward, only if this is true of it.
 pub fn is_complete(suburb: Suburb, wards: [Area]) -> Bool {
-  claim result == (wards.size == suburb.ward_count and is_placed_once(suburb, wards))
+  claim result == (wards.size == suburb.ward_count and places_each_once(suburb, wards))
 
-  wards.size == suburb.ward_count and placement_faults(suburb, wards).is_empty()
+  wards.size == suburb.ward_count
+    and placement_faults(suburb, wards).is_empty()
+    and wards.all(ward => areas.is_within(ward, suburb.everywhere()))
 }
 
 // Corners alone never hold a neighborhood in its ward. Unless it's the whole ward, it shares a

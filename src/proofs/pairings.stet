@@ -1,0 +1,129 @@
+// Why a pairing whose cost equals a floor moves the fewest people.
+import ../areas { Area, Place }
+import ../pairing { are_apart, movers, people_moved, person_cost }
+import ../rules { places_each_once }
+import ../suburb { Suburb }
+import ./shapes
+
+pub spec fn weight(suburb: Suburb, leaving: Area) -> Int {
+  suburb.residents(leaving) * person_cost + leaving.count_ones()
+}
+
+pub spec fn total_cost(suburb: Suburb, proposed: [Area], paired: [Area]) -> Int {
+  if proposed.size == 0 or paired.size == 0 { return 0 }
+  weight(suburb, proposed[0] & ~paired[0]) + total_cost(suburb, proposed[1..], paired[1..])
+}
+
+// The least that the ward costs with any partner, after that partner's price.
+pub spec fn charge(suburb: Suburb, proposed: [Area], prices: [Int], ward: Area) -> Int {
+  claim every index, partner in proposed {
+    if proposed.size <= prices.size { result <= weight(suburb, partner & ~ward) - prices[index] }
+  }
+
+  if proposed.size == 0 or prices.size < proposed.size { return Int.max_value() }
+  last = proposed.size - 1
+  min(
+    charge(suburb, proposed[..last], prices, ward),
+    weight(suburb, proposed[last] & ~ward) - prices[last],
+  )
+}
+
+pub spec fn floor_at(suburb: Suburb, proposed: [Area], prices: [Int], map: [Area]) -> Int {
+  prices.sum() + map.sum(ward => charge(suburb, proposed, prices, ward))
+}
+
+proof fn charges_are_below(
+  suburb: Suburb,
+  proposed: [Area],
+  prices: [Int],
+  paired: [Area],
+  from: Int,
+) {
+  require prices.size == proposed.size, paired.size == proposed.size, 0 <= from <= proposed.size
+  decreases proposed.size - from
+  claim prices[from..].sum() + paired[from..].sum(ward => charge(suburb, proposed, prices, ward))
+    <= total_cost(suburb, proposed[from..], paired[from..])
+
+  if from < proposed.size {
+    charges_are_below(suburb, proposed, prices, paired, from + 1)
+  }
+}
+
+// The floor doesn't depend on the order of the map's wards, so it's below every pairing.
+pub proof fn floor_is_below(
+  suburb: Suburb,
+  proposed: [Area],
+  prices: [Int],
+  map: [Area],
+  paired: [Area],
+) {
+  require prices.size == proposed.size, map.size == proposed.size, is_permutation(paired, map)
+  claim floor_at(suburb, proposed, prices, map) <= total_cost(suburb, proposed, paired)
+
+  permutation_size(paired, map)
+  permutation_sum(paired, map, ward => charge(suburb, proposed, prices, ward))
+  charges_are_below(suburb, proposed, prices, paired, 0)
+}
+
+proof fn counted_twice(wards: [Area], i: Int, j: Int, place: Place) {
+  require 0 <= i < j < wards.size, areas.has(wards[i], place), areas.has(wards[j], place)
+  claim wards.count(ward => areas.has(ward, place)) >= 2
+}
+
+pub proof fn complete_wards_are_apart(suburb: Suburb, wards: [Area]) {
+  require places_each_once(suburb, wards)
+  claim are_apart(wards)
+
+  prove every j in 0..wards.size {
+    every i in 0..j { (wards[i] & wards[j]) == 0 }
+  } by {
+    prove every place in 0..32 {
+      not (areas.has(wards[i], place) and areas.has(wards[j], place))
+    } by {
+      if areas.has(wards[i], place) and areas.has(wards[j], place) {
+        counted_twice(wards, i, j, place)
+      }
+    }
+  }
+}
+
+proof fn movers_avoid(proposed: [Area], paired: [Area], area: Area) {
+  require every ward in proposed { (ward & area) == 0 }
+  claim (movers(proposed, paired) & area) == 0
+
+  if proposed.size > 0 and paired.size > 0 { movers_avoid(proposed[1..], paired[1..], area) }
+}
+
+proof fn weights_add_up(suburb: Suburb, a: Area, b: Area) {
+  require (a & b) == 0
+  claim weight(suburb, a | b) == weight(suburb, a) + weight(suburb, b)
+
+  shapes.residents_add_up(suburb, a, b)
+  prove (a | b).count_ones() == a.count_ones() + b.count_ones()
+}
+
+// No neighborhood leaves two wards, so the cost is that of all who move.
+pub proof fn cost_is_of_the_movers(suburb: Suburb, proposed: [Area], paired: [Area]) {
+  require are_apart(proposed)
+  claim total_cost(suburb, proposed, paired) == weight(suburb, movers(proposed, paired))
+
+  if proposed.size > 0 and paired.size > 0 {
+    cost_is_of_the_movers(suburb, proposed[1..], paired[1..])
+    movers_avoid(proposed[1..], paired[1..], proposed[0])
+    weights_add_up(suburb, proposed[0] & ~paired[0], movers(proposed[1..], paired[1..]))
+  } else {
+    shapes.residents_are_bounded(suburb, 0)
+  }
+}
+
+// Any pairing is one of the map's wards, and then a pairing of the others.
+pub proof fn starts_with_one(map: [Area], paired: [Area]) {
+  require is_permutation(paired, map), map.size > 0
+  claim paired.size == map.size
+  claim map.find(paired[0]) is some(at) and is_permutation(paired[1..], map.without(at))
+}
+
+pub proof fn one_and_the_others(map: [Area], at: Int, others: [Area]) {
+  require 0 <= at < map.size, is_permutation(others, map.without(at))
+  claim is_permutation([map[at]] + others, map)
+}
