@@ -37,6 +37,29 @@ pub spec fn is_fewest(suburb: Suburb, proposed: [Area], map: [Area], people: Int
   }
 }
 
+// Nobody is counted as moving just because the wards are listed in another order.
+pub proof fn order_changes_nothing(
+  suburb: Suburb,
+  proposed: [Area],
+  map: [Area],
+  people: Int,
+  other_proposed: [Area],
+  other_map: [Area],
+  other_people: Int,
+) {
+  require proposed.size == map.size,
+    is_permutation(other_proposed, proposed),
+    is_permutation(other_map, map)
+  require is_fewest(suburb, proposed, map, people),
+    is_fewest(suburb, other_proposed, other_map, other_people)
+  claim people == other_people
+
+  permutation_size(other_proposed, proposed)
+  permutation_size(other_map, map)
+  pairings.no_fewer_in_any_order(suburb, proposed, map, other_proposed, other_map, other_people)
+  pairings.no_fewer_in_any_order(suburb, other_proposed, other_map, proposed, map, people)
+}
+
 // Where two pairings first differ, `a` has the ward that a map's report numbers first.
 pub spec fn comes_first(a: [Area], b: [Area]) -> Bool {
   if a.size == 0 or b.size == 0 { return true }

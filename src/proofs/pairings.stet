@@ -1,6 +1,6 @@
 // Why a pairing whose cost equals a floor moves the fewest people.
 import ../areas { Area, Place }
-import ../pairing { are_apart, movers, people_moved, person_cost }
+import ../pairing { are_apart, movers, moves_at_least, people_moved, person_cost }
 import ../rules { places_each_once }
 import ../suburb { Suburb }
 import ./shapes
@@ -126,4 +126,99 @@ pub proof fn starts_with_one(map: [Area], paired: [Area]) {
 pub proof fn one_and_the_others(map: [Area], at: Int, others: [Area]) {
   require 0 <= at < map.size, is_permutation(others, map.without(at))
   claim is_permutation([map[at]] + others, map)
+}
+
+pub proof fn complete_in_any_order(suburb: Suburb, wards: [Area], reordered: [Area]) {
+  require places_each_once(suburb, wards), is_permutation(reordered, wards)
+  claim places_each_once(suburb, reordered) and reordered.size == wards.size
+}
+
+pub proof fn moves_if_its_ward_differs(proposed: [Area], paired: [Area], place: Place, from: Int) {
+  require proposed.size == paired.size, from < proposed.size
+  require every index, ward in proposed { areas.has(ward, place) == (index == from) }
+  claim areas.has(movers(proposed, paired), place)
+    == (from >= 0 and not areas.has(paired[from], place))
+
+  if proposed.size > 0 {
+    moves_if_its_ward_differs(proposed[1..], paired[1..], place, from - 1)
+  }
+}
+
+pub proof fn movers_are_within(proposed: [Area], paired: [Area], area: Area) {
+  require every ward in proposed { areas.is_within(ward, area) }
+  claim (movers(proposed, paired) & area) == movers(proposed, paired)
+
+  movers_avoid(proposed, paired, ~area)
+}
+
+proof fn movers_without(proposed: [Area], paired: [Area], at: Int) {
+  require proposed.size == paired.size, 0 <= at < proposed.size
+  claim movers(proposed, paired)
+    == ((proposed[at] & ~paired[at]) | movers(proposed.without(at), paired.without(at)))
+
+  if at > 0 {
+    movers_without(proposed[1..], paired[1..], at - 1)
+    prove proposed.without(at)[1..] == proposed[1..].without(at - 1)
+    prove paired.without(at)[1..] == paired[1..].without(at - 1)
+    rest = movers(proposed[1..].without(at - 1), paired[1..].without(at - 1))
+    (first, taken) = (proposed[0] & ~paired[0], proposed[at] & ~paired[at])
+    prove movers(proposed.without(at), paired.without(at)) == (first | rest)
+    prove movers(proposed, paired) == (first | (taken | rest))
+    prove (first | (taken | rest)) == (taken | (first | rest)) by bits
+  }
+}
+
+// Puts each of `paired` where its partner is in `reordered`.
+pub spec fn realigned(proposed: [Area], paired: [Area], reordered: [Area]) -> [Area] {
+  decreases reordered.size
+
+  first = reordered.first() else return []
+  at = proposed.find(first) else return []
+  if at >= paired.size { return [] }
+  [paired[at]] + realigned(proposed.without(at), paired.without(at), reordered[1..])
+}
+
+pub proof fn same_movers_in_any_order(proposed: [Area], paired: [Area], reordered: [Area]) {
+  spec other = realigned(proposed, paired, reordered)
+
+  require proposed.size == paired.size, is_permutation(reordered, proposed)
+  decreases reordered.size
+
+  claim is_permutation(other, paired) and movers(reordered, other) == movers(proposed, paired)
+
+  permutation_size(reordered, proposed)
+  if reordered.size > 0 {
+    starts_with_one(proposed, reordered)
+    at = proposed.find(reordered[0]) else 0
+    same_movers_in_any_order(proposed.without(at), paired.without(at), reordered[1..])
+    others = realigned(proposed.without(at), paired.without(at), reordered[1..])
+    one_and_the_others(paired, at, others)
+    movers_without(proposed, paired, at)
+    prove other[1..] == others
+  }
+}
+
+pub proof fn no_fewer_in_any_order(
+  suburb: Suburb,
+  proposed: [Area],
+  map: [Area],
+  other_proposed: [Area],
+  other_map: [Area],
+  people: Int,
+) {
+  require proposed.size == map.size,
+    is_permutation(other_proposed, proposed),
+    is_permutation(other_map, map)
+  require moves_at_least(suburb, other_proposed, other_map, people)
+  claim moves_at_least(suburb, proposed, map, people)
+
+  prove every paired: List<Area> {
+    if is_permutation(paired, map) { people <= people_moved(suburb, proposed, paired) }
+  } by {
+    permutation_size(paired, map)
+    same_movers_in_any_order(proposed, paired, other_proposed)
+    other = realigned(proposed, paired, other_proposed)
+    permutation_size(other, paired)
+    prove is_permutation(other, other_map)
+  }
 }

@@ -1,5 +1,5 @@
 // What the search relies on about connected areas and their populations.
-import ../areas { Area }
+import ../areas { Area, Place }
 import ../rules { is_connected, is_cut_off }
 import ../suburb { Border, Suburb }
 
@@ -113,4 +113,20 @@ pub proof fn part_has_fewer(suburb: Suburb, part: Area, whole: Area) {
 
   residents_add_up(suburb, part, whole ^ part)
   prove (part | (whole ^ part)) == whole
+}
+
+pub proof fn residents_of_one(suburb: Suburb, place: Place) {
+  require place < suburb.neighborhoods.size
+  claim suburb.residents(areas.only(place)) == suburb.neighborhoods[place].population
+
+  prove every other in 0..32 { areas.has(areas.only(place), other) == (other == place) }
+  prove every count in 0..=suburb.neighborhoods.size {
+    range_list(0, count).sum(other => {
+      if 0 <= other < suburb.neighborhoods.size and areas.has(areas.only(place), other) {
+        suburb.neighborhoods[other].population
+      } else {
+        0
+      }
+    }) == if place < count { suburb.neighborhoods[place].population } else { 0 }
+  }
 }
