@@ -96,6 +96,12 @@ fn rank(suburb: Suburb, proposed: Proposal) -> (Text, u8) {
 
 // Returns the report and the exit code.
 fn show_better(suburb: Suburb, proposed: Proposal) -> (Text, u8) {
+  claim if succeeds {
+    result.1 == if rules.is_valid_map(suburb, proposed.wards) { 0 } else { 1 }
+  }
+
+  claim if not rules.is_valid_map(suburb, proposed.wards) { reports.better never called }
+
   approved = rules.approve(suburb, proposed.wards) catch refusal {
     reasons = reports.refusal(suburb, proposed, refusal.faults)
     if not rules.is_complete(suburb, proposed.wards) { return (reasons, 1) }
@@ -107,6 +113,10 @@ fn show_better(suburb: Suburb, proposed: Proposal) -> (Text, u8) {
 
 // Returns the report and the exit code.
 fn show_changes(suburb: Suburb, proposed: Proposal, typed: Str) -> (Text, u8) {
+  claim if succeeds {
+    result.1 == if rules.is_valid_map(suburb, proposed.wards) { 0 } else { 1 }
+  }
+
   number = read_number(typed)
   var opening = "", code: u8 = 0
   _ = rules.approve(suburb, proposed.wards) catch refusal {
