@@ -72,10 +72,6 @@ pub fn better_than(suburb: Suburb, atlas: Atlas, proposed: [Area]) -> Better {
   var reader = MapReader.new(atlas), gauge = Gauge.new(suburb, proposed)
   var shortlist = Shortlist.new(), maps = 0
   for index in 0..atlas.map_count() {
-    invariant reader.atlas == atlas
-      and gauge.terrain.suburb == suburb
-      and gauge.proposed == proposed
-    invariant maps == atlas.maps()[..index].count(map => is_better(suburb, map, proposed))
     invariant every kept in shortlist.choices { is_a_choice(kept, atlas, proposed) }
     invariant every choice: Choice {
       if choice.number <= index and is_a_choice(choice, atlas, proposed) {
@@ -85,41 +81,14 @@ pub fn better_than(suburb: Suburb, atlas: Atlas, proposed: [Area]) -> Better {
 
     number = index + 1
     reader.turn_to(number)
-    spec map = atlas.maps()[index]
     (boundary, split) = (boundaries.score(reader), communities.score(reader))
-    prove boundary == Measure.boundary.of(suburb, map)
-      and split == Measure.communities.of(suburb, map)
-    prove every choice: Choice {
-      if choice.number == number {
-        is_a_choice(choice, atlas, proposed)
-          == (is_better(suburb, map, proposed)
-            and choice.boundary == boundary
-            and choice.split == split
-            and is_fewest(suburb, proposed, map, choice.people))
-      }
-    } by {
-      unfold is_a_choice(choice, atlas, proposed)
-    }
-
     if boundary > own.0 or split > own.1 or (boundary, split) == own { continue }
 
     maps += 1
     at_best = Choice { number, people: gauge.at_least(reader.wards), boundary, split }
-    prove every choice: Choice {
-      if choice.number == number and is_a_choice(choice, atlas, proposed) {
-        at_best.is_no_higher(choice)
-      }
-    }
-
     if shortlist.rules_out(at_best) { continue }
 
-    exact = Choice { ..at_best, people: gauge.fewest(reader.wards) }
-    prove is_a_choice(exact, atlas, proposed)
-    prove every choice: Choice {
-      if choice.number == number and is_a_choice(choice, atlas, proposed) { choice == exact }
-    }
-
-    shortlist.add(exact)
+    shortlist.add(Choice { ..at_best, people: gauge.fewest(reader.wards) })
   }
 
   Better { maps, rows: shortlist.rows() }
@@ -153,9 +122,6 @@ pub fn nearest_to(suburb: Suburb, atlas: Atlas, proposed: [Area]) -> Nearest? {
   var reader = MapReader.new(atlas), gauge = Gauge.new(suburb, proposed)
   var nearest: Nearest? = none
   for index in 0..atlas.map_count() {
-    invariant reader.atlas == atlas
-      and gauge.terrain.suburb == suburb
-      and gauge.proposed == proposed
     invariant if nearest is some(earlier) {
       earlier.is_first_in(suburb, proposed, atlas.maps()[..index])
     } else {

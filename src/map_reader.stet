@@ -43,8 +43,6 @@ pub fn MapReader.turn_to(edit self, number: Int) {
   @entries.clear()
   var position = 0, to_skip = number - 1
   for left in reverse 1..@atlas.layers.size {
-    invariant @atlas == old @atlas and 0 <= position < @atlas.layers[left - 1].size
-    invariant 0 <= to_skip < @atlas.layers[left - 1][position].maps
     invariant @wards + @atlas.layers[left - 1][position].finishes[to_skip]
       == @atlas.maps()[number - 1]
 
@@ -81,10 +79,7 @@ fn Bookmark.advance(
     and 0 <= index - @skipped < below[step.next].maps
     and stage.finishes[index] == [wards[step.ward]] + below[step.next].finishes[index - @skipped]
 
-  proof paths.ways_add_up(stage.steps, wards, below)
   loop {
-    invariant @position == old @position and @is_in(stage, below) and @skipped <= index
-
     maps = below[stage.steps[@at].next].maps
     if index - @skipped < maps {
       proof paths.way_at(stage.steps, wards, below, @at, index - @skipped)

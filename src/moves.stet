@@ -50,27 +50,20 @@ pub fn Changes.new(suburb: Suburb, proposed: [Area], map: [Area]) -> Changes {
   proof pairings.complete_wards_are_apart(suburb, proposed)
   wards = pairing.best(Terrain.new(suburb), proposed, map)
   proof pairings.complete_in_any_order(suburb, map, wards)
-  proof pairings.complete_wards_are_apart(suburb, wards)
   spec moved = pairing.movers(proposed, wards)
   var moves = List<Move>(), people = 0
   proof shapes.residents_are_bounded(suburb, 0)
   for place, neighborhood in suburb.neighborhoods {
-    invariant every move in moves { move.place < place and move.is_between(proposed, wards) }
-    invariant every j in 0..moves.size {
-      every i in 0..j { moves[i].place < moves[j].place }
-    }
-
+    // The moves so far have put each earlier neighborhood where the map has it.
     invariant every index, ward in proposed {
       after_moves(ward, index, moves) == half_moved(ward, wards[index], place)
     }
 
-    invariant people == moves.sum(move => suburb.residents(areas.only(move.place)))
     invariant people == suburb.residents(moved & areas.first(place))
 
     (from, to) = (home_of(place, proposed), home_of(place, wards))
     proof pairings.moves_if_its_ward_differs(proposed, wards, place, from)
     proof one_more_resident(suburb, moved, place)
-    spec earlier = moves
     if from != to {
       moves.push(Move { place, from, to })
       people += neighborhood.population
@@ -80,12 +73,10 @@ pub fn Changes.new(suburb: Suburb, proposed: [Area], map: [Area]) -> Changes {
       after_moves(ward, index, moves) == half_moved(ward, wards[index], place + 1)
     } by {
       one_more_moved(ward, wards[index], place)
-      prove if from != to { moves[..moves.size - 1] == earlier }
     }
   }
 
   proof pairings.movers_are_within(proposed, wards, suburb.everywhere())
-  prove (moved & suburb.everywhere()) == moved
   prove every index, ward in proposed {
     half_moved(ward, wards[index], suburb.neighborhoods.size) == wards[index]
   } by {

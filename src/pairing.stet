@@ -54,8 +54,6 @@ pub proof fn order_changes_nothing(
     is_fewest(suburb, other_proposed, other_map, other_people)
   claim people == other_people
 
-  permutation_size(other_proposed, proposed)
-  permutation_size(other_map, map)
   pairings.no_fewer_in_any_order(suburb, proposed, map, other_proposed, other_map, other_people)
   pairings.no_fewer_in_any_order(suburb, other_proposed, other_map, proposed, map, people)
 }
@@ -107,8 +105,6 @@ fn charge_for(terrain: Terrain, proposed: [Area], prices: [Int], ward: Area) -> 
 
   var least = Int.max_value()
   for index, partner in proposed {
-    invariant least == charge(terrain.suburb, proposed[..index], prices, ward)
-
     least = min(least, cost_of(terrain, partner, ward) - prices[index])
   }
 
@@ -138,7 +134,6 @@ fn cheapest(terrain: Terrain, proposed: [Area], map: [Area]) -> Cheapest {
   paired = found.columns.map(column => map[column])
   var cost = 0
   for index, partner in proposed {
-    invariant index <= paired.size
     invariant cost + total_cost(suburb, proposed[index..], paired[index..])
       == total_cost(suburb, proposed, paired)
 
@@ -163,8 +158,6 @@ pub fn best(terrain: Terrain, proposed: [Area], map: [Area]) -> List<Area> {
   proof pairings.cost_is_of_the_movers(suburb, proposed, paired)
   prove every other: List<Area> {
     total_cost(suburb, proposed, other) == weight(suburb, movers(proposed, other))
-  } by {
-    pairings.cost_is_of_the_movers(suburb, proposed, other)
   }
 
   paired
@@ -202,8 +195,6 @@ fn first_cheapest(terrain: Terrain, proposed: [Area], map: [Area]) -> List<Area>
     pairings.starts_with_one(map, other)
     at = map.find(other[0]) else 0
     prove options[at].0 <= total_cost(suburb, proposed, other)
-    prove options[chosen] <= options[at]
-    if other[0] == map[chosen] { prove is_permutation(other[1..], map.without(chosen)) }
   }
 
   paired
@@ -251,7 +242,6 @@ pub fn Gauge.new(suburb: Suburb, proposed: [Area]) -> Gauge {
   require rules.is_complete(suburb, proposed)
   claim result.terrain.suburb == suburb and result.proposed == proposed
 
-  proof pairings.complete_wards_are_apart(suburb, proposed)
   Gauge {
     terrain: Terrain.new(suburb),
     proposed,
@@ -269,7 +259,6 @@ pub fn Gauge.at_least(edit self, map: [Area]) -> Int {
 
   var total = @prices.sum()
   for index, ward in map {
-    invariant @terrain == old @terrain and @proposed == old @proposed and @prices == old @prices
     invariant total == floor_at(suburb, @proposed, @prices, map[..index])
 
     total += @charge_at(index, ward)
@@ -308,7 +297,6 @@ pub fn Gauge.fewest(edit self, map: [Area]) -> Int {
     pairings.cost_is_of_the_movers(suburb, @proposed, paired)
   }
 
-  proof shapes.residents_are_bounded(suburb, movers(@proposed, found.paired))
   prove found.cost / person_cost == people_moved(suburb, @proposed, found.paired)
   (@prices, @charges) = (found.prices, List.filled(map.size, none))
   found.cost / person_cost

@@ -78,16 +78,11 @@ fn sift(choices: [Choice]) -> List<Choice> {
   in_order = choices.sorted_by(each => each.order())
   for at, choice in in_order {
     invariant every row in rows { in_order[..at].has(row) }
-    invariant every row in rows {
-      every later in at..in_order.size { row.order() <= in_order[later].order() }
-    }
-
     invariant every leader in leaders { rows.has(leader) }
     invariant every row in rows {
       any leader in leaders { leader.scores_no_higher(row) }
     }
 
-    invariant is_a_table(rows)
     invariant every done in 0..at { is_covered(in_order[done], rows) }
 
     if leaders.any(leader => leader.scores_no_higher(choice)) { continue }

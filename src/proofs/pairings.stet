@@ -60,31 +60,12 @@ pub proof fn floor_is_below(
   require prices.size == proposed.size, map.size == proposed.size, is_permutation(paired, map)
   claim floor_at(suburb, proposed, prices, map) <= total_cost(suburb, proposed, paired)
 
-  permutation_size(paired, map)
-  permutation_sum(paired, map, ward => charge(suburb, proposed, prices, ward))
   charges_are_below(suburb, proposed, prices, paired, 0)
-}
-
-proof fn counted_twice(wards: [Area], i: Int, j: Int, place: Place) {
-  require 0 <= i < j < wards.size, areas.has(wards[i], place), areas.has(wards[j], place)
-  claim wards.count(ward => areas.has(ward, place)) >= 2
 }
 
 pub proof fn complete_wards_are_apart(suburb: Suburb, wards: [Area]) {
   require places_each_once(suburb, wards)
   claim are_apart(wards)
-
-  prove every j in 0..wards.size {
-    every i in 0..j { (wards[i] & wards[j]) == 0 }
-  } by {
-    prove every place in 0..32 {
-      not (areas.has(wards[i], place) and areas.has(wards[j], place))
-    } by {
-      if areas.has(wards[i], place) and areas.has(wards[j], place) {
-        counted_twice(wards, i, j, place)
-      }
-    }
-  }
 }
 
 proof fn movers_avoid(proposed: [Area], paired: [Area], area: Area) {
@@ -99,7 +80,6 @@ proof fn weights_add_up(suburb: Suburb, a: Area, b: Area) {
   claim weight(suburb, a | b) == weight(suburb, a) + weight(suburb, b)
 
   shapes.residents_add_up(suburb, a, b)
-  prove (a | b).count_ones() == a.count_ones() + b.count_ones()
 }
 
 // No neighborhood leaves two wards, so the cost is that of all who move.
@@ -111,8 +91,6 @@ pub proof fn cost_is_of_the_movers(suburb: Suburb, proposed: [Area], paired: [Ar
     cost_is_of_the_movers(suburb, proposed[1..], paired[1..])
     movers_avoid(proposed[1..], paired[1..], proposed[0])
     weights_add_up(suburb, proposed[0] & ~paired[0], movers(proposed[1..], paired[1..]))
-  } else {
-    shapes.residents_are_bounded(suburb, 0)
   }
 }
 
@@ -147,8 +125,6 @@ pub proof fn moves_if_its_ward_differs(proposed: [Area], paired: [Area], place: 
 pub proof fn movers_are_within(proposed: [Area], paired: [Area], area: Area) {
   require every ward in proposed { areas.is_within(ward, area) }
   claim (movers(proposed, paired) & area) == movers(proposed, paired)
-
-  movers_avoid(proposed, paired, ~area)
 }
 
 proof fn movers_without(proposed: [Area], paired: [Area], at: Int) {
@@ -158,13 +134,10 @@ proof fn movers_without(proposed: [Area], paired: [Area], at: Int) {
 
   if at > 0 {
     movers_without(proposed[1..], paired[1..], at - 1)
-    prove proposed.without(at)[1..] == proposed[1..].without(at - 1)
-    prove paired.without(at)[1..] == paired[1..].without(at - 1)
     rest = movers(proposed[1..].without(at - 1), paired[1..].without(at - 1))
     (first, taken) = (proposed[0] & ~paired[0], proposed[at] & ~paired[at])
     prove movers(proposed.without(at), paired.without(at)) == (first | rest)
     prove movers(proposed, paired) == (first | (taken | rest))
-    prove (first | (taken | rest)) == (taken | (first | rest)) by bits
   }
 }
 
@@ -186,15 +159,12 @@ pub proof fn same_movers_in_any_order(proposed: [Area], paired: [Area], reordere
 
   claim is_permutation(other, paired) and movers(reordered, other) == movers(proposed, paired)
 
-  permutation_size(reordered, proposed)
   if reordered.size > 0 {
-    starts_with_one(proposed, reordered)
     at = proposed.find(reordered[0]) else 0
     same_movers_in_any_order(proposed.without(at), paired.without(at), reordered[1..])
     others = realigned(proposed.without(at), paired.without(at), reordered[1..])
     one_and_the_others(paired, at, others)
     movers_without(proposed, paired, at)
-    prove other[1..] == others
   }
 }
 
@@ -215,10 +185,6 @@ pub proof fn no_fewer_in_any_order(
   prove every paired: List<Area> {
     if is_permutation(paired, map) { people <= people_moved(suburb, proposed, paired) }
   } by {
-    permutation_size(paired, map)
     same_movers_in_any_order(proposed, paired, other_proposed)
-    other = realigned(proposed, paired, other_proposed)
-    permutation_size(other, paired)
-    prove is_permutation(other, other_map)
   }
 }

@@ -119,7 +119,6 @@ pub proof fn residents_of_one(suburb: Suburb, place: Place) {
   require place < suburb.neighborhoods.size
   claim suburb.residents(areas.only(place)) == suburb.neighborhoods[place].population
 
-  prove every other in 0..32 { areas.has(areas.only(place), other) == (other == place) }
   prove every count in 0..=suburb.neighborhoods.size {
     range_list(0, count).sum(other => {
       if 0 <= other < suburb.neighborhoods.size and areas.has(areas.only(place), other) {
