@@ -10,6 +10,8 @@ shows how unusual a proposed map is among them. Nothing is sampled or estimated.
     tmp/wards pairs examples/millbrook.csv    # how often each pair of neighborhoods stays together
     tmp/wards map examples/millbrook.csv 16   # any map, by its number
     tmp/wards rank examples/millbrook.csv examples/proposal.csv
+    tmp/wards better examples/millbrook.csv examples/proposal.csv      # what to adopt instead
+    tmp/wards changes examples/millbrook.csv examples/proposal.csv 16  # who a map would move
 
 `rank` reports on boundary length and on communities split, with a chart of each. Part of it reads:
 
@@ -24,12 +26,28 @@ A map's boundary length is the total length of the borders between its wards, wi
 outer edge. A community is split if it isn't all in one ward. Rank 1 is the lowest, and maps that tie
 share a rank.
 
+`better` counts the maps that are no higher than the proposal by either measure, and lower by at
+least one. Its table leaves out any that another beats once the people moved are counted too:
+
+    Better maps: 9 of 17 (52.9%)
+
+    Map  People moved  Boundary length  Communities split
+     14         2,640              8.7                  2
+     16         3,030              5.4                  2
+     10         5,570              6.5                  1
+
+`changes` shows any valid map with the proposal's names for its wards, and then each neighborhood
+that would move. Both commands pair the proposal's wards with the map's so that the fewest people
+move, and a neighborhood moves if it isn't in the ward that's paired with its old one.
+
 In every report, the name of a neighborhood, a community or a ward goes in double quotes if it has a
 comma or a double quote, and each double quote inside it is doubled. So `"Mill, East", Park` is two
 neighborhoods, and The "Flats" is shown as `"The ""Flats"""`.
 
-A proposal that breaks a rule gets the reasons instead, and exit code 1. A mistake in a file or an
-argument gives 2, and output that couldn't be written gives 3.
+A proposal that breaks a rule gets the reasons instead, and exit code 1. If it has the right number
+of wards and every neighborhood in exactly one, as an old map does after a census, `changes` then
+gives its usual report, and `better` gives the valid map that moves the fewest people. A mistake in a
+file or an argument gives 2, and output that couldn't be written gives 3.
 
 ## The files
 
@@ -62,6 +80,10 @@ More borders or neighborhoods cost more. With 8 wards, a suburb of 25 neighborho
 took 3 GB at 100%, and one of 32 neighborhoods and 79 borders took 7.5 GB at 50%. If the memory runs
 out, the program stops with no answer, and gives exit code 102 unless the system kills it first.
 
+`better` also visits every map. With 32 neighborhoods and two million maps, it took under a second,
+with 4 wards or with 20. With 20 wards, a billion maps hadn't finished after three minutes. A suburb
+that was contrived to have a table of 2.6 million rows took 9 s. `changes` takes as long as `map`.
+
 ## How sure it is
 
 **Proved,** for any suburb and proposal as they were read. A valid map has the right number of wards,
@@ -69,8 +91,8 @@ every neighborhood is in exactly one, and each ward has a neighborhood, is conne
 the tolerance. src/rules.stet says that in the words that the proofs use.
 - Corners never hold a ward together, and the population limits allow exactly the whole numbers that
   are within the tolerance.
-- A proposal is accepted exactly when it's a valid map. Otherwise it's never ranked, and it gets a
-  refusal that's made from all of its faults and no others, without waiting for the search.
+- A proposal is accepted exactly when it's a valid map. Otherwise it's never ranked, and `rank`
+  gives a refusal that's made from all of its faults and no others, without waiting for the search.
 - The search for wards finds each valid ward once, and nothing else.
 - Every map that's counted is valid, and every valid map is counted once. Its wards' populations add
   up to the suburb's.
@@ -81,9 +103,18 @@ the tolerance. src/rules.stet says that in the words that the proofs use.
 - A map's scores are its boundary length and its communities split. A proposal's rank, the numbers of
   better, tied and worse maps, the range, the first map with the lowest score and the count in each
   band of a chart are all exact, and are taken over all of the valid maps.
+- People moved is the fewest that any pairing gives, whatever the order of either list of wards. So
+  it's the same in `better` and `changes`. Ties go to the fewest neighborhoods, and then row by row to
+  the ward whose first neighborhood comes first.
+- The count of better maps is exact. Each row of the table is a better map with its true figures, and
+  each better map is equaled or beaten by a row, which has a number no higher if they tie. No row
+  equals or beats another, and they're in order.
+- The nearest valid map is the first that moves the fewest people, and there's one if any map is valid.
+- The moves turn the proposal into exactly the chosen map. No neighborhood is listed twice or moved to
+  its own ward, and their people add up to the people moved.
 - The search reports more than 9,223,372,036,854,775,807 maps only if there really are.
 
-One part of reading a file is proved too: a cell that has a population from 0 to a billion is read as
+One part of reading is proved too: a population from 0 to a billion, or a map's number, is read as
 that number, with its thousands separators or without them.
 
 **Where the proofs stop.** Apart from that, they start after the files are read, and end at the
@@ -91,20 +122,26 @@ figures, before those are put into words and tables. They're about runs that fin
 rule out a crash, or running out of time or memory. They don't say which map gets which number.
 
 **Checked on every run:** no sum overflows unnoticed, and a proposal's wards have only the suburb's
-own neighborhoods. A population that has a comma is accepted only if writing the number back with
-separators gives the same cell.
+own neighborhoods. A population or a map's number that has a comma is accepted only if writing the
+number back with separators gives the same text. The solver that finds a cheapest pairing isn't
+proved. Each of its answers has to meet a bound that no pairing can beat, which is proved, and the
+program would stop with no report if one didn't.
 
 **Only tested:**
 - The rest of reading the files and the arguments, and the exit codes for mistakes and lost output.
 - The reports: their wording, percentages, order of rows and widths of bands, listing and counting
   the valid wards that were found, and putting each figure in the right place.
+- That the solver's answers do pass their check, on random tables of up to 32 wards.
+- What `better` and `changes` print after a refusal, and that `map` numbers wards by their first
+  neighborhoods, as the rule for ties assumes.
 - How names are quoted, and that a ward's list reads back as exactly its neighborhoods. Both are tried
   on random names.
 - That a map's number doesn't depend on the order of the rows, the borders' directions or lengths,
   the corners or the communities. That's tried on random towns of up to 25 neighborhoods.
 - That the program does finish. Its figures are compared with a slow, obvious version on random
   suburbs of up to 8 neighborhoods, with a plain search on towns of up to 32 whose populations all
-  differ, and with published counts for grids of up to 25.
+  differ, and with published counts for grids of up to 25. People moved is
+  compared with trying every pairing, and with a library's solver for up to 32 wards.
 - The message for too many maps, with a small limit.
 
 The scripts in slow/ are run by hand, with `PROGRAM` set to the built program. One checks a published
