@@ -81,8 +81,9 @@ took 3 GB at 100%, and one of 32 neighborhoods and 79 borders took 7.5 GB at 50%
 out, the program stops with no answer, and gives exit code 102 unless the system kills it first.
 
 `better` also visits every map. With 32 neighborhoods and two million maps, it took under a second,
-with 4 wards or with 20. With 20 wards, a billion maps hadn't finished after three minutes. A suburb
-that was contrived to have a table of 2.6 million rows took 9 s. `changes` takes as long as `map`.
+with 4 wards or with 20. With 20 wards, 30 million maps took 14 s, and a billion hadn't finished after
+three minutes. A suburb that was contrived to have a table of 2.6 million rows took 9 to 16 s, and
+0.9 GB. `changes` takes as long as `map`.
 
 ## How sure it is
 
