@@ -1,9 +1,10 @@
 # Notes
 
 ## Open questions
-- **What should `changes` say if the proposal breaks a rule and the number is bad too?** The mistake
-  comes first, with exit code 2 and no refusal, as a mistake in a file does. But a proposal that stops
-  at its refusal gets it without a search, so then a whole number isn't checked against the maps.
+- **Should a `together` row join neighborhoods that share no border?** The ticket says that they
+  "count as one", which could mean so, but rule 2 says that every ward is in one piece. I kept rule 2.
+  A ward that has such a group also needs neighborhoods that link its parts, and if none can, there
+  are no maps. Merging the rows by hand would allow a ward in pieces, and so can give more maps.
 
 ## Rules that must always hold
 1. In every map, each neighborhood is in exactly one ward, and there are as many wards as I asked for.
@@ -20,6 +21,8 @@
 10. People moved is the fewest that any pairing gives, and is the same in `better` and `changes`,
     however the proposal's wards are named or ordered.
 11. Making the listed moves turns the proposal into exactly the map shown.
+12. Neighborhoods that I keep together are never separated in a ward that's listed, or in a map that's
+    counted, shown or ranked.
 
 ## Other rules
 - The tolerance is measured from an equal share, and a ward exactly at the limit passes.
@@ -28,9 +31,14 @@
 - A suburb has at most 32 neighborhoods.
 - There's no warning or refusal before the memory runs short.
 - A map's number depends on the neighborhoods' names and populations, which of them share borders,
-  the number of wards and the tolerance. The order of the rows, the lengths of the borders and the
-  communities don't affect it. A lower number doesn't mean a better map.
-- A valid ward is connected and within the tolerance. It's listed even if it fits into no map.
+  the groups that are kept together, the number of wards and the tolerance. The order of the rows, the
+  lengths of the borders and the communities don't affect it. A lower number doesn't mean a better map.
+- A valid ward is connected, is within the tolerance and has all of each group or none of it. It's
+  listed even if it fits into no map.
+- A `together` row may repeat another, or part of one. A group's neighborhoods each count toward the
+  limit of 32.
+- A proposal is told of a separated group only if no ward has all of it. If one ward has it all and
+  another has some too, it's just told which neighborhoods are in more than one ward.
 - A ward needs at least one neighborhood, even if the tolerance would allow it no people. A proposal's
   empty ward is reported as empty, and not also as having too few people.
 - A suburb with no valid maps isn't an error. Its count is 0. One with too many to count is, and
@@ -60,3 +68,6 @@
   them, then its second row, and so on.
 - A neighborhood with nobody in it is listed if it moves, so there can be moves when no people move.
 - If several maps tie as a row of `better`, or as the nearest valid map, the lowest number is given.
+- If a proposal breaks a rule and the number given to `changes` is bad too, the mistake comes first,
+  with exit code 2 and no refusal. But a proposal that stops at its refusal gets it without a search,
+  so then a whole number isn't checked against the maps.
