@@ -1,0 +1,28 @@
+// Groups of neighborhoods that the board keeps together, so that a ward has all of one or none.
+import ./areas { Area }
+
+pub spec fn separates(ward: Area, group: Area) -> Bool {
+  areas.overlap(ward, group) and not areas.is_within(group, ward)
+}
+
+pub spec fn keeps_together(groups: [Area], ward: Area) -> Bool {
+  every group in groups { not separates(ward, group) }
+}
+
+// Makes one group of any that share a neighborhood, even through others. The result is in the order
+// of the groups' first neighborhoods.
+pub fn merge(wishes: [Area]) -> List<Area> {
+  claim every ward: Area { keeps_together(result, ward) == keeps_together(wishes, ward) }
+
+  var merged = List<Area>()
+  for wish in wishes {
+    var joined = wish, others = List<Area>()
+    for group in merged {
+      if areas.overlap(group, wish) { joined |= group } else { others.push(group) }
+    }
+
+    merged = others + [joined]
+  }
+
+  merged.sorted_by(group => areas.lowest(group))
+}
