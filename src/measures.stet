@@ -1,6 +1,6 @@
 // The ways that a map is scored. A lower score is better.
 import ./areas { Area }
-import ./rules { are_together }
+import ./rules { are_together, is_kept_whole }
 import ./suburb { Distance, Suburb }
 
 pub table Measure | title: Str          | better: Str | worse: Str {
@@ -19,10 +19,6 @@ pub spec fn Measure.of(self, suburb: Suburb, wards: [Area]) -> Int {
     })
     :communities => suburb.communities.count(each => not is_kept_whole(each.members, wards))
   }
-}
-
-pub spec fn is_kept_whole(area: Area, wards: [Area]) -> Bool {
-  any ward in wards { areas.is_within(area, ward) }
 }
 
 // Neighborhoods that belong together, and what it adds to a map's score if no one ward has them

@@ -35,10 +35,17 @@ pub fn is_balanced(suburb: Suburb, ward: u32) -> Bool {
   (people * suburb.ward_count - total).abs() * 10_000 <= total * suburb.tolerance.units
 }
 
+pub fn has_all_or_none(suburb: Suburb, ward: u32) -> Bool {
+  suburb.groups.all(
+    group => Set.of(members(suburb, group).map(place => has(ward, place))).size == 1
+  )
+}
+
 pub fn valid_wards(suburb: Suburb) -> List<u32> {
   List
     .filled_by(1 << suburb.neighborhoods.size, area => u32(area))
     .filter(area => is_balanced(suburb, area) and is_connected(suburb, area))
+    .filter(area => has_all_or_none(suburb, area))
 }
 
 // Returns every way to sort the neighborhoods into unnamed groups, in which no group is empty.
@@ -174,6 +181,28 @@ pub fn random_suburb(seed: u64) -> Suburb {
 
   ward_count = 1 + rng.below(6)
   Suburb { neighborhoods, borders, communities, ward_count, tolerance: tolerances[rng.below(7)] }
+}
+
+// Keeps up to three groups together. Most lie along borders, but some are in pieces.
+pub fn with_groups(take suburb: Suburb, seed: u64) -> Suburb {
+  var rng = random.new(~seed), taken: u32 = 0
+  for _ in 0..1 + rng.below(3) {
+    var group = u32(1 << rng.below(suburb.neighborhoods.size))
+    for _ in 0..1 + rng.below(2) {
+      exits = suburb.borders.filter(each => has(group, each.a) != has(group, each.b))
+      if rng.below(4) > 0 and rng.choice(exits) is some(border) {
+        group |= u32((1 << border.a) | (1 << border.b))
+      } else {
+        group |= u32(1 << rng.below(suburb.neighborhoods.size))
+      }
+    }
+
+    if group.count_ones() < 2 or (group & taken) != 0 { continue }
+    suburb.groups.push(group)
+    taken |= group
+  }
+
+  Suburb { ..suburb, groups: suburb.groups.sorted_by(group => members(suburb, group)) }
 }
 
 // Equal squares, with borders of length 1 and their corners listed too.

@@ -30,6 +30,8 @@ pub fn Proposal.reason(self, suburb: Suburb, fault: Fault) -> Text {
     :in_pieces(index) =>
       "Ward {@names[index]} isn't connected. {pieces_text(suburb, @wards[index])}"
     :unbalanced(index) => "Ward {@names[index]} has {balance_text(suburb, @wards[index])}."
+    :separated(group) =>
+      "These must stay together, but no ward has them all: {suburb.names(group).join(", ")}."
   }
 }
 

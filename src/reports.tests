@@ -14,7 +14,8 @@ test "only never is shown as 0%, and only always as 100%" {
 
 // These proposals are any sets at all, so their wards overlap, leave gaps and are often empty.
 test "a refusal has a line for each rule that the model says is broken" (seed: u64, drawn: [u8]) {
-  suburb = model.random_suburb(seed)
+  plain = model.random_suburb(seed)
+  suburb = each(plain, model.with_groups(plain, seed))
   wards = drawn.map(bits => u32(bits) & suburb.everywhere())
   proposed = Proposal { names: List.filled_by(wards.size, index => Name("W{index}")), wards }
 
@@ -36,6 +37,15 @@ test "a refusal has a line for each rule that the model says is broken" (seed: u
     if not model.is_balanced(suburb, ward) {
       expected.push("- Ward W{index} has {model.population(suburb, ward).with_commas()} pe")
     }
+  }
+
+  for group in suburb.groups {
+    if wards.any(ward => model.members(suburb, group).all(place => model.has(ward, place))) {
+      continue
+    }
+
+    names = town.names_in(suburb, group).join(", ")
+    expected.push("- These must stay together, but no ward has them all: {names}.")
   }
 
   _ = rules.approve(suburb, wards) catch refused {

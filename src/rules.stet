@@ -1,6 +1,7 @@
 // Decides whether some wards are a valid map. This doesn't use the search's code, so it also checks
 // the search's answers.
 import ./areas { Area, Place }
+import ./groups { keeps_together }
 import ./suburb { Border, Suburb }
 
 // `ward` is a position in the list of wards that was judged.
@@ -11,6 +12,7 @@ pub type Fault =
   | empty(ward: Size)
   | in_pieces(ward: Size)
   | unbalanced(ward: Size)
+  | separated(group: Area)
 
 pub data Refusal { faults: List<Fault> }
 
@@ -39,7 +41,12 @@ pub spec fn is_connected(borders: [Border], ward: Area) -> Bool {
   }
 }
 
+// A group doesn't hold a ward together. Only borders do.
 pub spec fn is_valid_ward(suburb: Suburb, ward: Area) -> Bool {
+  is_sound(suburb, ward) and keeps_together(suburb.groups, ward)
+}
+
+spec fn is_sound(suburb: Suburb, ward: Area) -> Bool {
   ward != 0
     and is_connected(suburb.borders, ward)
     and suburb.is_within_tolerance(suburb.residents(ward))
@@ -70,6 +77,10 @@ pub spec fn are_together(wards: [Area], a: Place, b: Place) -> Bool {
   any ward in wards { areas.has(ward, a) and areas.has(ward, b) }
 }
 
+pub spec fn is_kept_whole(area: Area, wards: [Area]) -> Bool {
+  any ward in wards { areas.is_within(area, ward) }
+}
+
 pub spec fn fits_a_map(suburb: Suburb, ward: Area) -> Bool {
   any wards: List<Area> { is_map(suburb, wards) and wards.has(ward) }
 }
@@ -94,6 +105,7 @@ pub spec fn is_true_of(fault: Fault, suburb: Suburb, wards: [Area]) -> Bool {
     :unbalanced(index) => index < wards.size
       and wards[index] != 0
       and not suburb.is_within_tolerance(suburb.residents(wards[index]))
+    :separated(group) => suburb.groups.has(group) and not is_kept_whole(group, wards)
   }
 }
 
@@ -142,7 +154,10 @@ fn find_faults(suburb: Suburb, wards: [Area]) -> List<Fault> {
 
   var faults = List<Fault>()
   if wards.size != suburb.ward_count { faults.push(:wrong_ward_count) }
-  faults + placement_faults(suburb, wards) + ward_faults(suburb, wards)
+  faults
+    + placement_faults(suburb, wards)
+    + ward_faults(suburb, wards)
+    + group_faults(suburb, wards)
 }
 
 fn placement_faults(suburb: Suburb, wards: [Area]) -> List<Fault> {
@@ -171,7 +186,7 @@ fn placement_faults(suburb: Suburb, wards: [Area]) -> List<Fault> {
 }
 
 fn ward_faults(suburb: Suburb, wards: [Area]) -> List<Fault> {
-  claim result.is_empty() == every ward in wards { is_valid_ward(suburb, ward) }
+  claim result.is_empty() == every ward in wards { is_sound(suburb, ward) }
   claim every fault: Fault {
     result.has(fault)
       == (fault is :empty(_) | :in_pieces(_) | :unbalanced(_) and is_true_of(fault, suburb, wards))
@@ -185,6 +200,20 @@ fn ward_faults(suburb: Suburb, wards: [Area]) -> List<Fault> {
       if not is_in_one_piece(suburb.borders, ward) { faults.push(:in_pieces(index)) }
       if not is_balanced(suburb, ward) { faults.push(:unbalanced(index)) }
     }
+  }
+
+  faults
+}
+
+fn group_faults(suburb: Suburb, wards: [Area]) -> List<Fault> {
+  claim result.is_empty() == every group in suburb.groups { is_kept_whole(group, wards) }
+  claim every fault: Fault {
+    result.has(fault) == (fault is :separated(_) and is_true_of(fault, suburb, wards))
+  }
+
+  var faults = List<Fault>()
+  for group in suburb.groups {
+    if not wards.any(ward => areas.is_within(group, ward)) { faults.push(:separated(group)) }
   }
 
   faults

@@ -6,7 +6,8 @@ fn faults_in(suburb: Suburb, wards: [Area]) -> List<Fault> {
 }
 
 test "exactly the model's maps are approved" (seed: u64) {
-  suburb = model.random_suburb(seed)
+  plain = model.random_suburb(seed)
+  suburb = each(plain, model.with_groups(plain, seed))
   approved = model.divisions(suburb).filter(wards => faults_in(suburb, wards).is_empty())
   expect approved == model.valid_maps(suburb)
 }
@@ -28,4 +29,16 @@ test "every fault is given, and not just the first" {
     :unbalanced(1),
     :in_pieces(2),
   ]
+}
+
+test "a group is separated only if no ward has it all" {
+  suburb = Suburb { ..model.grid(4, 1, 2, 50), groups: [0b0110] }
+  expect faults_in(suburb, [0b0011, 0b1100]) == [:separated(0b0110)]
+  expect faults_in(suburb, [0b0111, 0b1100]) == [:in_several_wards(2)]
+  expect faults_in(suburb, [0b0011, 0b1000]) == [:in_no_ward(2), :separated(0b0110)]
+}
+
+test "a group doesn't join the pieces of a ward" {
+  suburb = Suburb { ..model.grid(2, 2, 2, 0), groups: [0b1001, 0b0110] }
+  expect faults_in(suburb, [0b1001, 0b0110]) == [:in_pieces(0), :in_pieces(1)]
 }

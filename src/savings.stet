@@ -1,7 +1,7 @@
 // A map's score is the weight of all the bonds, less what each of its wards keeps whole. So it's a
 // sum along the map's path through the atlas.
 import ./areas { Area }
-import ./measures { Bond, is_kept_whole, weight_split }
+import ./measures { Bond, weight_split }
 import ./proofs/divisions { is_division }
 import ./proofs/listings
 import ./rules

@@ -35,7 +35,10 @@ pub data Suburb {
   communities: List<Community>,
   ward_count: WardCount,
   tolerance: Tolerance,
-} where neighborhoods.size <= max_places
+  groups: List<Area> = [],  // The neighborhoods that are kept together.
+}
+  where neighborhoods.size <= max_places
+    and every group in groups { areas.is_within(group, areas.first(neighborhoods.size)) }
 
 // The fewest and the most people that a ward may have. If no whole number is within the tolerance,
 // `fewest` is above `most`.
