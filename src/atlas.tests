@@ -2,12 +2,14 @@ import ./model
 import ./suburb { Tolerance }
 
 test "there are as many maps as the model finds" (seed: u64) {
-  suburb = model.random_suburb(seed)
+  plain = model.random_suburb(seed)
+  suburb = each(plain, model.with_groups(plain, seed))
   expect Atlas.new(suburb).map_count() == model.valid_maps(suburb).size
 }
 
 test "the numbers give each of the model's maps once" (seed: u64) {
-  suburb = model.random_suburb(seed)
+  plain = model.random_suburb(seed)
+  suburb = each(plain, model.with_groups(plain, seed))
   atlas = Atlas.new(suburb)
   numbered = List.filled_by(atlas.map_count(), index => {
     (atlas.map_numbered(index + 1) else panic("the number is in range")).sorted()
@@ -18,7 +20,8 @@ test "the numbers give each of the model's maps once" (seed: u64) {
 }
 
 test "a map has the same number whatever the order of its wards" (seed: u64) {
-  suburb = model.random_suburb(seed)
+  plain = model.random_suburb(seed)
+  suburb = each(plain, model.with_groups(plain, seed))
   atlas = Atlas.new(suburb)
   valid = Set.of(model.valid_maps(suburb))
   for wards in model.divisions(suburb) {
@@ -30,7 +33,8 @@ test "a map has the same number whatever the order of its wards" (seed: u64) {
 }
 
 test "each ward is in as many maps as in the model" (seed: u64) {
-  suburb = model.random_suburb(seed)
+  plain = model.random_suburb(seed)
+  suburb = each(plain, model.with_groups(plain, seed))
   var expected = Map<Area, Int>()
   for wards in model.valid_maps(suburb) {
     for ward in wards { expected.increment(ward) }
@@ -112,8 +116,20 @@ test "many of the random suburbs have several maps, so comparing with the model 
   expect rich >= 40
 }
 
+test "and groups often rule out some of their maps, but not all" {
+  var narrowed = 0
+  for seed in 0..200 {
+    plain = model.random_suburb(u64(seed))
+    maps = Atlas.new(model.with_groups(plain, u64(seed))).map_count()
+    narrowed += Int(0 < maps < Atlas.new(plain).map_count())
+  }
+
+  expect narrowed >= 30
+}
+
 test "a count is given up to the limit, and refused only above it" (seed: u64) {
-  suburb = model.random_suburb(seed)
+  plain = model.random_suburb(seed)
+  suburb = each(plain, model.with_groups(plain, seed))
   maps = model.valid_maps(suburb).size
   expect Atlas.new(suburb, max_maps: max(maps, 1)).map_count() == maps
   if maps > 1 {

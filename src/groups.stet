@@ -9,6 +9,23 @@ pub spec fn keeps_together(groups: [Area], ward: Area) -> Bool {
   every group in groups { not separates(ward, group) }
 }
 
+// Returns the area, and the rest of each group that it has some of.
+pub fn fill_out(groups: [Area], area: Area) -> Area {
+  claim never panics
+  claim terminates
+  claim (area & ~result) == 0 and (result == area) == keeps_together(groups, area)
+  claim every ward: Area {
+    if (area & ~ward) == 0 and keeps_together(groups, ward) { (result & ~ward) == 0 }
+  }
+
+  var filled = area
+  for group in groups {
+    if areas.overlap(area, group) { filled |= group }
+  }
+
+  filled
+}
+
 // Makes one group of any that share a neighborhood, even through others. The result is in the order
 // of the groups' first neighborhoods.
 pub fn merge(wishes: [Area]) -> List<Area> {

@@ -1,5 +1,6 @@
 // Chooses the wards that a map could go on with, and drops dead ends early.
 import ./areas { Area }
+import ./groups
 import ./proofs/divisions { are_limits_of, can_divide, home_of, is_division, wards_in }
 import ./proofs/shapes
 import ./rules { is_valid_ward }
@@ -180,8 +181,9 @@ fn Planner.leaves_room(self, draft: Draft, open: Area, others: Int) -> Bool {
   true
 }
 
-// No ward spans two pieces, so each piece takes a whole number of the wards. A false is always
-// right. A true is certain only for one ward, and otherwise means that it's worth searching.
+// No ward spans two pieces, so each piece takes a whole number of the wards, and of the groups. A
+// false is always right. A true is certain only for one ward, and otherwise means that it's worth
+// searching.
 fn Planner.may_divide(self, open: Area, wards: Int) -> Bool {
   spec suburb = @terrain.suburb
   claim if can_divide(suburb, open, wards, wards) { result }
@@ -211,6 +213,8 @@ fn Planner.may_divide(self, open: Area, wards: Int) -> Bool {
     }
 
     piece = @terrain.piece(areas.lowest(rest), rest)
+    if groups.fill_out(@terrain.groups, piece) != piece { return false }
+
     people = @terrain.population(piece)
     var at_least = 1, at_most = piece.count_ones()
     if people > @limits.most { at_least = people.ceil_div(@limits.most) }

@@ -73,6 +73,19 @@ test "so are those of the largest towns, which have many maps" {
   expect check_every_figure(town.random_town(u64(seed), size)) >= 100
 }
 
+test "and those of a town with groups" (seed: u64, size: TownSize) {
+  set_time_limit(120s)
+  _ = check_every_figure(model.with_groups(town.random_town(seed, size), seed))
+}
+
+test "groups only take maps away, and leave the rest in their order" (seed: u64, size: TownSize) {
+  set_time_limit(120s)
+  plain = town.random_town(seed, size)
+  suburb = model.with_groups(plain, seed)
+  expect numbered_maps(Atlas.new(suburb)) == numbered_maps(Atlas.new(plain))
+    .filter(map => map.all(ward => model.has_all_or_none(suburb, ward)))
+}
+
 type Irrelevant = row_order | border_direction | lengths | corners | communities
 
 // Returns a file for the suburb that differs in something that a map's number mustn't depend on.

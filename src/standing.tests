@@ -2,7 +2,8 @@ import ./measures { Measure }
 import ./model
 
 test "a map's standing is the model's" (seed: u64, measure: Measure, choice: u16) {
-  suburb = model.random_suburb(seed)
+  plain = model.random_suburb(seed)
+  suburb = each(plain, model.with_groups(plain, seed))
   scores = model.valid_maps(suburb).map(wards => model.score(suburb, wards, measure))
   if scores.is_empty() { return }
 

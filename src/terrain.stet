@@ -1,4 +1,4 @@
-// A suburb's borders and populations in the form that searches need.
+// A suburb's borders, populations and groups in the form that searches need.
 import ./areas { Area }
 import ./proofs/shapes { beside, is_closed, is_single }
 import ./rules { is_connected }
@@ -9,8 +9,10 @@ import ./suburb { Border, Suburb }
 pub type Terrain {
   neighbors: [Area; 1024],
   populations: [Int; 1024],
+  pub readonly groups: List<Area>,
   pub readonly suburb: ProofOnly<Suburb>,
 }
+  claim @groups == @suburb.groups
   claim every entry in 0..1024 {
     @neighbors[entry] == beside(@suburb.borders, area_for(entry))
   }
@@ -25,7 +27,7 @@ pub fn Terrain.new(suburb: Suburb) -> Terrain {
     populations[entry] = suburb.population(area_for(entry))
   }
 
-  Terrain { neighbors, populations, suburb: proof_only(suburb) }
+  Terrain { neighbors, populations, groups: suburb.groups, suburb: proof_only(suburb) }
 }
 
 fn neighbors_of(borders: [Border], area: Area) -> Area {

@@ -44,7 +44,7 @@ pub fn valid_wards(suburb: Suburb) -> List<u32> {
   var waiting = List.filled_by(suburb.neighborhoods.size, place => u32(1 << place))
   while waiting.pop() is some(area) {
     if model.is_balanced(suburb, area) {
-      found.push(area)
+      if model.has_all_or_none(suburb, area) { found.push(area) }
     } else if model.population(suburb, area) * suburb.ward_count > total {
       continue
     }
@@ -102,7 +102,8 @@ pub fn names_in(suburb: Suburb, area: u32) -> List<Text> {
 }
 
 test "on small suburbs, this finds what trying everything does" (seed: u64) {
-  suburb = model.random_suburb(seed)
+  plain = model.random_suburb(seed)
+  suburb = each(plain, model.with_groups(plain, seed))
   expect valid_wards(suburb) == model.valid_wards(suburb)
   expect valid_maps(suburb) == model.valid_maps(suburb).sorted()
 }

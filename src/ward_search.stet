@@ -1,5 +1,6 @@
-// The search for connected areas whose populations are within some limits.
+// The search for connected areas that separate no group, and have populations within some limits.
 import ./areas { Area }
+import ./groups { keeps_together }
 import ./proofs/shapes { is_single }
 import ./rules { is_connected, is_valid_ward }
 import ./suburb { Limits, Suburb }
@@ -29,6 +30,7 @@ pub type WardSearch {
 pub spec fn is_wanted(suburb: Suburb, ward: Area, open: Area, limits: Limits) -> Bool {
   (ward & ~open) == 0
     and is_connected(suburb.borders, ward)
+    and keeps_together(suburb.groups, ward)
     and limits.fewest <= suburb.residents(ward) <= limits.most
 }
 
@@ -40,7 +42,7 @@ pub spec fn WardSearch.finds(self, ward: Area) -> Int {
   @drafts.count(draft => draft.can_become(ward))
 }
 
-// Starts a search for each connected area within `open` that has `seed` and meets the limits.
+// Starts a search for each wanted area within `open` that has `seed`.
 pub fn WardSearch.new(terrain: Terrain, seed: Area, open: Area, limits: Limits) -> WardSearch {
   proved require is_single(seed), (seed & ~open) == 0
   claim result.terrain == terrain and result.open == open and result.limits == limits
@@ -76,16 +78,21 @@ pub fn WardSearch.next(edit self, is_promising: fn(Draft) -> Bool) -> Area? {
       }
     }
 
-    people = @terrain.population(draft.ward)
+    // A draft only grows along borders, so it may have just part of a group. It's judged as if it
+    // had the rest already.
+    filled = Draft { ..draft, ward: groups.fill_out(@terrain.groups, draft.ward) }
+    if (filled.ward & (draft.left_out | ~@open)) != 0 { continue }
+
+    people = @terrain.population(filled.ward)
     prove every ward: Area {
-      if draft.can_become(ward) { people <= @terrain.suburb.residents(ward) }
+      if filled.can_become(ward) { people <= @terrain.suburb.residents(ward) }
     } by {
-      shapes.part_has_fewer(@terrain.suburb, draft.ward, ward)
+      shapes.part_has_fewer(@terrain.suburb, filled.ward, ward)
     }
 
-    if people > @limits.most or not is_promising(draft) { continue }
+    if people > @limits.most or not is_promising(filled) { continue }
     @branch(draft)
-    if people >= @limits.fewest { return draft.ward }
+    if people >= @limits.fewest and filled.ward == draft.ward { return draft.ward }
   }
 
   none
@@ -146,7 +153,7 @@ spec fn is_listed(suburb: Suburb, ward: Area) -> Bool {
   (ward & ~suburb.everywhere()) == 0 and is_valid_ward(suburb, ward)
 }
 
-// Visits each area that's connected and within the tolerance, whether or not any map has it.
+// Visits each valid ward, whether or not any map has it.
 pub fn each_valid_ward<E>(suburb: Suburb, visit: fn(Area) fails E) {
   claim every ward: Area {
     if succeeds { report(ward).calls.size == Int(is_listed(suburb, ward)) }
