@@ -652,6 +652,217 @@ test "better says so if a refused proposal has no valid map to be near" with sce
   })
 }
 
+fn millbrook_keeping(groups: [Str]) -> Text {
+  millbrook + groups.map(group => "together,{group}\n").join("")
+}
+
+test "the heading has a line for each group, in the order of the names" with scenarios {
+  with_tool(() => {
+    write_file("suburb", millbrook_keeping(["Lakeside,Kingsmead", "Elmstead,Ashgrove,Beacon Hill"]))
+    expect run_command("count suburb") == printed("""
+      12 neighborhoods, 13,050 people, 3 wards.
+      A ward needs 3,915 to 4,785 people, to be within 10% of an equal share.
+      Kept together: Ashgrove, Beacon Hill, Elmstead.
+      Kept together: Kingsmead, Lakeside.
+
+      Valid wards: 16
+      Wards that fit into a map: 7
+      Maps: 3
+      """)
+  })
+}
+
+test "a group that's too large for any ward leaves no maps" with scenarios {
+  groups: List<Str> = ["Ashgrove,Beacon Hill", "Fairview,Elmstead", "Juniper,Elmstead,Ashgrove"]
+  with_tool(() => {
+    expect better_than(millbrook_keeping(groups), boards_map).stdout.ends_with("no valid maps.\n")
+    expect run_command("count suburb") == printed("""
+      12 neighborhoods, 13,050 people, 3 wards.
+      A ward needs 3,915 to 4,785 people, to be within 10% of an equal share.
+      Kept together: Ashgrove, Beacon Hill, Elmstead, Fairview, Juniper.
+
+      Valid wards: 9
+      Wards that fit into a map: 0
+      Maps: 0
+      """)
+  })
+}
+
+test "list has only the wards that keep a group together" with scenarios {
+  with_tool(() => {
+    write_file("suburb", "{square}\ntogether,Dale,Birch")
+    expect run_command("list suburb") == printed("""
+      {heading}
+      Kept together: Birch, Dale.
+
+      People  Maps  Neighborhoods
+       1,900     1  Ash, Cedar
+       2,100     1  Birch, Dale
+
+      2 valid wards, 1 map.
+      """)
+  })
+}
+
+test "a group that touches only at a corner isn't a ward" with scenarios {
+  with_tool(() => {
+    write_file("square", "{square}\ntogether,Ash,Dale")
+    expect run_command("list square").stdout.ends_with("\n0 valid wards, 0 maps.\n")
+    expect rank_proposal("ward,X,Ash,Dale\nward,Y,Birch,Cedar") == refused([
+      "Ward X isn't connected. Its pieces are (Ash) and (Dale). Ash and Dale only touch at a corner.",
+      "Ward Y isn't connected. Its pieces are (Birch) and (Cedar).",
+    ])
+  })
+}
+
+const quarry = """
+  together,park,"mill, east"
+  wards,2
+  tolerance,40%
+  neighborhood,Abbey,1000
+  neighborhood,Brook,900
+  neighborhood,"Mill, East",700
+  neighborhood,Oakley,1200
+  neighborhood,Park,600
+  neighborhood,Quarry,800
+  border,Abbey,Brook,1
+  border,Brook,"Mill, East",1.2
+  border,Abbey,Oakley,0.8
+  border,Brook,Park,0.5
+  border,"Mill, East",Quarry,0.9
+  border,Oakley,Park,1.1
+  border,Park,Quarry,0.7
+  border,"Mill, East",Park,0.3
+  together,Quarry,Park
+  """
+
+test "pairs shows a group's neighborhoods under their own names" with scenarios {
+  with_tool(() => {
+    write_file("suburb", quarry)
+    expect run_command("pairs suburb") == printed("""
+      6 neighborhoods, 5,200 people, 2 wards.
+      A ward needs 1,560 to 3,640 people, to be within 40% of an equal share.
+      Kept together: "Mill, East", Park, Quarry.
+
+      How often each pair shares a ward, out of 3 maps:
+
+      Neighborhood  With          Maps   Share
+      "Mill, East"  Park             3  100.0%
+      "Mill, East"  Quarry           3  100.0%
+      Park          Quarry           3  100.0%
+      Abbey         Brook            2   66.7%
+      Abbey         Oakley           2   66.7%
+      Brook         "Mill, East"     1   33.3%
+      Brook         Oakley           1   33.3%
+      Brook         Park             1   33.3%
+      Brook         Quarry           1   33.3%
+      "Mill, East"  Oakley           1   33.3%
+      Oakley        Park             1   33.3%
+      Oakley        Quarry           1   33.3%
+      Abbey         "Mill, East"     0    0.0%
+      Abbey         Park             0    0.0%
+      Abbey         Quarry           0    0.0%
+      """)
+  })
+}
+
+test "a separated group's names are quoted as elsewhere" with scenarios {
+  with_tool(() => {
+    write_file("suburb", quarry)
+    write_file("proposal", "ward,X,Abbey,Brook,\"Mill, East\"\nward,Y,Oakley,Park,Quarry")
+    expect run_command("rank suburb proposal") == refused([
+      `These must stay together, but no ward has them all: "Mill, East", Park, Quarry.`,
+    ])
+  })
+}
+
+const two_groups: List<Str> = ["Harbor,Kingsmead,Lakeside", "Ashgrove,Beacon Hill,Elmstead"]
+
+const separations = """
+  - These must stay together, but no ward has them all: Ashgrove, Beacon Hill, Elmstead.
+  - These must stay together, but no ward has them all: Harbor, Kingsmead, Lakeside.
+  """
+
+test "each separated group is given after a proposal's other reasons" with scenarios {
+  with_tool(() => {
+    write_file("suburb", millbrook_keeping(two_groups + ["Ironworks,Juniper"]))
+    write_file("proposal", outdated_map)
+    expect run_command("rank suburb proposal")
+      == CommandResult { exit_code: 1, stdout: "{outdated_reasons}\n{separations}\n" }
+  })
+}
+
+test "better and changes go on from a separated group to the least change" with scenarios {
+  suburb = millbrook_keeping(two_groups)
+  reasons = "The proposal isn't a valid map, so it has no ranking.\n{separations}\n"
+  with_tool(() => {
+    expect better_than(suburb, boards_map) == CommandResult {
+      exit_code: 1,
+      stdout: "{reasons}\nThe nearest valid map is map 1, which moves 5,690 people.\n",
+    }
+
+    report = """
+      Map 1 of 1
+
+      Ward     People  Neighborhoods
+      North     4,490  Ashgrove, Beacon Hill, Cedar Park, Elmstead
+      Central   4,310  Fairview, Glebe, Ironworks, Juniper
+      South     4,250  Dunmore, Harbor, Kingsmead, Lakeside
+
+      Boundary length: 8.2
+      Communities split: 1 of 4 (North School)
+
+      People moved: 5,690
+
+      Neighborhood  People  From     To
+      Dunmore          760  North    South
+      Elmstead       1,050  South    North
+      Harbor         1,240  Central  South
+      Ironworks        680  South    Central
+      Juniper        1,130  South    Central
+      Lakeside         830  Central  South
+      """
+    expect changes_to(suburb, boards_map, "1")
+      == CommandResult { exit_code: 1, stdout: "{reasons}\n{report}\n" }
+  })
+}
+
+test "a proposal that keeps the groups is compared only with maps that do" with scenarios {
+  proposed = """
+    ward,West,Ashgrove,Beacon Hill,Cedar Park,Elmstead
+    ward,Middle,Dunmore,Harbor,Kingsmead,Lakeside
+    ward,East,Fairview,Glebe,Ironworks,Juniper
+    """
+  with_tool(() => {
+    expect better_than(millbrook_keeping(two_groups), proposed) == printed("""
+      The proposal is valid. It's map 1 of 1.
+
+      Boundary length: 8.2
+      Communities split: 1 of 4 (North School)
+
+      Better maps: 0 of 1 (0.0%)
+      """)
+  })
+}
+
+test "a together row with one name is a mistake, with its line" with scenarios {
+  with_tool(() => {
+    write_file(
+      "suburb",
+      """
+        wards,2
+        tolerance,10%
+        neighborhood,Abbey,1000
+        neighborhood,Brook,1000
+        border,Abbey,Brook,1
+        together,Abbey
+        """,
+    )
+    expect run_command("count suburb")
+      == problem("suburb, line 6: a together row needs at least two neighborhoods")
+  })
+}
+
 // What a name might be made of.
 table Part | text: Str {
   word     | "Mill"

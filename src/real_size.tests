@@ -118,7 +118,8 @@ fn varied_file(take suburb: Suburb, change: Irrelevant, seed: u64) -> Text {
 
 test "only the stated facts affect a map's number" (seed: u64, size: TownSize) {
   set_time_limit(120s)
-  suburb = town.random_town(seed, size)
+  plain = town.random_town(seed, size)
+  suburb = each(plain, model.with_groups(plain, seed))
   maps = numbered_maps(Atlas.new(suburb))
   for change in Irrelevant.all {
     expect numbered_maps(Atlas.new(suburb_file.read(varied_file(suburb, change, seed)))) == maps
@@ -126,6 +127,7 @@ test "only the stated facts affect a map's number" (seed: u64, size: TownSize) {
 }
 
 test "a town's file reads back as the same town" (seed: u64, size: TownSize) {
-  suburb = town.random_town(seed, size)
+  plain = town.random_town(seed, size)
+  suburb = each(plain, model.with_groups(plain, seed))
   expect suburb_file.read(town.rows(suburb).join("\n")) == suburb
 }

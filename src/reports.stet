@@ -22,8 +22,11 @@ fn heading(suburb: Suburb) -> Text {
     "No whole number of people is"
   }
 
+  kept = suburb.groups.map(group => "Kept together: {suburb.names(group).join(", ")}.\n")
+
   "{neighborhoods}, {people(suburb.total_population())}, {suburb.ward_count.with_noun("ward")}.\n"
     + "{sizes} within {tolerance}% of an equal share.\n"
+    + kept.join("")
 }
 
 fn people(count: Int) -> Text { count.with_noun("person", "people") }

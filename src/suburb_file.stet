@@ -1,6 +1,7 @@
 // Reads the file that describes a suburb. README.md has its format.
 import unicode
 import ./areas { Area, Place, max_places }
+import ./groups
 import ./numbers
 import ./rows { Mistake, Row }
 import ./suburb {
@@ -8,13 +9,15 @@ import ./suburb {
   WardCount,
 }
 
-type Kind = wards | tolerance | neighborhood | border | community
+type Kind = wards | tolerance | neighborhood | border | community | together
 
 // Neighborhoods are sorted by name, so that the order of the rows doesn't affect any map's number.
 pub fn read(text: Str) -> Suburb {
   all = rows.read(text)
   if all.first_where(row => Kind.from_name(row.kind) is none) is some(row) {
-    fail row.mistake("a row starts with wards, tolerance, neighborhood, border or community")
+    fail row.mistake(
+      "a row starts with wards, tolerance, neighborhood, border, community or together"
+    )
   }
 
   neighborhoods = read_neighborhoods(rows_of(all, :neighborhood))
@@ -24,6 +27,7 @@ pub fn read(text: Str) -> Suburb {
     communities: read_communities(rows_of(all, :community), neighborhoods),
     ward_count: read_ward_count(only_row(all, :wards)),
     tolerance: read_tolerance(only_row(all, :tolerance)),
+    groups: read_together(rows_of(all, :together), neighborhoods),
   }
 }
 
@@ -32,15 +36,18 @@ pub fn read(text: Str) -> Suburb {
 pub fn read_group(row: Row, neighborhoods: [Neighborhood], edit taken: Set<Text>) -> (Name, Area) {
   name = row.cells.first() else fail row.mistake("expected {row.kind},NAME,NEIGHBORHOOD,...")
   take_name(row, name, edit taken)
+  (Name(name), read_members(row, row.cells[1..], neighborhoods))
+}
 
+fn read_members(row: Row, cells: [Text], neighborhoods: [Neighborhood]) -> Area {
   var members: Area = 0
-  for cell in row.cells[1..] {
+  for cell in cells {
     place = find_place(row, cell, neighborhoods)
     if areas.has(members, place) { fail row.mistake("\"{cell}\" is listed twice") }
     members |= areas.only(place)
   }
 
-  (Name(name), members)
+  members
 }
 
 fn rows_of(all: [Row], kind: Kind) -> List<Row> { all.filter(row => row.kind == kind.name) }
@@ -153,4 +160,17 @@ fn read_communities(found: [Row], neighborhoods: [Neighborhood]) -> List<Communi
   }
 
   communities
+}
+
+fn read_together(found: [Row], neighborhoods: [Neighborhood]) -> List<Area> {
+  var wishes = List<Area>()
+  for row in found {
+    if row.cells.size < 2 {
+      fail row.mistake("a together row needs at least two neighborhoods")
+    }
+
+    wishes.push(read_members(row, row.cells, neighborhoods))
+  }
+
+  groups.merge(wishes)
 }

@@ -46,6 +46,11 @@ table BadRow     | row: Str                      | reason: Str {
   same_community | "community,waterside,Oak"     | "already a community"
   no_members     | "community,Hill"              | "at least one neighborhood"
   member_twice   | "community,Hill,Oak,Oak"      | "listed twice"
+  nobody_kept    | "together"                    | "at least two neighborhoods"
+  kept_alone     | "together,Oak,,"              | "at least two neighborhoods"
+  kept_stranger  | "together,Oak,Elm"            | "no neighborhood named \"Elm\""
+  kept_blank     | "together,,Oak"               | "no neighborhood named \"\""
+  kept_twice     | "together,Oak,Mill,OAK"       | "listed twice"
 }
 
 test "a bad row is refused with its line and reason" {
@@ -53,6 +58,12 @@ test "a bad row is refused with its line and reason" {
   expect mistake_in("{sample}\n{bad.row}") is some(mistake)
     and mistake.line == 8
     and mistake.message.contains(bad.reason)
+}
+
+test "together rows that share a neighborhood make one group" {
+  expect read("Together,quay,OAK\n{sample}").groups == [0b110]
+  expect read("together,Quay,Oak\n{sample}\ntogether,Oak,Quay").groups == [0b110]
+  expect read("together,Quay,Oak\n{sample}\ntogether,Mill,Quay").groups == [0b111]
 }
 
 test "the number of wards and the tolerance are required, and in range" {

@@ -94,6 +94,8 @@ pub fn rows(suburb: Suburb) -> List<Text> {
     rows.push("community,{each.name},{names_in(suburb, each.members).join(",")}")
   }
 
+  for group in suburb.groups { rows.push("together,{names_in(suburb, group).join(",")}") }
+
   rows
 }
 
