@@ -76,6 +76,11 @@ test "one map is found quickly, even if the tolerance rules nothing out" {
   expect Atlas.new(model.all_bordering(32, 32, 10_000)).map_count() == 1
 }
 
+test "so is one map in which a group counts as one" {
+  suburb = Suburb { ..model.all_bordering(32, 25, 10_000), groups: [0xff00_0000] }
+  expect Atlas.new(suburb).map_count() == 1
+}
+
 type LargeSize = Int where 25 <= it <= 32
 type Spare = Int where 0 <= it <= 2
 

@@ -26,6 +26,17 @@ pub fn fill_out(groups: [Area], area: Area) -> Area {
   filled
 }
 
+// Returns all but the first place of each group. Leaving these out counts a group as one.
+pub fn followers(groups: [Area]) -> Area {
+  claim every ward: Area {
+    if ward != 0 and keeps_together(groups, ward) { (areas.lowest(ward) & result) == 0 }
+  }
+
+  var found: Area = 0
+  for group in groups { found |= group ^ areas.lowest(group) }
+  found
+}
+
 // Makes one group of any that share a neighborhood, even through others. The result is in the order
 // of the groups' first neighborhoods.
 pub fn merge(wishes: [Area]) -> List<Area> {

@@ -1,22 +1,26 @@
 // Chooses the wards that a map could go on with, and drops dead ends early.
 import ./areas { Area }
 import ./groups
-import ./proofs/divisions { are_limits_of, can_divide, home_of, is_division, wards_in }
+import ./proofs/divisions {
+  are_limits_of, can_divide, has_one_of_every_ward, home_of, is_division, wards_in,
+}
 import ./proofs/shapes
 import ./rules { is_valid_ward }
 import ./suburb { Limits, Suburb }
 import ./terrain { Terrain }
 import ./ward_search { Draft, WardSearch, is_wanted }
 
-pub type Planner { pub readonly terrain: Terrain, limits: Limits }
+// `leaders` has the first place of each group, and each place that's in no group.
+pub type Planner { pub readonly terrain: Terrain, limits: Limits, leaders: Area }
   claim are_limits_of(@limits, @terrain.suburb)
+  claim has_one_of_every_ward(@leaders, @terrain.suburb)
 
 pub fn Planner.new(suburb: Suburb) -> Planner {
   claim result.terrain.suburb == suburb
 
   limits = suburb.limits()
 
-  Planner { terrain: Terrain.new(suburb), limits }
+  Planner { terrain: Terrain.new(suburb), limits, leaders: ~groups.followers(suburb.groups) }
 }
 
 // They're all different and all overlap, so no map has more than one of them.
@@ -127,7 +131,7 @@ spec fn can_lead_to(suburb: Suburb, draft: Draft, ward: Area, open: Area, others
 
 // As a draft grows, the pieces around it can only shrink or split. So each piece that has a place
 // that's left out will need one of the `others` wards, and enough people for it. Each of those
-// wards needs a place too, which a loose tolerance doesn't see to.
+// wards needs a group or a lone place too, which a loose tolerance doesn't see to.
 fn Planner.leaves_room(self, draft: Draft, open: Area, others: Int) -> Bool {
   spec suburb = @terrain.suburb
   claim never panics
@@ -136,13 +140,14 @@ fn Planner.leaves_room(self, draft: Draft, open: Area, others: Int) -> Bool {
     if can_lead_to(suburb, draft, ward, open, others) { result }
   }
 
+  spare = (open ^ draft.ward) & @leaders
   prove every ward: Area {
-    if can_lead_to(suburb, draft, ward, open, others) { others <= (open ^ draft.ward).count_ones() }
+    if can_lead_to(suburb, draft, ward, open, others) { others <= spare.count_ones() }
   } by {
-    divisions.needs_places(suburb, @limits, open ^ ward, open ^ draft.ward, others)
+    divisions.needs_leaders(suburb, @leaders, open ^ ward, spare, others)
   }
 
-  if (open ^ draft.ward).count_ones() < others { return false }
+  if spare.count_ones() < others { return false }
 
   var left_out = draft.left_out, pieces = 0
   spec var rest = open ^ draft.ward  // What's outside the draft and the pieces so far.

@@ -107,16 +107,31 @@ pub spec fn can_divide(suburb: Suburb, open: Area, fewest: Int, most: Int) -> Bo
   }
 }
 
-// Each ward needs a place of its own, in `open` and so in any area that includes it.
-pub proof fn needs_places(suburb: Suburb, limits: Limits, open: Area, outer: Area, count: Int) {
-  require are_limits_of(limits, suburb), can_divide(suburb, open, count, count)
-  require (open & ~outer) == 0
+pub spec fn has_one_of_every_ward(leaders: Area, suburb: Suburb) -> Bool {
+  every ward: Area {
+    if is_valid_ward(suburb, ward) { (ward & leaders) != 0 }
+  }
+}
+
+proof fn has_enough_leaders(suburb: Suburb, leaders: Area, open: Area, wards: [Area]) {
+  require has_one_of_every_ward(leaders, suburb), is_division(suburb, open, wards)
+  claim wards.size <= (open & leaders).count_ones()
+
+  if wards.first() is some(first) {
+    has_enough_leaders(suburb, leaders, open ^ first, wards[1..])
+  }
+}
+
+// Each ward needs a leader of its own, in `open` and so in any area that includes its leaders.
+pub proof fn needs_leaders(suburb: Suburb, leaders: Area, open: Area, outer: Area, count: Int) {
+  require has_one_of_every_ward(leaders, suburb), can_divide(suburb, open, count, count)
+  require (open & leaders & ~outer) == 0
   claim count <= outer.count_ones()
 
   prove every wards: List<Area> {
-    if is_division(suburb, open, wards) { wards.size <= open.count_ones() }
+    if is_division(suburb, open, wards) { wards.size <= (open & leaders).count_ones() }
   } by {
-    has_enough(suburb, limits, open, wards)
+    has_enough_leaders(suburb, leaders, open, wards)
   }
 }
 
