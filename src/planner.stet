@@ -218,7 +218,7 @@ fn Planner.may_divide(self, open: Area, wards: Int) -> Bool {
     }
 
     piece = @terrain.piece(areas.lowest(rest), rest)
-    if groups.fill_out(@terrain.groups, piece) != piece { return false }
+    if @terrain.separates_a_group(piece) { return false }
 
     people = @terrain.population(piece)
     var at_least = 1, at_most = piece.count_ones()

@@ -1,5 +1,6 @@
 // A suburb's borders, populations and groups in the form that searches need.
 import ./areas { Area }
+import ./groups { fill_out, keeps_together }
 import ./proofs/shapes { beside, is_closed, is_single }
 import ./rules { is_connected }
 import ./suburb { Border, Suburb }
@@ -92,6 +93,12 @@ pub fn Terrain.around(self, area: Area) -> Area {
   }
 
   found
+}
+
+pub fn Terrain.separates_a_group(self, area: Area) -> Bool {
+  claim result != keeps_together(@suburb.groups, area)
+
+  not @groups.is_empty() and fill_out(@groups, area) != area
 }
 
 // Returns all that can be reached from `seed` without leaving `open`.

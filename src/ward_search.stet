@@ -1,4 +1,5 @@
 // The search for connected areas that separate no group, and have populations within some limits.
+import hint
 import ./areas { Area }
 import ./groups { keeps_together }
 import ./proofs/shapes { is_single }
@@ -78,21 +79,26 @@ pub fn WardSearch.next(edit self, is_promising: fn(Draft) -> Bool) -> Area? {
       }
     }
 
-    // A draft only grows along borders, so it may have just part of a group. It's judged as if it
-    // had the rest already.
-    filled = Draft { ..draft, ward: groups.fill_out(@terrain.groups, draft.ward) }
-    if (filled.ward & (draft.left_out | ~@open)) != 0 { continue }
-
-    people = @terrain.population(filled.ward)
-    prove every ward: Area {
-      if filled.can_become(ward) { people <= @terrain.suburb.residents(ward) }
-    } by {
-      shapes.part_has_fewer(@terrain.suburb, filled.ward, ward)
+    // A draft that has just part of a group isn't a ward yet, and is judged as if it had the rest.
+    if @terrain.separates_a_group(draft.ward) {
+      hint.cold_path()
+      filled = Draft { ..draft, ward: groups.fill_out(@terrain.groups, draft.ward) }
+      is_possible = (filled.ward & (draft.left_out | ~@open)) == 0
+        and @terrain.population(filled.ward) <= @limits.most
+      if is_possible and is_promising(filled) { @branch(draft) }
+      continue
     }
 
-    if people > @limits.most or not is_promising(filled) { continue }
+    people = @terrain.population(draft.ward)
+    prove every ward: Area {
+      if draft.can_become(ward) { people <= @terrain.suburb.residents(ward) }
+    } by {
+      shapes.part_has_fewer(@terrain.suburb, draft.ward, ward)
+    }
+
+    if people > @limits.most or not is_promising(draft) { continue }
     @branch(draft)
-    if people >= @limits.fewest and filled.ward == draft.ward { return draft.ward }
+    if people >= @limits.fewest { return draft.ward }
   }
 
   none
