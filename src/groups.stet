@@ -1,5 +1,5 @@
 // Groups of neighborhoods that the board keeps together, so that a ward has all of one or none.
-import ./areas { Area }
+import ./areas { Area, Place }
 
 pub spec fn separates(ward: Area, group: Area) -> Bool {
   areas.overlap(ward, group) and not areas.is_within(group, ward)
@@ -37,20 +37,57 @@ pub fn followers(groups: [Area]) -> Area {
   found
 }
 
-// Makes one group of any that share a neighborhood, even through others. The result is in the order
-// of the groups' first neighborhoods.
+spec fn times_in(groups: [Area], place: Place) -> Int {
+  groups.count(group => areas.has(group, place))
+}
+
+// Makes one group of any wishes that share a neighborhood, even through others. The result is in
+// the order of the groups' first neighborhoods.
 pub fn merge(wishes: [Area]) -> List<Area> {
   claim every ward: Area { keeps_together(result, ward) == keeps_together(wishes, ward) }
+  claim every place: Place { times_in(result, place) <= 1 }
 
   var merged = List<Area>()
-  for wish in wishes {
+  for done, wish in wishes {
+    invariant every ward: Area {
+      keeps_together(merged, ward) == keeps_together(wishes[..done], ward)
+    }
+
+    invariant every place: Place { times_in(merged, place) <= 1 }
+
     var joined = wish, others = List<Area>()
-    for group in merged {
-      if areas.overlap(group, wish) { joined |= group } else { others.push(group) }
+    for at, group in merged {
+      invariant (wish & ~joined) == 0
+      invariant every ward: Area {
+        (keeps_together(others, ward) and not separates(ward, joined))
+          == (keeps_together(merged[..at], ward) and not separates(ward, wish))
+      }
+
+      invariant every place: Place {
+        if areas.has(wish, place) {
+          times_in(others, place) == 0
+        } else {
+          times_in(others, place) + Int(areas.has(joined, place)) <= times_in(merged[..at], place)
+        }
+      }
+
+      if areas.overlap(group, wish) {
+        proof joining_asks_no_more(joined, group)
+        joined |= group
+      } else {
+        others.push(group)
+      }
     }
 
     merged = others + [joined]
   }
 
   merged.sorted_by(group => areas.lowest(group))
+}
+
+proof fn joining_asks_no_more(a: Area, b: Area) {
+  require areas.overlap(a, b)
+  claim every ward: Area {
+    separates(ward, a | b) == (separates(ward, a) or separates(ward, b))
+  }
 }

@@ -1,6 +1,6 @@
 // Chooses the wards that a map could go on with, and drops dead ends early.
 import ./areas { Area }
-import ./groups
+import ./groups { keeps_together }
 import ./proofs/divisions {
   are_limits_of, can_divide, has_one_of_every_ward, home_of, is_division, wards_in,
 }
@@ -214,10 +214,17 @@ fn Planner.may_divide(self, open: Area, wards: Int) -> Bool {
     invariant if needed == 1 and rest == 0 {
       open != 0
         and rules.is_connected(suburb.borders, open)
+        and keeps_together(suburb.groups, open)
         and suburb.residents(open) >= @limits.fewest
     }
 
     piece = @terrain.piece(areas.lowest(rest), rest)
+    prove every finish: List<Area> {
+      if is_division(suburb, rest, finish) { keeps_together(suburb.groups, piece) }
+    } by {
+      divisions.piece_keeps_groups(suburb, rest, finish, piece)
+    }
+
     if @terrain.separates_a_group(piece) { return false }
 
     people = @terrain.population(piece)

@@ -1,7 +1,7 @@
 // Decides whether some wards are a valid map. This doesn't use the search's code, so it also checks
 // the search's answers.
 import ./areas { Area, Place }
-import ./groups { keeps_together }
+import ./groups { keeps_together, separates }
 import ./suburb { Border, Suburb }
 
 // `ward` is a position in the list of wards that was judged.
@@ -148,9 +148,60 @@ pub proof fn nobody_is_stranded(suburb: Suburb, ward: Area, place: Place) {
   prove not is_cut_off(suburb.borders, areas.only(place), ward)
 }
 
+// Two neighborhoods that are kept together are both in a ward, or both outside it. That goes for
+// any ward that's listed, and each ward of any map.
+pub proof fn nobody_is_parted(suburb: Suburb, ward: Area, group: Area, a: Place, b: Place) {
+  require is_valid_ward(suburb, ward), suburb.groups.has(group)
+  require areas.has(group, a), areas.has(group, b)
+  claim areas.has(ward, a) == areas.has(ward, b)
+}
+
+// This ties the rule for a proposal to the rule for a ward.
+proof fn is_whole_unless_separated(suburb: Suburb, wards: [Area], group: Area) {
+  require wards.size > 0, is_placed_once(suburb, wards), suburb.groups.has(group)
+  claim is_kept_whole(group, wards) == every ward in wards { not separates(ward, group) }
+
+  prove every place: Place {
+    if areas.has(group, place) { place < suburb.neighborhoods.size }
+  }
+
+  prove every place in 0..suburb.neighborhoods.size {
+    every i, one in wards {
+      every j, other in wards {
+        if areas.has(one, place) and areas.has(other, place) { i == j }
+      }
+    }
+  }
+
+  prove every place in 0..suburb.neighborhoods.size {
+    any ward in wards { areas.has(ward, place) }
+  }
+
+  if group != 0 { prove areas.has(group, group.trailing_zeros()) }
+  prove every i, home in wards {
+    every j, ward in wards {
+      if areas.is_within(group, home) { not separates(ward, group) }
+    }
+  } by {
+    if areas.is_within(group, home) and areas.overlap(ward, group) {
+      shared = (ward & group).trailing_zeros()
+      prove areas.has(group, shared) and areas.has(ward, shared) and areas.has(home, shared)
+      prove i == j
+    }
+  }
+}
+
 fn find_faults(suburb: Suburb, wards: [Area]) -> List<Fault> {
   claim result.is_empty() == is_valid_map(suburb, wards)
   claim every fault: Fault { result.has(fault) == is_true_of(fault, suburb, wards) }
+
+  prove every group in suburb.groups {
+    if wards.size > 0 and is_placed_once(suburb, wards) {
+      is_kept_whole(group, wards) == every ward in wards { not separates(ward, group) }
+    }
+  } by {
+    is_whole_unless_separated(suburb, wards, group)
+  }
 
   var faults = List<Fault>()
   if wards.size != suburb.ward_count { faults.push(:wrong_ward_count) }

@@ -83,6 +83,17 @@ pub fn WardSearch.next(edit self, is_promising: fn(Draft) -> Bool) -> Area? {
     if @terrain.separates_a_group(draft.ward) {
       hint.cold_path()
       filled = Draft { ..draft, ward: groups.fill_out(@terrain.groups, draft.ward) }
+      prove filled.is_inside(@open) == ((filled.ward & (draft.left_out | ~@open)) == 0)
+      prove every ward: Area {
+        if draft.can_become(ward) and is_wanted(@terrain.suburb, ward, @open, @limits) {
+          filled.can_become(ward)
+            and filled.is_inside(@open)
+            and @terrain.suburb.residents(filled.ward) <= @limits.most
+        }
+      } by {
+        shapes.part_has_fewer(@terrain.suburb, filled.ward, ward)
+      }
+
       is_possible = (filled.ward & (draft.left_out | ~@open)) == 0
         and @terrain.population(filled.ward) <= @limits.most
       if is_possible and is_promising(filled) { @branch(draft) }

@@ -1,6 +1,7 @@
 // Divisions of an area into valid wards. A map is a division of the whole suburb, and a search
 // builds one a ward at a time.
 import ../areas { Area }
+import ../groups { keeps_together }
 import ../rules { is_valid_ward }
 import ../suburb { Limits, Suburb }
 import ./shapes { is_closed }
@@ -86,6 +87,24 @@ pub proof fn splits_at(suburb: Suburb, open: Area, wards: [Area], part: Area) {
       prove ((open ^ first) & part) == (open & part)
     }
   }
+}
+
+// A piece that has only part of a group would give that part to a ward.
+pub proof fn piece_keeps_groups(suburb: Suburb, open: Area, wards: [Area], piece: Area) {
+  require is_division(suburb, open, wards), is_closed(suburb.borders, piece, open)
+  require (piece & ~open) == 0
+  claim keeps_together(suburb.groups, piece)
+
+  splits_at(suburb, open, wards, piece)
+  prove (open & piece) == piece
+  keeps_its_groups(suburb, piece, wards_in(piece, wards))
+}
+
+proof fn keeps_its_groups(suburb: Suburb, open: Area, wards: [Area]) {
+  require is_division(suburb, open, wards)
+  claim keeps_together(suburb.groups, open)
+
+  if wards.first() is some(first) { keeps_its_groups(suburb, open ^ first, wards[1..]) }
 }
 
 // Each ward takes at least one place, and a number of people that's within the limits.
