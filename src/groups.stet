@@ -53,8 +53,6 @@ pub fn merge(wishes: [Area]) -> List<Area> {
       keeps_together(merged, ward) == keeps_together(wishes[..done], ward)
     }
 
-    invariant every place: Place { times_in(merged, place) <= 1 }
-
     var joined = wish, others = List<Area>()
     for at, group in merged {
       invariant (wish & ~joined) == 0

@@ -183,11 +183,7 @@ proof fn is_whole_unless_separated(suburb: Suburb, wards: [Area], group: Area) {
       if areas.is_within(group, home) { not separates(ward, group) }
     }
   } by {
-    if areas.is_within(group, home) and areas.overlap(ward, group) {
-      shared = (ward & group).trailing_zeros()
-      prove areas.has(group, shared) and areas.has(ward, shared) and areas.has(home, shared)
-      prove i == j
-    }
+    if areas.is_within(group, home) and areas.overlap(ward, group) { prove i == j }
   }
 }
 

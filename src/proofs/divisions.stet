@@ -96,7 +96,6 @@ pub proof fn piece_keeps_groups(suburb: Suburb, open: Area, wards: [Area], piece
   claim keeps_together(suburb.groups, piece)
 
   splits_at(suburb, open, wards, piece)
-  prove (open & piece) == piece
   keeps_its_groups(suburb, piece, wards_in(piece, wards))
 }
 
@@ -175,7 +174,6 @@ pub proof fn piece_needs_a_ward(
     }
   } by {
     splits_at(suburb, open, wards, piece)
-    prove wards_in(piece, wards).size >= 1
     shapes.part_has_fewer(suburb, wards_in(piece, wards)[0], piece)
   }
 }
