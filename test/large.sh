@@ -39,3 +39,15 @@ expect_equal "pairs" "$(grep -c '^N[0-9]' pairs)" 300
 sed -n 's/^\([0-9]\)  *[0-9,]*  N/ward,\1,N/p' map > proposal.csv
 "$PROGRAM" rank dense.csv proposal.csv > rank
 expect_equal "verdict" "$(head -n 1 rank | tr -d ,)" "The proposal is valid. It's map $maps of $maps."
+
+# A suburb with no together rows keeps the answers and map numbers that it had before those existed.
+expect_equal "checksum" "$(cat count list pairs map rank | cksum)" "2511062113 23122660"
+
+# Keeping two together leaves just the wards with both or neither, and the maps that `pairs` counted.
+# These two share no border.
+{ cat dense.csv; echo together,N18,N06; } > kept.csv
+"$PROGRAM" list kept.csv > kept
+expect_equal "wards that keep the pair" \
+  "$(grep -c '^ *[0-9,]*  *[0-9,]*  N' kept)" "$(awk '$3 ~ /^N[0-9]/ && /N06/ == /N18/' list | wc -l)"
+expect_equal "maps that keep the pair" \
+  "$(sed -n 's/.* valid wards, \(.*\) maps\./\1/p' kept)" "$(awk '/^N06 +N18/ { print $3 }' pairs)"

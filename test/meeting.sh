@@ -40,9 +40,9 @@ expect_at_least() {
   [ "$figure" -ge "$1" ] || { echo "$2: expected at least $1, but got $figure"; exit 1; }
 }
 
-# Takes the number of wards, the tolerance, and the number of a poor map.
+# Takes the number of wards, the tolerance, the number of a poor map, and any together rows.
 check() {
-  suburb "$1" "$2" > suburb.csv
+  { suburb "$1" "$2"; printf '%b' "${4-}"; } > suburb.csv
   "$PROGRAM" count suburb.csv > count
   expect_at_least 2000000 Maps count
 
@@ -64,3 +64,4 @@ check() {
 
 check 4 24% 1,300,000
 check 20 54% 165,000
+check 4 60% 2,600,000 'together,N08,N09,N14\ntogether,N22,N29\ntogether,N00,N01\n'
