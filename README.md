@@ -61,6 +61,14 @@ and a row that starts with `#` is a comment. A suburb has these rows:
 | `neighborhood,Ashgrove,1180` | A name and a population, which may have thousands separators if it's in quotes: `"1,180"`. There can be up to 32. |
 | `border,Ashgrove,Elmstead,0.9` | A shared border and its length, in any one unit, with up to 3 decimals. **A corner has length 0,** or can be left out. |
 | `community,Old Town,Ashgrove,Elmstead` | Optional. A name, and neighborhoods that would like to stay together. |
+| `together,Ironworks,Juniper` | Optional. Two or more neighborhoods that must stay together. |
+
+A community only affects a map's score, but a `together` row is a rule: a ward has all of its
+neighborhoods or none. Rows that share a neighborhood make one group, and `count`, `list` and `pairs`
+name each group in their heading. Every command then works from the wards and maps that remain,
+numbered from 1, and there may be none. A ward still has to be in one piece, so **a group whose
+neighborhoods share no border needs others in its ward to link them.** A proposal is refused if no
+ward has all of a group, and `better` then gives the least change that keeps it together.
 
 A proposal has a row for each ward, with its name and then its neighborhoods:
 `ward,North,Ashgrove,Beacon Hill,Cedar Park,Dunmore`.
@@ -88,8 +96,10 @@ three minutes. A suburb that was contrived to have a table of 2.6 million rows t
 ## How sure it is
 
 **Proved,** for any suburb and proposal as they were read. A valid map has the right number of wards,
-every neighborhood is in exactly one, and each ward has a neighborhood, is connected and is within
-the tolerance. src/rules.stet says that in the words that the proofs use.
+every neighborhood is in exactly one, and each ward has a neighborhood, is connected, is within the
+tolerance and has all of each group or none. src/rules.stet says that in the words that the proofs use.
+- Two neighborhoods in a group are never separated by a valid ward, and so never by a map that's
+  counted, shown or ranked.
 - Corners never hold a ward together, and the population limits allow exactly the whole numbers that
   are within the tolerance.
 - A proposal is accepted exactly when it's a valid map. Otherwise it's never ranked, and `rank`
@@ -115,8 +125,9 @@ the tolerance. src/rules.stet says that in the words that the proofs use.
   its own ward, and their people add up to the people moved.
 - The search reports more than 9,223,372,036,854,775,807 maps only if there really are.
 
-One part of reading is proved too: a population from 0 to a billion, or a map's number, is read as
-that number, with its thousands separators or without them.
+Two parts of reading are proved too. A population from 0 to a billion, or a map's number, is read as
+that number, with its thousands separators or without them. And merging the `together` rows leaves no
+neighborhood in two groups, and allows exactly the wards that the rows themselves allow.
 
 **Where the proofs stop.** Apart from that, they start after the files are read, and end at the
 figures, before those are put into words and tables. They're about runs that finish, so they don't
@@ -135,14 +146,17 @@ program would stop with no report if one didn't.
 - That the solver's answers do pass their check, on random tables of up to 32 wards.
 - What `better` and `changes` print after a refusal, and that `map` numbers wards by their first
   neighborhoods, as the rule for ties assumes.
+- The order of the groups, and that the order of their rows doesn't affect them. That a suburb with no
+  groups has the answers and map numbers that it always had is checked on one large suburb.
 - How names are quoted, and that a ward's list reads back as exactly its neighborhoods. Both are tried
   on random names.
 - That a map's number doesn't depend on the order of the rows, the borders' directions or lengths,
   the corners or the communities. That's tried on random towns of up to 25 neighborhoods.
 - That the program does finish. Its figures are compared with a slow, obvious version on random
   suburbs of up to 8 neighborhoods, with a plain search on towns of up to 32 whose populations all
-  differ, and with published counts for grids of up to 25. People moved is
-  compared with trying every pairing, and with a library's solver for up to 32 wards.
+  differ, and with published counts for grids of up to 25. The random suburbs, and towns of up to 25,
+  are tried with groups too. People moved is compared with trying every pairing, and with a library's
+  solver for up to 32 wards.
 - The message for too many maps, with a small limit.
 
 The scripts in slow/ are run by hand, with `PROGRAM` set to the built program. One checks a published
