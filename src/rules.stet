@@ -46,6 +46,7 @@ pub spec fn is_valid_ward(suburb: Suburb, ward: Area) -> Bool {
   is_sound(suburb, ward) and keeps_together(suburb.groups, ward)
 }
 
+// The rules for a ward that a proposal is told of ward by ward.
 spec fn is_sound(suburb: Suburb, ward: Area) -> Bool {
   ward != 0
     and is_connected(suburb.borders, ward)

@@ -95,6 +95,7 @@ pub fn Terrain.around(self, area: Area) -> Area {
   found
 }
 
+// Searches ask this at every step, so a suburb with no groups gets its answer from one test.
 pub fn Terrain.separates_a_group(self, area: Area) -> Bool {
   claim result != keeps_together(@suburb.groups, area)
 

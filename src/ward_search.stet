@@ -1,5 +1,4 @@
 // The search for connected areas that separate no group, and have populations within some limits.
-import hint
 import ./areas { Area }
 import ./groups { keeps_together }
 import ./proofs/shapes { is_single }
@@ -81,7 +80,6 @@ pub fn WardSearch.next(edit self, is_promising: fn(Draft) -> Bool) -> Area? {
 
     // A draft that has just part of a group isn't a ward yet, and is judged as if it had the rest.
     if @terrain.separates_a_group(draft.ward) {
-      hint.cold_path()
       filled = Draft { ..draft, ward: groups.fill_out(@terrain.groups, draft.ward) }
       prove filled.is_inside(@open) == ((filled.ward & (draft.left_out | ~@open)) == 0)
       prove every ward: Area {
