@@ -95,15 +95,17 @@ three minutes. A suburb that was contrived to have a table of 2.6 million rows t
 
 ## How sure it is
 
-**Proved,** for any suburb and proposal as they were read. A valid map has the right number of wards,
-every neighborhood is in exactly one, and each ward has a neighborhood, is connected, is within the
-tolerance and has all of each group or none. src/rules.stet says that in the words that the proofs use.
+A valid ward has at least one neighborhood, is connected, is within the tolerance, and has all of
+each `together` group or none of it. A valid map has the right number of valid wards, with every
+neighborhood in exactly one. src/rules.stet says that in the words that the proofs use.
+
+**Proved,** for any suburb and proposal once their files have been read:
 - Two neighborhoods in a group are never separated by a valid ward, and so never by a map that's
   counted, shown or ranked.
 - Corners never hold a ward together, and the population limits allow exactly the whole numbers that
   are within the tolerance.
 - A proposal is accepted exactly when it's a valid map. Otherwise it's never ranked, and `rank`
-  gives a refusal that's made from all of its faults and no others, without waiting for the search.
+  refuses it for all of its faults and no others, without searching for maps.
 - The search for wards finds each valid ward once, and nothing else.
 - Every map that's counted is valid, and every valid map is counted once. Its wards' populations add
   up to the suburb's.
@@ -114,33 +116,37 @@ tolerance and has all of each group or none. src/rules.stet says that in the wor
 - A map's scores are its boundary length and its communities split. A proposal's rank, the numbers of
   better, tied and worse maps, the range, the first map with the lowest score and the count in each
   band of a chart are all exact, and are taken over all of the valid maps.
-- People moved is the fewest that any pairing gives, whatever the order of either list of wards. So
-  it's the same in `better` and `changes`. Ties go to the fewest neighborhoods, and then row by row to
-  the ward whose first neighborhood comes first.
-- The count of better maps is exact. Each row of the table is a better map with its true figures, and
-  each better map is equaled or beaten by a row, which has a number no higher if they tie. No row
-  equals or beats another, and they're in order.
-- The nearest valid map is the first that moves the fewest people, and there's one if any map is valid.
+- The count of better maps is exact. Each row of their table is a better map with its true figures,
+  and every better map is equaled or beaten by a row. If maps tie, the row has the lowest number. No
+  row equals or beats another, and they're in order of people moved and then boundary length.
+- If any map is valid, a nearest one is found. It moves the fewest people, and has the lowest number
+  of any that tie.
 - The moves turn the proposal into exactly the chosen map. No neighborhood is listed twice or moved to
   its own ward, and their people add up to the people moved.
-- The search reports more than 9,223,372,036,854,775,807 maps only if there really are.
+- The search gives up for too many maps only if there are more than 9,223,372,036,854,775,807.
 
 Two parts of reading are proved too. A population from 0 to a billion, or a map's number, is read as
 that number, with its thousands separators or without them. And merging the `together` rows leaves no
 neighborhood in two groups, and allows exactly the wards that the rows themselves allow.
 
-**Where the proofs stop.** Apart from that, they start after the files are read, and end at the
-figures, before those are put into words and tables. They're about runs that finish, so they don't
-rule out a crash, or running out of time or memory. They don't say which map gets which number.
+**Where the proofs stop.** They don't show that every row of a file is read, so a group is sure to be
+kept only if the heading of `count` names it. They end at the figures, before those are put into words
+and tables. They're about runs that finish, so they don't rule out a crash, or running out of time or
+memory. They don't say which map gets which number.
 
-**Checked on every run:** no sum overflows unnoticed, and a proposal's wards have only the suburb's
-own neighborhoods. A population or a map's number that has a comma is accepted only if writing the
-number back with separators gives the same text. The solver that finds a cheapest pairing isn't
-proved. Each of its answers has to meet a bound that no pairing can beat, which is proved, and the
-program would stop with no report if one didn't.
+**Checked on every run:**
+- People moved is the fewest that any pairing of the wards gives. The solver that pairs them isn't
+  proved, so each of its answers is checked, and the program would stop with no report if one failed.
+  It's proved that an answer that passes moves the fewest people, whatever the order of the wards, and
+  so is the same in `better` and `changes`. It's also proved that ties go to the fewest neighborhoods,
+  and then, for each of the proposal's rows in turn, to the ward whose first neighborhood comes first.
+- No sum overflows unnoticed, and a proposal's wards have only the suburb's own neighborhoods.
+- A population or a map's number that has a comma is accepted only if writing the number back with
+  separators gives the same text.
 
 **Only tested:**
-- The rest of reading the files and the arguments, and the exit codes for mistakes and lost output.
+- The rest of reading the files and the arguments, such as telling rows from comments and matching
+  names, and the exit codes for mistakes and lost output.
 - The reports: their wording, percentages, order of rows and widths of bands, listing and counting
   the valid wards that were found, and putting each figure in the right place.
 - That the solver's answers do pass their check, on random tables of up to 32 wards.
