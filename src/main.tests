@@ -845,6 +845,28 @@ test "a proposal that keeps the groups is compared only with maps that do" with 
   })
 }
 
+test "a joined file's comment is read as a comment, though a byte-order mark starts it"
+    with scenarios {
+  with_tool(() => {
+    wishes = "# The board said,\"keep these\ntogether,Ashgrove,Elmstead\n# in one ward\"\n"
+    write_file("joined", "{millbrook}\u{feff}{wishes}")
+    write_file("proposal", boards_map)
+    expect run_command("rank joined proposal")
+      == problem("joined, line 52: this comment's quote ends on line 54, with a row in between")
+
+    write_file("joined", "{millbrook}\u{feff}# The \"school\" wish\ntogether,Ironworks,Juniper\n")
+    expect run_command("count joined") == printed("""
+      12 neighborhoods, 13,050 people, 3 wards.
+      A ward needs 3,915 to 4,785 people, to be within 10% of an equal share.
+      Kept together: Ironworks, Juniper.
+
+      Valid wards: 41
+      Wards that fit into a map: 23
+      Maps: 13
+      """)
+  })
+}
+
 test "a together row with one name is a mistake, with its line" with scenarios {
   with_tool(() => {
     write_file(
