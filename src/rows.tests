@@ -67,3 +67,40 @@ test "two exports can be joined, each with its byte-order mark" {
 test "a quote may span typed comments that have no row between them" {
   expect read("# She said,\"keep these\n\n# together\"\nward,A").map(row => row.line) == [4]
 }
+
+// Lines that are rows, comments, mistakes or the middle of a quoted cell, depending on the others.
+table Line    | text: Str {
+  row         | "ward,Oak"
+  quoted_row  | "\"ward\",Oak"
+  blank       | ""
+  comment     | "# a note"
+  stray_quote | "# a \"note"
+  opens_note  | "# She said,\"keep"
+  closes_note | "# these\""
+  opens_cell  | "ward,\"Mill"
+  closes_cell | "East\""
+}
+
+type MarkCount = Int where 0 <= it <= 3
+type Reading = rows(List<Row>) | refused(Mistake)
+
+fn reading_of(text: Str) -> Reading {
+  found = read(text) catch mistake { return :refused(mistake) }
+  :rows(found)
+}
+
+test "a file has the same rows, or the same mistake, without the marks that start its lines" (
+  lines: [(MarkCount, Line, Ending)],
+  last_marks: MarkCount,
+) {
+  // Each stretch is tried by itself, since an early mistake would hide the lines after it.
+  for start in 0..=lines.size {
+    var plain = "", marked = ""
+    for (marks, line, ending) in lines[start..] {
+      plain.add("{line.text}{ending.text}")
+      marked.add("{"\u{feff}".repeat(marks)}{line.text}{ending.text}")
+    }
+
+    expect reading_of(marked + "\u{feff}".repeat(last_marks)) == reading_of(plain)
+  }
+}
