@@ -23,6 +23,7 @@
 11. Making the listed moves turns the proposal into exactly the map shown.
 12. Neighborhoods that I keep together are never separated in a ward that's listed, or in a map that's
     counted, shown or ranked.
+13. A byte-order mark at the start of a line never changes an answer.
 
 ## Other rules
 - The tolerance is measured from an equal share, and a ward exactly at the limit passes.

@@ -12,7 +12,7 @@ pub fn Row.mistake(self, message: Str) -> Mistake { Mistake { line: @line, messa
 
 // Leaves out blank lines and comments, and the empty cells that a spreadsheet pads its rows with.
 pub fn read(text: Str) -> List<Row> {
-  lf_text = with_lf_endings(text)
+  lf_text = with_lf_endings(without_marks(text))
   lines = lf_text.lines()
   var rows = List<Row>(), start = 0
   while start < lines.size {
@@ -36,6 +36,18 @@ pub fn read(text: Str) -> List<Row> {
   }
 
   rows
+}
+
+// Drops the byte-order marks that start any line, since each of several joined files may have one.
+fn without_marks(text: Str) -> Text {
+  var kept = ""
+  for piece in text.split_text("\u{feff}") {
+    starts_a_line = kept.is_empty() or kept.ends_with("\n") or kept.ends_with("\r")
+    if not starts_a_line { kept.add("\u{feff}") }
+    kept.add(piece)
+  }
+
+  kept
 }
 
 // A spreadsheet on a Mac may end its lines in CR alone.

@@ -104,3 +104,7 @@ test "a file has the same rows, or the same mistake, without the marks that star
     expect reading_of(marked + "\u{feff}".repeat(last_marks)) == reading_of(plain)
   }
 }
+
+test "a mark elsewhere in a line is part of its cell" {
+  expect read("ward,O\u{feff}ak") == [Row { line: 1, kind: "ward", cells: ["O\u{feff}ak"] }]
+}
