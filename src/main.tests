@@ -885,6 +885,37 @@ test "a together row with one name is a mistake, with its line" with scenarios {
   })
 }
 
+// Millbrook with these rows in place of its communities. The first is on line 48.
+fn millbrook_with_communities(rows: Str) -> Text { millbrook.cut_text("community,").0 + rows }
+
+test "a community that's written with no name is a mistake, with its line" with scenarios {
+  with_tool(() => {
+    write_file("suburb", millbrook_with_communities("community,Ironworks,Juniper"))
+    expect run_command("count suburb") == problem(
+      `suburb, line 48: a community's name comes first, and one named "Ironworks" must also list `
+        + "that neighborhood"
+    )
+  })
+}
+
+test "a ward may have any neighborhood's name, and a community that of one it lists"
+    with scenarios {
+  communities = "community,IRONWORKS,Juniper,Ironworks\ncommunity,Marina,Harbor"
+  with_tool(() => {
+    write_file("suburb", millbrook_with_communities(communities))
+    write_file("proposal", boards_map.replace("North", "Harbor"))
+    report = run_command("rank suburb proposal").stdout
+    expect report.contains("Harbor    4,200  Ashgrove, Beacon Hill, Cedar Park, Dunmore\n")
+    expect report.contains("""
+      Communities split: 0 of 2
+      Rank 1 of 17 maps:
+         0   0.0%  fewer
+        13  76.5%  tied, including the proposal
+         4  23.5%  more
+      """)
+  })
+}
+
 // What a name might be made of.
 table Part | text: Str {
   word     | "Mill"
