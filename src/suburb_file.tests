@@ -66,6 +66,32 @@ test "together rows that share a neighborhood make one group" {
   expect read("together,Quay,Oak\n{sample}\ntogether,Mill,Quay").groups == [0b111]
 }
 
+// What might be in a community row's cell, and the sample's neighborhood that it names, if any.
+table Word | text: Str   | area: Area {
+  mill     | "Mill"      | 0b001
+  oak      | "Oak"       | 0b010
+  capitals | "OAK"       | 0b010
+  quay     | "quay"      | 0b100
+  longer   | "Oak Grove" | 0
+}
+
+test "a community has every neighborhood that its row names, or the row is refused" {
+  words = List.filled_by(each(1..=4), _ => each(Word.all))
+  text = "{sample}\ncommunity,{words.map(word => word.text).join(",")}"
+  var named: Area = 0, listed: Area = 0
+  for index, word in words {
+    named |= word.area
+    if index > 0 { listed |= word.area }
+  }
+
+  // Each cell after the first has to name another neighborhood.
+  if listed != 0 and listed.count_ones() == words.size - 1 and listed == named {
+    expect read(text).communities[1].members == named
+  } else {
+    expect mistake_in(text)?.line == 8
+  }
+}
+
 test "the number of wards and the tolerance are required, and in range" {
   expect mistake_in(sample.replace("wards,2", ""))?.message == "there's no wards row"
   expect mistake_in(sample.replace("tolerance,7.5%", ""))?.message == "there's no tolerance row"
