@@ -63,6 +63,10 @@ and a row that starts with `#` is a comment. A suburb has these rows:
 | `community,Old Town,Ashgrove,Elmstead` | Optional. A name, and neighborhoods that would like to stay together. |
 | `together,Ironworks,Juniper` | Optional. Two or more neighborhoods that must stay together. |
 
+**A community's name comes first.** One that has a neighborhood's name, whatever its case, must list
+that neighborhood too. So `community,Ironworks,Juniper` is a mistake, and
+`community,Ironworks,Ironworks,Juniper` is fine. A proposal's wards may have any names.
+
 A community only affects a map's score, but a `together` row is a rule: a ward has all of its
 neighborhoods or none. Rows that share a neighborhood make one group, and `count`, `list` and `pairs`
 name each group in their heading. Every command then works from the wards and maps that remain,

@@ -69,9 +69,13 @@ fn take_name(row: Row, name: Str, edit taken: Set<Text>) {
   }
 }
 
-fn find_place(row: Row, name: Str, neighborhoods: [Neighborhood]) -> Place {
+fn place_named(name: Str, neighborhoods: [Neighborhood]) -> Place? {
   key = unicode.name_key(name)
-  neighborhoods.find_where(each => unicode.name_key(Str(each.name)) == key)
+  try neighborhoods.find_where(each => unicode.name_key(Str(each.name)) == key)
+}
+
+fn find_place(row: Row, name: Str, neighborhoods: [Neighborhood]) -> Place {
+  place_named(name, neighborhoods)
     else fail row.mistake("the suburb has no neighborhood named \"{name}\"")
 }
 
@@ -152,6 +156,15 @@ fn read_communities(found: [Row], neighborhoods: [Neighborhood]) -> List<Communi
   var communities = List<Community>(), taken = Set<Text>()
   for row in found {
     (name, members) = read_group(row, neighborhoods, edit taken)
+
+    // Otherwise a row with no name, like a together row, would lose its first neighborhood.
+    if place_named(Str(name), neighborhoods) is some(place) and not areas.has(members, place) {
+      fail row.mistake(
+        "a community's name comes first, "
+          + "and one named \"{Str(name)}\" must also list that neighborhood"
+      )
+    }
+
     if members == 0 {
       fail row.mistake("a community needs at least one neighborhood")
     }

@@ -45,6 +45,8 @@ table BadRow     | row: Str                      | reason: Str {
   second_border  | "border,Mill,Oak,0"           | "already a border"
   same_community | "community,waterside,Oak"     | "already a community"
   no_members     | "community,Hill"              | "at least one neighborhood"
+  unnamed        | "community,OAK,Mill"          | "name comes first"
+  unnamed_alone  | "community,Oak"               | "name comes first"
   member_twice   | "community,Hill,Oak,Oak"      | "listed twice"
   nobody_kept    | "together"                    | "at least two neighborhoods"
   kept_alone     | "together,Oak,,"              | "at least two neighborhoods"
