@@ -1,0 +1,56 @@
+#!/bin/sh
+# If a neighborhood is in no valid ward, each command of the built program, $PROGRAM, has to answer
+# in seconds. It runs in an empty folder.
+set -eu
+
+# Prints a flat town of 32 that spirals around Downtown, given the populations of Downtown and N4.
+town() {
+  awk -v downtown="$1" -v fourth="$2" 'BEGIN {
+    print "wards,5\ntolerance,50%\nneighborhood,Downtown," downtown
+    for (i = 1; i <= 31; i++) {
+      print "neighborhood,N" i "," (i == 4 ? fourth : 1000)
+      if (i <= 8) print "border,Downtown,N" i ",1"
+      if (i <= 30) print "border,N" i ",N" i + 1 ",1"
+      if (i <= 24) print "border,N" i ",N" i + 7 ",1"
+      if (i <= 23) print "border,N" i ",N" i + 8 ",1"
+    }
+  }'
+}
+
+# Takes the exit code and the last line to expect, and then the program's arguments.
+in_seconds() {
+  expected="$1 $2"
+  shift 2
+  code=0
+  timeout 15 "$PROGRAM" "$@" > out 2>&1 || code=$?
+  [ "$code $(tail -n 1 out)" = "$expected" ] || { echo "$*: gave $code: $(cat out)"; exit 1; }
+}
+
+check() {
+  in_seconds 0 'Maps: 0' count town.csv
+  in_seconds 0 'There are no valid maps, so no pairs to count.' pairs town.csv
+  in_seconds 1 'There are no valid maps.' better town.csv proposal.csv
+
+  no_map="wards: there's no map 1: this suburb has no valid maps"
+  in_seconds 2 "$no_map" map town.csv 1
+  in_seconds 2 "$no_map" changes town.csv proposal.csv 1
+
+  # The whole list has millions of lines, so this only waits for it to start.
+  timeout 15 "$PROGRAM" list town.csv 2> err | head -n 6 > out
+  grep -q '^ *[0-9,]*  *0  N' out || { echo "list: gave $(cat out err)"; exit 1; }
+}
+
+cat > proposal.csv <<'END'
+ward,Center,Downtown,N4
+ward,Inner,N1,N2,N3,N5,N6,N7,N8,N9
+ward,Middle,N10,N11,N12,N13,N14,N15,N16,N17
+ward,Outer,N18,N19,N20,N21,N22,N23,N24
+ward,Edge,N25,N26,N27,N28,N29,N30,N31
+END
+
+# A ward may have 13,500 people.
+town 14000 1000 > town.csv
+check
+
+{ town 7000 8000; echo together,Downtown,N4; } > town.csv
+check
