@@ -11,7 +11,7 @@ import ./proofs/divisions { is_division }
 import ./proofs/listings { has_more_than, leads_to_maps, lists_all, lists_only, times_listed }
 import ./proofs/paths { are_in_range, is_layered, is_linked, through_any, ways_through }
 import ./proofs/usage { uses, uses_from }
-import ./rules { are_all_the_maps, fits_a_map, is_map }
+import ./rules { are_all_the_maps, fits_a_map, is_in_a_valid_ward, is_map }
 import ./suburb { Suburb }
 import ./ward_table { WardTable }
 
@@ -56,6 +56,11 @@ pub fn Atlas.new(suburb: Suburb, max_maps: Int = Int.max_value()) -> Atlas {
   // It only gives up if the suburb really has too many maps.
   claim if fails {
     has_more_than(suburb, suburb.everywhere(), suburb.ward_count, max_maps)
+  }
+
+  // Nobody waits for a search if some neighborhood has no ward to be in.
+  claim every place in 0..suburb.neighborhoods.size {
+    if not is_in_a_valid_ward(suburb, place) { Search.find_stage never called }
   }
 
   var layers = List.filled(suburb.ward_count + 1, List<Stage>())

@@ -1,3 +1,4 @@
+import ./areas { Place }
 import ./model
 import ./suburb { Tolerance }
 
@@ -103,6 +104,36 @@ test "nearly as many wards as neighborhoods are counted quickly, at any toleranc
   triples = pairs * (size - 2) / 3
   expected = [1, two * pairs, two * two_pairs + three * triples]
   expect Atlas.new(suburb).map_count() == one * expected[spare]
+}
+
+type Obstacle = too_big | group_too_big | group_not_linked | walled_in
+
+// With 8 wards at 50%, a ward has at most 3/16 of the people. Dividing the rest of this suburb in
+// every way would run out of time.
+test "no maps are found quickly, whatever keeps a neighborhood out of every ward" (at: Place) {
+  var suburb = model.all_bordering(32, 8, 50)
+  (other, link) = ((at + 1) % 32, (at + 2) % 32)
+  match each(Obstacle.all) {
+    :too_big => suburb.neighborhoods[at].population = 800
+    :group_too_big => {
+      suburb.groups = [areas.only(at) | areas.only(other)]
+      for place in [at, other] { suburb.neighborhoods[place].population = 400 }
+    }
+    :group_not_linked => {
+      suburb.groups = [areas.only(at) | areas.only(other)]
+      for place in [at, other] { suburb.neighborhoods[place].population = 330 }
+      suburb.borders.retain(border => border.ends() != suburb.groups[0])
+    }
+    :walled_in => {
+      for place in [other, link] { suburb.neighborhoods[place].population = 800 }
+      wall = areas.only(at) | areas.only(other) | areas.only(link)
+      suburb.borders.retain(
+        border => not areas.has(border.ends(), at) or areas.is_within(border.ends(), wall)
+      )
+    }
+  }
+
+  expect Atlas.new(suburb).map_count() == 0
 }
 
 test "a suburb with fewer people than wards has no maps" {

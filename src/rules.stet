@@ -46,6 +46,15 @@ pub spec fn is_valid_ward(suburb: Suburb, ward: Area) -> Bool {
   is_sound(suburb, ward) and keeps_together(suburb.groups, ward)
 }
 
+// The ward needn't fit into any map.
+pub spec fn is_in_a_valid_ward(suburb: Suburb, place: Place) -> Bool {
+  any ward: Area {
+    areas.has(ward, place)
+      and areas.is_within(ward, suburb.everywhere())
+      and is_valid_ward(suburb, ward)
+  }
+}
+
 // The rules for a ward that a proposal is told of ward by ward.
 spec fn is_sound(suburb: Suburb, ward: Area) -> Bool {
   ward != 0
