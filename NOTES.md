@@ -44,6 +44,8 @@
   empty ward is reported as empty, and not also as having too few people.
 - A suburb with no valid maps isn't an error. Its count is 0. One with too many to count is, and
   gives exit code 2.
+- If a neighborhood is in no valid ward, every command answers within seconds, apart from the time to
+  find the valid wards and to print a long `list`.
 - Lines may end in LF, CR LF or CR, even within one file.
 - A comment's quoted cell may have line breaks, and a typed comment may have a stray quote. If a quote
   opens on one line that starts with `#` and closes on another, with other text between them, the

@@ -58,15 +58,16 @@ pub fn Atlas.new(suburb: Suburb, max_maps: Int = Int.max_value()) -> Atlas {
     has_more_than(suburb, suburb.everywhere(), suburb.ward_count, max_maps)
   }
 
-  // Nobody waits for a search if some neighborhood has no ward to be in.
-  claim every place in 0..suburb.neighborhoods.size {
-    if not is_in_a_valid_ward(suburb, place) { Search.find_stage never called }
-  }
-
   var layers = List.filled(suburb.ward_count + 1, List<Stage>())
   layers[0].push(Stage { maps: 1, steps: [], finishes: proof_only([[]]) })
+  planner = Planner.new(suburb)
+  if not planner.can_place_all(suburb.everywhere(), suburb.ward_count) {
+    proof listings.lists_the_maps(suburb, [])
+    return Atlas { wards: [], layers, suburb: proof_only(suburb) }
+  }
+
   var search = Search {
-    planner: Planner.new(suburb),
+    planner,
     max_maps,
     layers,
     visited: List.filled(suburb.ward_count + 1, Map<Area, u32?>()),
@@ -253,6 +254,10 @@ type Search {
         is_answer(@planner.terrain.suburb, open, left, @layers[left], position)
       }
     }
+  }
+  // Nobody waits for a search if some neighborhood has no ward to be in.
+  claim every place in 0..@planner.terrain.suburb.neighborhoods.size {
+    is_in_a_valid_ward(@planner.terrain.suburb, place)
   }
 
 spec fn finishes_at(layer: [Stage], position: u32?) -> [List<Area>] {

@@ -82,6 +82,18 @@ test "so is one map in which a group counts as one" {
   expect Atlas.new(suburb).map_count() == 1
 }
 
+// At 10%, the large neighborhood can take none of the others, or its neighbor and up to two more.
+test "a few maps are found quickly, even if one ward has nearly every neighborhood" {
+  (ward_count, tolerance, maps) = each((1, 0, 1), (2, 0, 1), (3, 0, 1), (2, 10, 2 + 30 + 435))
+  size = 33 - ward_count
+  var suburb = model.all_bordering(32, ward_count, Tolerance(tolerance))
+
+  // Each of the other wards has a large neighborhood, which has only one border.
+  suburb.borders.retain(border => border.b < size or border.a == border.b - size)
+  for edit neighborhood in suburb.neighborhoods[size..] { neighborhood.population = size * 100 }
+  expect Atlas.new(suburb).map_count() == maps
+}
+
 type LargeSize = Int where 25 <= it <= 32
 type Spare = Int where 0 <= it <= 2
 

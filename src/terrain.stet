@@ -1,5 +1,5 @@
 // A suburb's borders, populations and groups in the form that searches need.
-import ./areas { Area }
+import ./areas { Area, Place }
 import ./groups { fill_out, keeps_together }
 import ./proofs/shapes { beside, is_closed, is_single }
 import ./rules { is_connected }
@@ -76,6 +76,26 @@ pub fn Terrain.population(self, area: Area) -> Int {
   }
 
   people
+}
+
+// Returns the places that each have more than this many people.
+pub fn Terrain.larger_than(self, people: Int) -> Area {
+  claim every place: Place {
+    areas.has(result, place) == (@suburb.residents(areas.only(place)) > people)
+  }
+
+  var found: Area = 0
+  for place in 0..areas.max_places {
+    invariant every other: Place {
+      areas.has(found, other) == (other < place and @suburb.residents(areas.only(other)) > people)
+    }
+
+    entry = entry_for(areas.only(place), place / 8)
+    prove area_for(entry) == areas.only(place)
+    if @populations[entry] > people { found |= areas.only(place) }
+  }
+
+  found
 }
 
 // Returns the places that share a border with any place in the area.
