@@ -24,6 +24,7 @@
 12. Neighborhoods that I keep together are never separated in a ward that's listed, or in a map that's
     counted, shown or ranked.
 13. A byte-order mark at the start of a line never changes an answer.
+14. `count` names exactly the neighborhoods that are in no valid ward.
 
 ## Other rules
 - The tolerance is measured from an equal share, and a ward exactly at the limit passes.

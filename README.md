@@ -13,6 +13,11 @@ shows how unusual a proposed map is among them. Nothing is sampled or estimated.
     tmp/wards better examples/millbrook.csv examples/proposal.csv      # what to adopt instead
     tmp/wards changes examples/millbrook.csv examples/proposal.csv 16  # who a map would move
 
+If any neighborhoods are in no valid ward, `count` names them after "Maps: 0". There can also be no
+maps when each has a ward, if the wards don't fit together.
+
+    These are in no valid ward: Downtown.
+
 `rank` reports on boundary length and on communities split, with a chart of each. Part of it reads:
 
     Boundary length: 8.8

@@ -61,6 +61,61 @@ test "a tolerance that nobody can meet gives no maps" with scenarios {
       Valid wards: 0
       Wards that fit into a map: 0
       Maps: 0
+      These are in no valid ward: Ash, Birch, Cedar, Dale.
+      """)
+  })
+}
+
+test "count names the neighborhoods in no valid ward, in name order and quoted" with scenarios {
+  with_tool(() => {
+    write_file(
+      "suburb",
+      """
+        wards,2
+        tolerance,10%
+        neighborhood,Town,100
+        neighborhood,"Quay, East",90
+        neighborhood,island,10
+        border,"Quay, East",Town,1
+        together,"Quay, East",island
+        """,
+    )
+    expect run_command("count suburb") == printed("""
+      3 neighborhoods, 200 people, 2 wards.
+      A ward needs 90 to 110 people, to be within 10% of an equal share.
+      Kept together: island, "Quay, East".
+
+      Valid wards: 1
+      Wards that fit into a map: 0
+      Maps: 0
+      These are in no valid ward: island, "Quay, East".
+      """)
+  })
+}
+
+test "count names nobody if each is in a valid ward, even with no maps" with scenarios {
+  with_tool(() => {
+    write_file(
+      "suburb",
+      """
+        wards,2
+        tolerance,0%
+        neighborhood,Abbey,100
+        neighborhood,Brook,100
+        neighborhood,Cross,100
+        neighborhood,Dale,100
+        border,Cross,Abbey,1
+        border,Cross,Brook,1
+        border,Cross,Dale,1
+        """,
+    )
+    expect run_command("count suburb") == printed("""
+      4 neighborhoods, 400 people, 2 wards.
+      A ward needs 200 to 200 people, to be within 0% of an equal share.
+
+      Valid wards: 3
+      Wards that fit into a map: 0
+      Maps: 0
       """)
   })
 }
@@ -684,6 +739,7 @@ test "a group that's too large for any ward leaves no maps" with scenarios {
       Valid wards: 9
       Wards that fit into a map: 0
       Maps: 0
+      These are in no valid ward: Ashgrove, Beacon Hill, Elmstead, Fairview, Ironworks, Juniper.
       """)
   })
 }

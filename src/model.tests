@@ -48,6 +48,12 @@ pub fn valid_wards(suburb: Suburb) -> List<u32> {
     .filter(area => has_all_or_none(suburb, area))
 }
 
+pub fn in_no_ward(suburb: Suburb, wards: [u32]) -> List<Int> {
+  List
+    .filled_by(suburb.neighborhoods.size, place => place)
+    .filter(place => not wards.any(ward => has(ward, place)))
+}
+
 // Returns every way to sort the neighborhoods into unnamed groups, in which no group is empty.
 pub fn divisions(suburb: Suburb) -> List<List<u32>> {
   var found: List<List<u32>> = [[]]

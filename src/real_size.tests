@@ -19,8 +19,9 @@ fn numbered_maps(atlas: Atlas) -> List<List<u32>> {
 // Returns the number of maps.
 fn check_every_figure(suburb: Suburb) -> Int {
   var wards = List<u32>()
-  ward_search.each_valid_ward(suburb, ward => wards.push(ward))
+  unplaced = ward_search.each_valid_ward(suburb, ward => wards.push(ward))
   expect wards.sorted() == town.valid_wards(suburb)
+  expect model.members(suburb, unplaced) == model.in_no_ward(suburb, wards)
 
   atlas = Atlas.new(suburb)
   maps = numbered_maps(atlas)

@@ -45,14 +45,19 @@ pub fn count(suburb: Suburb, atlas: Atlas) -> Text {
   proved require atlas.suburb == suburb
 
   var valid = 0
-  ward_search.each_valid_ward(suburb, _ => valid += 1)
-  """
+  unplaced = ward_search.each_valid_ward(suburb, _ => valid += 1)
+  var text = """
     {heading(suburb)}
     Valid wards: {valid.with_commas()}
     Wards that fit into a map: {atlas.wards.size.with_commas()}
     Maps: {atlas.map_count().with_commas()}
 
     """
+  if unplaced != 0 {
+    text.add("These are in no valid ward: {suburb.names(unplaced).join(", ")}.\n")
+  }
+
+  text
 }
 
 // There can be millions of wards, so each line is passed on as it's made.
@@ -70,7 +75,7 @@ pub fn list<E>(suburb: Suburb, atlas: Atlas, print: fn([u8]) fails E) {
   // Each name is quoted once, and not again for every ward that has it.
   names = suburb.names(suburb.everywhere())
   var listed = 0
-  ward_search.each_valid_ward(suburb, ward => {
+  _ = ward_search.each_valid_ward(suburb, ward => {
     population = suburb.population(ward).with_commas().pad_start(people_width)
     maps = (maps_with.get(ward) else 0).with_commas().pad_start(maps_width)
     print("{population}  {maps}  {areas.places(ward).map(place => names[place]).join(", ")}\n")

@@ -108,3 +108,16 @@ test "each pair's share is of all the maps" {
     expect share == percent(together.replace(",", "").to_int() else panic("it's a count"), maps)
   }
 }
+
+test "count ends by naming those that the model has in no valid ward, if any" (seed: u64) {
+  plain = model.random_suburb(seed)
+  suburb = each(plain, model.with_groups(plain, seed))
+  names = model.in_no_ward(suburb, model.valid_wards(suburb)).map(place => "N{place}")
+  ending = if names.is_empty() {
+    "Maps: {model.valid_maps(suburb).size.with_commas()}"
+  } else {
+    "Maps: 0\nThese are in no valid ward: {names.join(", ")}."
+  }
+
+  expect count(suburb, Atlas.new(suburb)).ends_with("\n{ending}\n")
+}

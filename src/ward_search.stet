@@ -1,8 +1,8 @@
 // The search for connected areas that separate no group, and have populations within some limits.
-import ./areas { Area }
+import ./areas { Area, Place }
 import ./groups { keeps_together }
 import ./proofs/shapes { is_single }
-import ./rules { is_connected, is_valid_ward }
+import ./rules { is_connected, is_in_a_valid_ward, is_valid_ward }
 import ./suburb { Limits, Suburb }
 import ./terrain { Terrain }
 
@@ -168,15 +168,22 @@ spec fn is_listed(suburb: Suburb, ward: Area) -> Bool {
   (ward & ~suburb.everywhere()) == 0 and is_valid_ward(suburb, ward)
 }
 
-// Visits each valid ward, whether or not any map has it.
-pub fn each_valid_ward<E>(suburb: Suburb, visit: fn(Area) fails E) {
+// Visits each valid ward, whether or not any map has it. Returns the places that are in none.
+pub fn each_valid_ward<E>(suburb: Suburb, visit: fn(Area) fails E) -> Area {
   claim every ward: Area {
     if succeeds { report(ward).calls.size == Int(is_listed(suburb, ward)) }
   }
 
+  claim every place: Place {
+    if succeeds {
+      areas.has(result, place)
+        == (place < suburb.neighborhoods.size and not is_in_a_valid_ward(suburb, place))
+    }
+  }
+
   terrain = Terrain.new(suburb)
   limits = suburb.limits()
-  var open = suburb.everywhere()
+  var open = suburb.everywhere(), placed: Area = 0
   prove every ward: Area {
     is_listed(suburb, ward) == (ward != 0 and is_wanted(suburb, ward, open, limits))
   }
@@ -186,6 +193,12 @@ pub fn each_valid_ward<E>(suburb: Suburb, visit: fn(Area) fails E) {
     invariant every ward: Area {
       report(ward).calls.size == Int(is_listed(suburb, ward) and (ward & ~open) != 0)
     }
+
+    invariant every ward: Area {
+      if report(ward).calls.size > 0 { (ward & ~placed) == 0 }
+    }
+
+    invariant are_in_valid_wards(suburb, placed)
 
     seed = areas.lowest(open)
     var search = WardSearch.new(terrain, seed, open, limits)
@@ -205,12 +218,55 @@ pub fn each_valid_ward<E>(suburb: Suburb, visit: fn(Area) fails E) {
           == Int(is_listed(suburb, ward) and (ward & ~(open ^ seed)) != 0)
       }
 
+      invariant every ward: Area {
+        if report(ward).calls.size > 0 { (ward & ~placed) == 0 }
+      }
+
+      invariant are_in_valid_wards(suburb, placed)
+
+      prove report(found).calls.size
+        < Int(is_listed(suburb, found) and (found & ~(open ^ seed)) != 0)
+      prove is_listed(suburb, found)
+      proof adding_a_ward(suburb, placed, found)
       report(found, visit)
+      placed |= found
     }
 
     open ^= seed
   }
+
+  prove every ward: Area { report(ward).calls.size == Int(is_listed(suburb, ward)) }
+  prove has_every_ward(suburb, placed)
+  proof the_rest_have_no_ward(suburb, placed)
+  suburb.everywhere() & ~placed
 }
 
 // A claim can count the calls of a named function, but not those of a parameter.
 fn report<E>(ward: Area, visit: fn(Area) fails E) { visit(ward) }
+
+spec fn are_in_valid_wards(suburb: Suburb, area: Area) -> Bool {
+  every place: Place {
+    if areas.has(area, place) { is_in_a_valid_ward(suburb, place) }
+  }
+}
+
+spec fn has_every_ward(suburb: Suburb, area: Area) -> Bool {
+  every ward: Area {
+    if is_listed(suburb, ward) { (ward & ~area) == 0 }
+  }
+}
+
+proof fn adding_a_ward(suburb: Suburb, placed: Area, ward: Area) {
+  claim if are_in_valid_wards(suburb, placed) and is_listed(suburb, ward) {
+    are_in_valid_wards(suburb, placed | ward)
+  }
+}
+
+proof fn the_rest_have_no_ward(suburb: Suburb, placed: Area) {
+  claim every place: Place {
+    if are_in_valid_wards(suburb, placed) and has_every_ward(suburb, placed) {
+      areas.has(suburb.everywhere() & ~placed, place)
+        == (place < suburb.neighborhoods.size and not is_in_a_valid_ward(suburb, place))
+    }
+  }
+}

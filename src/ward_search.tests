@@ -2,7 +2,7 @@ import ./model
 
 fn valid_wards(suburb: Suburb) -> List<Area> {
   var found = List<Area>()
-  each_valid_ward(suburb, ward => found.push(ward))
+  _ = each_valid_ward(suburb, ward => found.push(ward))
   found.sorted()
 }
 

@@ -26,8 +26,10 @@ in_seconds() {
   [ "$code $(tail -n 1 out)" = "$expected" ] || { echo "$*: gave $code: $(cat out)"; exit 1; }
 }
 
+# Takes the neighborhoods that are in no valid ward.
 check() {
-  in_seconds 0 'Maps: 0' count town.csv
+  in_seconds 0 "These are in no valid ward: $1." count town.csv
+  grep -qx 'Maps: 0' out
   in_seconds 0 'There are no valid maps, so no pairs to count.' pairs town.csv
   in_seconds 1 'There are no valid maps.' better town.csv proposal.csv
 
@@ -50,7 +52,7 @@ END
 
 # A ward may have 13,500 people.
 town 14000 1000 > town.csv
-check
+check Downtown
 
 { town 7000 8000; echo together,Downtown,N4; } > town.csv
-check
+check 'Downtown, N4'
