@@ -62,7 +62,6 @@ pub fn Atlas.new(suburb: Suburb, max_maps: Int = Int.max_value()) -> Atlas {
   layers[0].push(Stage { maps: 1, steps: [], finishes: proof_only([[]]) })
   planner = Planner.new(suburb)
   if not planner.can_place_all(suburb.everywhere(), suburb.ward_count) {
-    proof listings.lists_the_maps(suburb, [])
     return Atlas { wards: [], layers, suburb: proof_only(suburb) }
   }
 

@@ -275,6 +275,8 @@ pub fn Planner.can_place_all(self, open: Area, wards: Int) -> Bool {
   var unplaced = open
   while unplaced != 0 {
     invariant (unplaced & ~open) == 0
+
+    // Each ward that's found does for all of its places, and not just the one that it grew from.
     invariant every place: Place {
       if areas.has(open & ~unplaced, place) { is_in_a_valid_ward(suburb, place) }
     }
@@ -333,7 +335,6 @@ fn Planner.first_ward(self, draft: Draft, open: Area, others: Int) -> Area? {
     shapes.part_has_fewer(suburb, filled, ward)
     if (ward & too_large) != 0 {
       place = (ward & too_large).trailing_zeros()
-      prove areas.has(ward & too_large, place)
       shapes.part_has_fewer(suburb, areas.only(place), ward ^ filled)
     }
 
@@ -352,7 +353,6 @@ fn Planner.first_ward(self, draft: Draft, open: Area, others: Int) -> Area? {
   } by {
     prove narrowed.can_become(ward)
     prove narrowed.is_inside(open)
-    prove ward != draft.ward
     shapes.has_an_exit(suburb.borders, draft.ward, ward)
     shapes.stays_on_one_side(suburb.borders, ward, reach, open & ~left_out)
     shapes.part_has_fewer(suburb, ward, reach)
@@ -375,7 +375,6 @@ fn Planner.first_ward(self, draft: Draft, open: Area, others: Int) -> Area? {
     }
   } by {
     prove narrowed.can_become(ward)
-    cases (ward & next) == 0
   }
 
   @first_ward(with_next, open, others) else @first_ward(without_next, open, others)
