@@ -1,10 +1,7 @@
 # Notes
 
 ## Open questions
-- **Should a `together` row join neighborhoods that share no border?** The ticket says that they
-  "count as one", which could mean so, but rule 2 says that every ward is in one piece. I kept rule 2.
-  A ward that has such a group also needs neighborhoods that link its parts, and if none can, there
-  are no maps. Merging the rows by hand would allow a ward in pieces, and so can give more maps.
+None.
 
 ## Rules that must always hold
 1. In every map, each neighborhood is in exactly one ward, and there are as many wards as I asked for.
@@ -45,13 +42,11 @@
   empty ward is reported as empty, and not also as having too few people.
 - A suburb with no valid maps isn't an error. Its count is 0. One with too many to count is, and
   gives exit code 2.
-- If a neighborhood is in no valid ward, every command answers within seconds, apart from the time to
-  find the valid wards and to print a long `list`.
 - Lines may end in LF, CR LF or CR, even within one file.
 - A comment's quoted cell may have line breaks, and a typed comment may have a stray quote. If a quote
   opens on one line that starts with `#` and closes on another, with other text between them, the
   file could mean either, and is refused.
-- Names match whatever their case, and neighborhoods are shown in the order of their names.
+- A byte-order mark that doesn't start a line is part of its cell.
 - The quotes that a report puts around a name count toward a column's width, and don't affect any
   order or map's number. A message about a mistake in a file gives the name as it is, in one pair of
   quotes.

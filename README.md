@@ -57,7 +57,8 @@ file or an argument gives 2, and output that couldn't be written gives 3.
 ## The files
 
 Both are comma-separated UTF-8 text, typed or saved from a spreadsheet. Rows can come in any order,
-and a row that starts with `#` is a comment. A suburb has these rows:
+and a row that starts with `#` is a comment. Byte-order marks that start a line are ignored, so saved
+files can be joined. A suburb has these rows:
 
 | Row | Meaning |
 |-|-|
@@ -75,12 +76,21 @@ that neighborhood too. So `community,Ironworks,Juniper` is a mistake, and
 A community only affects a map's score, but a `together` row is a rule: a ward has all of its
 neighborhoods or none. Rows that share a neighborhood make one group, and `count`, `list` and `pairs`
 name each group in their heading. Every command then works from the wards and maps that remain,
-numbered from 1, and there may be none. A ward still has to be in one piece, so **a group whose
-neighborhoods share no border needs others in its ward to link them.** A proposal is refused if no
-ward has all of a group, and `better` then gives the least change that keeps it together.
+numbered from 1, and there may be none. A `together` row never joins neighborhoods that share no
+border, so **such a group needs others in its ward to link them.** A proposal is refused if no ward
+has all of a group, and `better` then gives the least change that keeps it together.
 
 A proposal has a row for each ward, with its name and then its neighborhoods:
 `ward,North,Ashgrove,Beacon Hill,Cedar Park,Dunmore`.
+
+There are three things to watch for:
+- **No report lists the borders.** One that's left out counts as a corner, with no warning.
+- **A comment can take several lines.** If it's valid CSV over those lines, and the last doesn't start
+  with `#`, it's all comment, even where its lines look like rows. That takes a quote that opens a
+  cell, as in `# Source,"the census`, and closes on a later line.
+- **Names aren't matched or ordered as in a dictionary.** They match whatever their case, but a
+  no-break space inside a name doesn't match a space, and IŞIK doesn't match Işık. Neighborhoods are
+  shown in name order, in which Tract 10 comes before Tract 2, and Écluse after Zed.
 
 ## Time and memory
 
@@ -97,10 +107,15 @@ More borders or neighborhoods cost more. With 8 wards, a suburb of 25 neighborho
 took 3 GB at 100%, and one of 32 neighborhoods and 79 borders took 7.5 GB at 50%. If the memory runs
 out, the program stops with no answer, and gives exit code 102 unless the system kills it first.
 
-`better` also visits every map. With 32 neighborhoods and two million maps, it took under a second,
-with 4 wards or with 20. With 20 wards, 30 million maps took 14 s, and a billion hadn't finished after
-three minutes. A suburb that was contrived to have a table of 2.6 million rows took 9 to 16 s, and
-0.9 GB. `changes` takes as long as `map`.
+`better` also visits every map, and **prints nothing until it's done.** That can take minutes even
+with 25 neighborhoods, at a very wide tolerance. With 32 neighborhoods and two million maps, it took
+under a second, with 4 wards or with 20. With 20 wards, 30 million maps took 14 s, and a billion
+hadn't finished after three minutes. A suburb that was contrived to have a table of 2.6 million rows
+took 9 to 16 s, and 0.9 GB. `changes` takes as long as `map`.
+
+If a neighborhood is in no valid ward, every command answers within seconds, apart from the time to
+find the valid wards and to print a long `list`. In a town of 32 with 24 million valid wards, `count`
+took under half a second.
 
 ## How sure it is
 
@@ -116,6 +131,8 @@ neighborhood in exactly one. src/rules.stet says that in the words that the proo
 - A proposal is accepted exactly when it's a valid map. Otherwise it's never ranked, and `rank`
   refuses it for all of its faults and no others, without searching for maps.
 - The search for wards finds each valid ward once, and nothing else.
+- The neighborhoods that are found to be in no valid ward are exactly those that are in none. If there
+  are any, the search for maps is never started.
 - Every map that's counted is valid, and every valid map is counted once. Its wards' populations add
   up to the suburb's.
 - Each number from 1 to the count gives a different valid map, and no other number gives one. A valid
@@ -154,10 +171,13 @@ memory. They don't say which map gets which number.
   separators gives the same text.
 
 **Only tested:**
-- The rest of reading the files and the arguments, such as telling rows from comments and matching
-  names, and the exit codes for mistakes and lost output.
+- The rest of reading the files and the arguments, such as telling rows from comments, matching
+  names and the rule for a community's name, and the exit codes for mistakes and lost output. That
+  byte-order marks at the starts of lines change nothing is tried on random files.
 - The reports: their wording, percentages, order of rows and widths of bands, listing and counting
-  the valid wards that were found, and putting each figure in the right place.
+  the valid wards that were found, naming the neighborhoods that are in none, and putting each figure
+  in the right place.
+- That the answer comes quickly when a neighborhood is in no valid ward, on suburbs of 32.
 - That the solver's answers do pass their check, on random tables of up to 32 wards.
 - What `better` and `changes` print after a refusal, and that `map` numbers wards by their first
   neighborhoods, as the rule for ties assumes.
