@@ -58,12 +58,12 @@ file or an argument gives 2, and output that couldn't be written gives 3.
 
 Both are comma-separated UTF-8 text, typed or saved from a spreadsheet. Rows can come in any order,
 and a row that starts with `#` is a comment. Byte-order marks that start a line are ignored, so saved
-files can be joined. A suburb has these rows:
+files can be joined, but one anywhere else is part of its cell. A suburb has these rows:
 
 | Row | Meaning |
 |-|-|
 | `wards,3` | The number of wards. |
-| `tolerance,10%` | How far a ward may be above or below an equal share of the people, with up to 2 decimals. |
+| `tolerance,10%` | How far a ward may be above or below an equal share of the people, with up to 2 decimals. A ward exactly at the limit passes. |
 | `neighborhood,Ashgrove,1180` | A name and a population, which may have thousands separators if it's in quotes: `"1,180"`. There can be up to 32. |
 | `border,Ashgrove,Elmstead,0.9` | A shared border and its length, in any one unit, with up to 3 decimals. **A corner has length 0,** or can be left out. |
 | `community,Old Town,Ashgrove,Elmstead` | Optional. A name, and neighborhoods that would like to stay together. |
