@@ -1,216 +1,39 @@
-// These tests run the real main on a simulated machine.
+// Runs the real main on a simulated machine. The tests of each command are in commands/, and use
+// the helpers here.
 import csv
 import unicode
 import server/scenarios { CommandResult, run_command, start_command, write_file }
 import ./areas
+import ./commands/samples { boards_map, millbrook, mills, outdated_map, square, square_heading }
 import ./measures { Measure }
 import ./model
 import ./town
-
-// Ash   Birch
-// Cedar Dale
-const square = """
-  wards,2
-  tolerance,10%
-  neighborhood,Ash,1000
-  neighborhood,Birch,1100
-  neighborhood,Cedar,900
-  neighborhood,Dale,1000
-  border,Ash,Birch,1.5
-  border,Cedar,Dale,1
-  border,Ash,Cedar,2
-  border,Birch,Dale,2.25
-  border,Ash,Dale,0
-  community,North,Ash,Birch
-  """
-
-const heading = """
-  4 neighborhoods, 4,000 people, 2 wards.
-  A ward needs 1,800 to 2,200 people, to be within 10% of an equal share.
-  """
 
 fn with_tool(scene: fn()) {
   scenarios.run(main, autostart: false, files: [("square", square)], scene)
 }
 
-fn printed(text: Str) -> CommandResult { CommandResult { stdout: "{text}\n" } }
+// Each command gets a new machine, which has only these files.
+pub fn run_tool(command: Str, files: [(Str, [u8])]) -> CommandResult {
+  var outcome = CommandResult {}
+  scenarios.run(main, autostart: false, files: files, () => outcome = run_command(command))
+  outcome
+}
 
-fn problem(message: Str) -> CommandResult {
+pub fn run_count(suburb: Str) -> CommandResult { run_tool("count suburb", [("suburb", suburb)]) }
+
+pub fn run_list(suburb: Str) -> CommandResult { run_tool("list suburb", [("suburb", suburb)]) }
+
+pub fn run_pairs(suburb: Str) -> CommandResult { run_tool("pairs suburb", [("suburb", suburb)]) }
+
+pub fn run_map(suburb: Str, number: Str) -> CommandResult {
+  run_tool("map suburb {number}", [("suburb", suburb)])
+}
+
+pub fn printed(text: Str) -> CommandResult { CommandResult { stdout: "{text}\n" } }
+
+pub fn problem(message: Str) -> CommandResult {
   CommandResult { exit_code: 2, stderr: "wards: {message}\n" }
-}
-
-test "count prints the numbers of wards and maps" with scenarios {
-  with_tool(() => {
-    expect run_command("count square") == printed("""
-      {heading}
-
-      Valid wards: 4
-      Wards that fit into a map: 4
-      Maps: 2
-      """)
-  })
-}
-
-test "a tolerance that nobody can meet gives no maps" with scenarios {
-  with_tool(() => {
-    write_file("thirds", square.replace("wards,2", "wards,3").replace("10%", "0%"))
-    expect run_command("count thirds") == printed("""
-      4 neighborhoods, 4,000 people, 3 wards.
-      No whole number of people is within 0% of an equal share.
-
-      Valid wards: 0
-      Wards that fit into a map: 0
-      Maps: 0
-      These are in no valid ward: Ash, Birch, Cedar, Dale.
-      """)
-  })
-}
-
-test "count names the neighborhoods in no valid ward, in name order and quoted" with scenarios {
-  with_tool(() => {
-    write_file(
-      "suburb",
-      """
-        wards,2
-        tolerance,10%
-        neighborhood,Town,100
-        neighborhood,"Quay, East",90
-        neighborhood,island,10
-        border,"Quay, East",Town,1
-        together,"Quay, East",island
-        """,
-    )
-    expect run_command("count suburb") == printed("""
-      3 neighborhoods, 200 people, 2 wards.
-      A ward needs 90 to 110 people, to be within 10% of an equal share.
-      Kept together: island, "Quay, East".
-
-      Valid wards: 1
-      Wards that fit into a map: 0
-      Maps: 0
-      These are in no valid ward: island, "Quay, East".
-      """)
-  })
-}
-
-test "count names nobody if each is in a valid ward, even with no maps" with scenarios {
-  with_tool(() => {
-    write_file(
-      "suburb",
-      """
-        wards,2
-        tolerance,0%
-        neighborhood,Abbey,100
-        neighborhood,Brook,100
-        neighborhood,Cross,100
-        neighborhood,Dale,100
-        border,Cross,Abbey,1
-        border,Cross,Brook,1
-        border,Cross,Dale,1
-        """,
-    )
-    expect run_command("count suburb") == printed("""
-      4 neighborhoods, 400 people, 2 wards.
-      A ward needs 200 to 200 people, to be within 0% of an equal share.
-
-      Valid wards: 3
-      Wards that fit into a map: 0
-      Maps: 0
-      """)
-  })
-}
-
-test "list prints each valid ward" with scenarios {
-  with_tool(() => {
-    expect run_command("list square") == printed("""
-      {heading}
-
-      People  Maps  Neighborhoods
-       1,900     1  Ash, Cedar
-       2,100     1  Ash, Birch
-       2,100     1  Birch, Dale
-       1,900     1  Cedar, Dale
-
-      4 valid wards, 2 maps.
-      """)
-  })
-}
-
-test "a valid ward that would cut off the rest is listed, in no maps" with scenarios {
-  with_tool(() => {
-    write_file("chain", square.replace("border,Cedar,Dale,1", ""))
-    expect run_command("list chain").stdout.contains(" 2,100     0  Ash, Birch\n")
-    expect run_command("count chain").stdout.ends_with("3\nWards that fit into a map: 2\nMaps: 1\n")
-  })
-}
-
-test "pairs prints every pair, even those that are never together" with scenarios {
-  with_tool(() => {
-    expect run_command("pairs square") == printed("""
-      {heading}
-
-      How often each pair shares a ward, out of 2 maps:
-
-      Neighborhood  With   Maps  Share
-      Ash           Birch     1  50.0%
-      Ash           Cedar     1  50.0%
-      Birch         Dale      1  50.0%
-      Cedar         Dale      1  50.0%
-      Ash           Dale      0   0.0%
-      Birch         Cedar     0   0.0%
-      """)
-
-    write_file("thirds", square.replace("wards,2", "wards,3"))
-    expect run_command("pairs thirds").stdout.ends_with("no valid maps, so no pairs to count.\n")
-  })
-}
-
-test "map shows a map and its scores" with scenarios {
-  with_tool(() => {
-    expect run_command("map square 1") == printed("""
-      Map 1 of 2
-
-      Ward  People  Neighborhoods
-      1      1,900  Ash, Cedar
-      2      2,100  Birch, Dale
-
-      Boundary length: 2.5
-      Communities split: 1 of 1 (North)
-      """)
-    expect run_command("map square 2").stdout.ends_with("4.25\nCommunities split: 0 of 1\n")
-  })
-}
-
-test "a number that no map has is refused" with scenarios {
-  with_tool(() => {
-    number = each("0", "-1", "3", "1,000")
-    expect run_command("map square {number}")
-      == problem("there's no map {number}: the maps are numbered from 1 to 2")
-    expect run_command("map square first") == problem(`"first" isn't a map's number`)
-
-    write_file("thirds", square.replace("wards,2", "wards,3"))
-    expect run_command("map thirds 1") == problem("there's no map 1: this suburb has no valid maps")
-  })
-}
-
-test "a map's number has commas only where a population could" with scenarios {
-  with_tool(() => {
-    write_file("grid", town.rows(model.grid(5, 5, 5, 0)).join("\n"))
-    expect run_command("map grid 1,006").stdout.starts_with("Map 1,006 of 4,006\n")
-    expect run_command("map grid 1,006") == run_command("map grid 1006")
-    for typed in ["1,6", ",16", "16,", "0,016", "10,06", "1,,006", "+1,006"] {
-      expect run_command("map grid {typed}") == problem("\"{typed}\" isn't a map's number")
-    }
-
-    expect run_command("map grid -- -1,006") == problem(`"-1,006" isn't a map's number`)
-  })
-}
-
-test "the order of the rows doesn't change a map's number" with scenarios {
-  with_tool(() => {
-    write_file("reversed", square.lines().reversed().join("\n"))
-    expect run_command("map reversed 1") == run_command("map square 1")
-  })
 }
 
 fn rank_proposal(text: Str) -> CommandResult {
@@ -320,22 +143,6 @@ test "a proposal that breaks rules gets each reason, and no ranking" with scenar
       == refused(["It has 3 wards, and needs 2.", "Ward Z has no neighborhoods."])
   })
 }
-
-// "Mill, East"  Mill
-// Park          East
-const mills = """
-  wards,2
-  tolerance,10%
-  neighborhood,"Mill, East",100
-  neighborhood,Mill,100
-  neighborhood,East,100
-  neighborhood,Park,100
-  border,"Mill, East",Mill,1
-  border,Mill,East,2
-  border,East,Park,1
-  border,Park,"Mill, East",2
-  border,East,"Mill, East",0
-  """
 
 const mills_heading = """
   4 neighborhoods, 400 people, 2 wards.
@@ -449,20 +256,6 @@ test "a ranking quotes wards and neighborhoods" with scenarios {
         """)
   })
 }
-
-const millbrook: Str = embed "../examples/millbrook.csv"
-
-const boards_map = """
-  ward,North,Ashgrove,Beacon Hill,Cedar Park,Dunmore
-  ward,Central,Fairview,Glebe,Harbor,Lakeside
-  ward,South,Elmstead,Ironworks,Juniper,Kingsmead
-  """
-
-const outdated_map = """
-  ward,North,Ashgrove,Beacon Hill,Cedar Park
-  ward,Central,Dunmore,Fairview,Glebe,Harbor,Lakeside
-  ward,South,Elmstead,Ironworks,Juniper,Kingsmead
-  """
 
 const outdated_reasons = """
   The proposal isn't a valid map, so it has no ranking.
@@ -748,7 +541,7 @@ test "list has only the wards that keep a group together" with scenarios {
   with_tool(() => {
     write_file("suburb", "{square}\ntogether,Dale,Birch")
     expect run_command("list suburb") == printed("""
-      {heading}
+      {square_heading}
       Kept together: Birch, Dale.
 
       People  Maps  Neighborhoods
