@@ -4,7 +4,7 @@ import csv
 import unicode
 import server/scenarios { CommandResult, run_command, start_command, write_file }
 import ./areas
-import ./commands/samples { boards_map, millbrook, mills, outdated_map, square, square_heading }
+import ./commands/samples { boards_map, millbrook, mills, square }
 import ./measures { Measure }
 import ./model
 import ./town
@@ -30,7 +30,27 @@ pub fn run_map(suburb: Str, number: Str) -> CommandResult {
   run_tool("map suburb {number}", [("suburb", suburb)])
 }
 
+pub fn run_rank(suburb: Str, proposed: Str) -> CommandResult {
+  run_tool("rank suburb proposal", [("suburb", suburb), ("proposal", proposed)])
+}
+
+pub fn run_better(suburb: Str, proposed: Str) -> CommandResult {
+  run_tool("better suburb proposal", [("suburb", suburb), ("proposal", proposed)])
+}
+
+pub fn run_changes(suburb: Str, proposed: Str, number: Str) -> CommandResult {
+  run_tool("changes suburb proposal {number}", [("suburb", suburb), ("proposal", proposed)])
+}
+
 pub fn printed(text: Str) -> CommandResult { CommandResult { stdout: "{text}\n" } }
+
+// `then` is the report that follows the reasons, if there is one.
+pub fn refused(reasons: [Str], then: Str? = none) -> CommandResult {
+  var stdout = "The proposal isn't a valid map, so it has no ranking.\n"
+  for reason in reasons { stdout.add("- {reason}\n") }
+  if then is some(report) { stdout.add("\n{report}\n") }
+  CommandResult { exit_code: 1, stdout }
+}
 
 pub fn problem(message: Str) -> CommandResult {
   CommandResult { exit_code: 2, stderr: "wards: {message}\n" }
@@ -39,64 +59,6 @@ pub fn problem(message: Str) -> CommandResult {
 fn rank_proposal(text: Str) -> CommandResult {
   write_file("proposal", text)
   run_command("rank square proposal")
-}
-
-fn refused(reasons: [Str]) -> CommandResult {
-  lines = reasons.map(reason => "- {reason}\n").join("")
-  CommandResult {
-    exit_code: 1,
-    stdout: "The proposal isn't a valid map, so it has no ranking.\n{lines}",
-  }
-}
-
-test "rank says where a proposal stands by each measure" with scenarios {
-  with_tool(() => {
-    write_file("square", square.replace("2.25", "2").replace("1.5", "1"))
-    expect rank_proposal("ward,North,Ash,Birch\nward,South,Cedar,Dale") == printed("""
-      The proposal is valid. It's map 2 of 2.
-
-      Ward   People  Neighborhoods
-      North   2,100  Ash, Birch
-      South   1,900  Cedar, Dale
-
-      Boundary length: 4
-      Rank 2 of 2 maps:
-        1  50.0%  shorter
-        1  50.0%  tied, including the proposal
-        0   0.0%  longer
-      The maps range from 2 to 4. Map 1 has the lowest.
-
-        2  1  ##############################
-        3  0
-        4  1  ############################## <- the proposal
-
-      Communities split: 0 of 1
-      Rank 1 of 2 maps:
-        0   0.0%  fewer
-        1  50.0%  tied, including the proposal
-        1  50.0%  more
-      The maps range from 0 to 1. Map 2 has the lowest.
-
-        0  1  ############################## <- the proposal
-        1  1  ##############################
-      """)
-  })
-}
-
-test "the smallest suburb has one map, and no communities to rank by" with scenarios {
-  with_tool(() => {
-    write_file("square", "wards,1\ntolerance,0%\nneighborhood,Ash,0")
-    report = rank_proposal("ward,All,Ash").stdout
-    expect report.contains("Boundary length: 0\nRank 1 of 1 map:\n")
-    expect report.ends_with("\nCommunities split: 0 of 0\n")
-  })
-}
-
-test "a proposal is the same map whatever its wards are called" with scenarios {
-  with_tool(() => {
-    text = each("ward,1,Ash,Birch\nward,2,Cedar,Dale", "ward,Low,dale,cedar\nward,Top,Birch,Ash")
-    expect rank_proposal(text).stdout.starts_with("The proposal is valid. It's map 2 of 2.\n")
-  })
 }
 
 test "a comment doesn't hide the rows after it, in a file whose lines end in CR" with scenarios {
@@ -124,23 +86,6 @@ test "a row that may be inside a comment is neither counted nor dropped" with sc
     write_file("noted", "# Dropped,\"\nborder,Birch,Cedar,1\n# in the survey\"\n{square}")
     expect run_command("count noted")
       == problem("noted, line 1: this comment's quote ends on line 3, with a row in between")
-  })
-}
-
-test "a proposal that breaks rules gets each reason, and no ranking" with scenarios {
-  with_tool(() => {
-    expect rank_proposal("ward,X,Ash,Dale\nward,Y,Birch,Cedar") == refused([
-      "Ward X isn't connected. Its pieces are (Ash) and (Dale). Ash and Dale only touch at a corner.",
-      "Ward Y isn't connected. Its pieces are (Birch) and (Cedar).",
-    ])
-    expect rank_proposal("ward,X,Ash\nward,Y,Birch,Cedar,Dale") == refused([
-      "Ward X has 1,000 people, which is 800 below the minimum of 1,800.",
-      "Ward Y has 3,000 people, which is 800 above the maximum of 2,200.",
-    ])
-    expect rank_proposal("ward,X,Ash,Birch\nward,Y,Ash,Cedar")
-      == refused(["Ash is in more than one ward: X, Y.", "Dale isn't in any ward."])
-    expect rank_proposal("ward,X,Ash,Birch\nward,Y,Cedar,Dale\nward,Z")
-      == refused(["It has 3 wards, and needs 2.", "Ward Z has no neighborhoods."])
   })
 }
 
@@ -254,443 +199,6 @@ test "a ranking quotes wards and neighborhoods" with scenarios {
 
         Communities split: 0 of 0
         """)
-  })
-}
-
-const outdated_reasons = """
-  The proposal isn't a valid map, so it has no ranking.
-  - Ward North has 3,440 people, which is 475 below the minimum of 3,915.
-  - Ward Central has 5,330 people, which is 545 above the maximum of 4,785.
-  """
-
-fn changes_to(suburb: Str, proposed: Str, number: Str) -> CommandResult {
-  write_file("suburb", suburb)
-  write_file("proposal", proposed)
-  run_command("changes suburb proposal {number}")
-}
-
-const map_16 = """
-  Map 16 of 17
-
-  Ward     People  Neighborhoods
-  North     4,200  Ashgrove, Beacon Hill, Cedar Park, Dunmore
-  Central   4,380  Glebe, Harbor, Kingsmead, Lakeside
-  South     4,470  Elmstead, Fairview, Ironworks, Juniper
-
-  Boundary length: 5.4
-  Communities split: 2 of 4 (Old Town, North School)
-  """
-
-test "changes shows a map with the proposal's names, and who would move" with scenarios {
-  with_tool(() => {
-    expect changes_to(millbrook, boards_map, "16") == printed("""
-      {map_16}
-
-      People moved: 3,030
-
-      Neighborhood  People  From     To
-      Fairview       1,610  Central  South
-      Kingsmead      1,420  South    Central
-      """)
-  })
-}
-
-test "changes has a table only if a neighborhood moves, even one with no people" with scenarios {
-  with_tool(() => {
-    proposed = "ward,X,Cedar,Dale\nward,Y,Ash,Birch"
-    expect changes_to(square, proposed, "2").stdout.ends_with("0 of 1\n\nPeople moved: 0\n")
-
-    deserted = square.replace("1100", "0").replace("900", "0")
-    expect changes_to(deserted, proposed, "1").stdout.ends_with("""
-      People moved: 0
-
-      Neighborhood  People  From  To
-      Birch              0  Y     X
-
-      """)
-  })
-}
-
-test "changes quotes names, and in a tie gives the first row the lowest ward" with scenarios {
-  with_tool(() => {
-    proposed = """
-      ward,"Town, Old",Mill,"Mill, East"
-      ward,Green,East,Park
-      """
-    expect changes_to(mills, proposed, "2") == printed("""
-      Map 2 of 2
-
-      Ward         People  Neighborhoods
-      "Town, Old"     200  East, Mill
-      Green           200  "Mill, East", Park
-
-      Boundary length: 2
-      Communities split: 0 of 0
-
-      People moved: 200
-
-      Neighborhood  People  From         To
-      East             100  Green        "Town, Old"
-      "Mill, East"     100  "Town, Old"  Green
-      """)
-    expect changes_to(mills, proposed.lines().reversed().join("\n"), "2").stdout
-      .contains("Neighborhoods\nGreen           200  East, Mill\n")
-  })
-}
-
-test "changes follows the refusal of a proposal that has every neighborhood once" with scenarios {
-  with_tool(() => {
-    expect changes_to(millbrook, outdated_map, "16") == CommandResult {
-      exit_code: 1,
-      stdout: """
-        {outdated_reasons}
-
-        {map_16}
-
-        People moved: 3,790
-
-        Neighborhood  People  From     To
-        Dunmore          760  Central  North
-        Fairview       1,610  Central  South
-        Kingsmead      1,420  South    Central
-
-        """,
-    }
-
-    report = changes_to(square, "ward,New\nward,All,Ash,Birch,Cedar,Dale", "2")
-    expect report.exit_code == 1 and report.stdout.contains("- Ward New has no neighborhoods.\n")
-    expect report.stdout.ends_with(
-      "Cedar            900  All   New\nDale           1,000  All   New\n"
-    )
-  })
-}
-
-const incomplete_proposals: List<Text> = [
-  "",
-  "ward,X,Ash,Birch,Cedar,Dale",
-  "ward,X,Ash,Birch\nward,Y,Cedar,Dale\nward,Z",
-  "ward,X,Ash,Birch\nward,Y,Cedar",
-  "ward,X,Ash,Birch\nward,Y,Ash,Cedar,Dale",
-]
-
-test "changes and better stop at the refusal of any other proposal" with scenarios {
-  with_tool(() => {
-    for proposed in incomplete_proposals {
-      expect changes_to(square, proposed, each("1", "3")) == rank_proposal(proposed)
-      expect run_command("better square proposal") == rank_proposal(proposed)
-    }
-  })
-}
-
-test "a bad number is the same mistake in changes as in map" with scenarios {
-  with_tool(() => {
-    for number in ["0", "-1", "18", "1,000", "1,6", "first"] {
-      for proposed in [boards_map, outdated_map] {
-        report = changes_to(millbrook, proposed, number)
-        expect report.exit_code == 2 and report == run_command("map suburb {number}")
-      }
-    }
-
-    expect changes_to(square, "", "1,6") == problem(`"1,6" isn't a map's number`)
-    expect changes_to(square, "ward,X,Elm", "1") == rank_proposal("ward,X,Elm")
-  })
-}
-
-fn better_than(suburb: Str, proposed: Str) -> CommandResult {
-  write_file("suburb", suburb)
-  write_file("proposal", proposed)
-  run_command("better suburb proposal")
-}
-
-test "better counts the better maps, and lists those that no other beats" with scenarios {
-  with_tool(() => {
-    expect better_than(millbrook, boards_map) == printed("""
-      The proposal is valid. It's map 15 of 17.
-
-      Boundary length: 8.8
-      Communities split: 3 of 4 (Old Town, Waterfront, North School)
-
-      Better maps: 9 of 17 (52.9%)
-
-      Map  People moved  Boundary length  Communities split
-       14         2,640              8.7                  2
-       16         3,030              5.4                  2
-       10         5,570              6.5                  1
-      """)
-  })
-}
-
-test "better has no table if no map is better" with scenarios {
-  with_tool(() => {
-    proposed = """
-      ward,North,Ashgrove,Beacon Hill,Cedar Park,Dunmore
-      ward,West,Elmstead,Fairview,Ironworks,Juniper
-      ward,East,Glebe,Harbor,Kingsmead,Lakeside
-      """
-    expect better_than(millbrook, proposed) == printed("""
-      The proposal is valid. It's map 16 of 17.
-
-      Boundary length: 5.4
-      Communities split: 2 of 4 (Old Town, North School)
-
-      Better maps: 0 of 17 (0.0%)
-      """)
-  })
-}
-
-test "better counts maps that tie, and shows the one with the lowest number" with scenarios {
-  with_tool(() => {
-    suburb = """
-      wards,2
-      tolerance,0%
-      neighborhood,Ash,1000
-      neighborhood,Birch,1000
-      neighborhood,Cedar,1000
-      neighborhood,Dale,1000
-      neighborhood,Elm,1000
-      neighborhood,Fir,1000
-      border,Ash,Birch,1
-      border,Birch,Cedar,1
-      border,Dale,Elm,1
-      border,Elm,Fir,1
-      border,Ash,Dale,2
-      border,Birch,Elm,2
-      border,Cedar,Fir,2
-      """
-    expect better_than(suburb, "ward,Upper,Ash,Birch,Cedar\nward,Lower,Dale,Elm,Fir") == printed("""
-      The proposal is valid. It's map 3 of 3.
-
-      Boundary length: 6
-      Communities split: 0 of 0
-
-      Better maps: 2 of 3 (66.7%)
-
-      Map  People moved  Boundary length  Communities split
-        1         2,000                4                  0
-      """)
-  })
-}
-
-test "better follows a refusal with the nearest valid map" with scenarios {
-  with_tool(() => {
-    expect better_than(millbrook, outdated_map) == CommandResult {
-      exit_code: 1,
-      stdout: "{outdated_reasons}\n\nThe nearest valid map is map 15, which moves 760 people.\n",
-    }
-  })
-}
-
-test "the nearest map is the first of those that tie, and may move 1 person" with scenarios {
-  with_tool(() => {
-    for (population, moved) in [("1", "1 person"), ("1200", "1,200 people")] {
-      report = better_than(
-        mills.replace("100", population),
-        `ward,X,"Mill, East"` + "\nward,Y,Mill,East,Park",
-      )
-      expect report.stdout.ends_with(".\n\nThe nearest valid map is map 1, which moves {moved}.\n")
-    }
-  })
-}
-
-test "better says so if a refused proposal has no valid map to be near" with scenarios {
-  with_tool(() => {
-    report = better_than(square.replace("10%", "0%"), "ward,X,Ash,Birch,Cedar,Dale\nward,Y")
-    expect report.exit_code == 1
-    expect report.stdout.ends_with("has no neighborhoods.\n\nThere are no valid maps.\n")
-  })
-}
-
-fn millbrook_keeping(groups: [Str]) -> Text {
-  millbrook + groups.map(group => "together,{group}\n").join("")
-}
-
-test "the heading has a line for each group, in the order of the names" with scenarios {
-  with_tool(() => {
-    write_file("suburb", millbrook_keeping(["Lakeside,Kingsmead", "Elmstead,Ashgrove,Beacon Hill"]))
-    expect run_command("count suburb") == printed("""
-      12 neighborhoods, 13,050 people, 3 wards.
-      A ward needs 3,915 to 4,785 people, to be within 10% of an equal share.
-      Kept together: Ashgrove, Beacon Hill, Elmstead.
-      Kept together: Kingsmead, Lakeside.
-
-      Valid wards: 16
-      Wards that fit into a map: 7
-      Maps: 3
-      """)
-  })
-}
-
-test "a group that's too large for any ward leaves no maps" with scenarios {
-  groups: List<Str> = ["Ashgrove,Beacon Hill", "Fairview,Elmstead", "Juniper,Elmstead,Ashgrove"]
-  with_tool(() => {
-    expect better_than(millbrook_keeping(groups), boards_map).stdout.ends_with("no valid maps.\n")
-    expect run_command("count suburb") == printed("""
-      12 neighborhoods, 13,050 people, 3 wards.
-      A ward needs 3,915 to 4,785 people, to be within 10% of an equal share.
-      Kept together: Ashgrove, Beacon Hill, Elmstead, Fairview, Juniper.
-
-      Valid wards: 9
-      Wards that fit into a map: 0
-      Maps: 0
-      These are in no valid ward: Ashgrove, Beacon Hill, Elmstead, Fairview, Ironworks, Juniper.
-      """)
-  })
-}
-
-test "list has only the wards that keep a group together" with scenarios {
-  with_tool(() => {
-    write_file("suburb", "{square}\ntogether,Dale,Birch")
-    expect run_command("list suburb") == printed("""
-      {square_heading}
-      Kept together: Birch, Dale.
-
-      People  Maps  Neighborhoods
-       1,900     1  Ash, Cedar
-       2,100     1  Birch, Dale
-
-      2 valid wards, 1 map.
-      """)
-  })
-}
-
-test "a group that touches only at a corner isn't a ward" with scenarios {
-  with_tool(() => {
-    write_file("square", "{square}\ntogether,Ash,Dale")
-    expect run_command("list square").stdout.ends_with("\n0 valid wards, 0 maps.\n")
-    expect rank_proposal("ward,X,Ash,Dale\nward,Y,Birch,Cedar") == refused([
-      "Ward X isn't connected. Its pieces are (Ash) and (Dale). Ash and Dale only touch at a corner.",
-      "Ward Y isn't connected. Its pieces are (Birch) and (Cedar).",
-    ])
-  })
-}
-
-const quarry = """
-  together,park,"mill, east"
-  wards,2
-  tolerance,40%
-  neighborhood,Abbey,1000
-  neighborhood,Brook,900
-  neighborhood,"Mill, East",700
-  neighborhood,Oakley,1200
-  neighborhood,Park,600
-  neighborhood,Quarry,800
-  border,Abbey,Brook,1
-  border,Brook,"Mill, East",1.2
-  border,Abbey,Oakley,0.8
-  border,Brook,Park,0.5
-  border,"Mill, East",Quarry,0.9
-  border,Oakley,Park,1.1
-  border,Park,Quarry,0.7
-  border,"Mill, East",Park,0.3
-  together,Quarry,Park
-  """
-
-test "pairs shows a group's neighborhoods under their own names" with scenarios {
-  with_tool(() => {
-    write_file("suburb", quarry)
-    expect run_command("pairs suburb") == printed("""
-      6 neighborhoods, 5,200 people, 2 wards.
-      A ward needs 1,560 to 3,640 people, to be within 40% of an equal share.
-      Kept together: "Mill, East", Park, Quarry.
-
-      How often each pair shares a ward, out of 3 maps:
-
-      Neighborhood  With          Maps   Share
-      "Mill, East"  Park             3  100.0%
-      "Mill, East"  Quarry           3  100.0%
-      Park          Quarry           3  100.0%
-      Abbey         Brook            2   66.7%
-      Abbey         Oakley           2   66.7%
-      Brook         "Mill, East"     1   33.3%
-      Brook         Oakley           1   33.3%
-      Brook         Park             1   33.3%
-      Brook         Quarry           1   33.3%
-      "Mill, East"  Oakley           1   33.3%
-      Oakley        Park             1   33.3%
-      Oakley        Quarry           1   33.3%
-      Abbey         "Mill, East"     0    0.0%
-      Abbey         Park             0    0.0%
-      Abbey         Quarry           0    0.0%
-      """)
-  })
-}
-
-test "a separated group's names are quoted as elsewhere" with scenarios {
-  with_tool(() => {
-    write_file("suburb", quarry)
-    write_file("proposal", "ward,X,Abbey,Brook,\"Mill, East\"\nward,Y,Oakley,Park,Quarry")
-    expect run_command("rank suburb proposal") == refused([
-      `These must stay together, but no ward has them all: "Mill, East", Park, Quarry.`,
-    ])
-  })
-}
-
-const two_groups: List<Str> = ["Harbor,Kingsmead,Lakeside", "Ashgrove,Beacon Hill,Elmstead"]
-
-const separations = """
-  - These must stay together, but no ward has them all: Ashgrove, Beacon Hill, Elmstead.
-  - These must stay together, but no ward has them all: Harbor, Kingsmead, Lakeside.
-  """
-
-test "each separated group is given after a proposal's other reasons" with scenarios {
-  with_tool(() => {
-    write_file("suburb", millbrook_keeping(two_groups + ["Ironworks,Juniper"]))
-    write_file("proposal", outdated_map)
-    expect run_command("rank suburb proposal")
-      == CommandResult { exit_code: 1, stdout: "{outdated_reasons}\n{separations}\n" }
-  })
-}
-
-test "better and changes go on from a separated group to the least change" with scenarios {
-  suburb = millbrook_keeping(two_groups)
-  reasons = "The proposal isn't a valid map, so it has no ranking.\n{separations}\n"
-  with_tool(() => {
-    expect better_than(suburb, boards_map) == CommandResult {
-      exit_code: 1,
-      stdout: "{reasons}\nThe nearest valid map is map 1, which moves 5,690 people.\n",
-    }
-
-    report = """
-      Map 1 of 1
-
-      Ward     People  Neighborhoods
-      North     4,490  Ashgrove, Beacon Hill, Cedar Park, Elmstead
-      Central   4,310  Fairview, Glebe, Ironworks, Juniper
-      South     4,250  Dunmore, Harbor, Kingsmead, Lakeside
-
-      Boundary length: 8.2
-      Communities split: 1 of 4 (North School)
-
-      People moved: 5,690
-
-      Neighborhood  People  From     To
-      Dunmore          760  North    South
-      Elmstead       1,050  South    North
-      Harbor         1,240  Central  South
-      Ironworks        680  South    Central
-      Juniper        1,130  South    Central
-      Lakeside         830  Central  South
-      """
-    expect changes_to(suburb, boards_map, "1")
-      == CommandResult { exit_code: 1, stdout: "{reasons}\n{report}\n" }
-  })
-}
-
-test "a proposal that keeps the groups is compared only with maps that do" with scenarios {
-  proposed = """
-    ward,West,Ashgrove,Beacon Hill,Cedar Park,Elmstead
-    ward,Middle,Dunmore,Harbor,Kingsmead,Lakeside
-    ward,East,Fairview,Glebe,Ironworks,Juniper
-    """
-  with_tool(() => {
-    expect better_than(millbrook_keeping(two_groups), proposed) == printed("""
-      The proposal is valid. It's map 1 of 1.
-
-      Boundary length: 8.2
-      Communities split: 1 of 4 (North School)
-
-      Better maps: 0 of 1 (0.0%)
-      """)
   })
 }
 

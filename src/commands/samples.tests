@@ -53,3 +53,17 @@ pub const outdated_map = """
   ward,Central,Dunmore,Fairview,Glebe,Harbor,Lakeside
   ward,South,Elmstead,Ironworks,Juniper,Kingsmead
   """
+
+pub const outdated_reasons: List<Str> = [
+  "Ward North has 3,440 people, which is 475 below the minimum of 3,915.",
+  "Ward Central has 5,330 people, which is 545 above the maximum of 4,785.",
+]
+
+// Proposals for the square that lack the right number of wards, or each neighborhood just once.
+pub const incomplete_proposals: List<Text> = [
+  "",
+  "ward,X,Ash,Birch,Cedar,Dale",
+  "ward,X,Ash,Birch\nward,Y,Cedar,Dale\nward,Z",
+  "ward,X,Ash,Birch\nward,Y,Cedar",
+  "ward,X,Ash,Birch\nward,Y,Ash,Cedar,Dale",
+]
