@@ -94,3 +94,8 @@ test "better stops at the refusal of a proposal that can't be compared with a ma
     expect run_better(square, proposed) == run_rank(square, proposed)
   }
 }
+
+test "so it does if the only fault is a spare ward with no neighborhoods" with scenarios {
+  expect run_better(millbrook, "{boards_map}\nward,Spare\n")
+    == refused(["It has 4 wards, and needs 3.", "Ward Spare has no neighborhoods."])
+}

@@ -43,6 +43,33 @@ test "changes has a table only if a neighborhood moves, even one with no people"
     """)
 }
 
+test "moving an empty neighborhood can change the boundary, and move nobody" with scenarios {
+  suburb = """
+    wards,2
+    tolerance,0%
+    neighborhood,Abbey,500
+    neighborhood,Brook,500
+    neighborhood,Park,0
+    border,Abbey,Park,1.5
+    border,Park,Brook,0.75
+    """
+  expect run_changes(suburb, "ward,West,Abbey,Park\nward,East,Brook", "1") == printed("""
+    Map 1 of 2
+
+    Ward  People  Neighborhoods
+    West     500  Abbey
+    East     500  Brook, Park
+
+    Boundary length: 1.5
+    Communities split: 0 of 0
+
+    People moved: 0
+
+    Neighborhood  People  From  To
+    Park               0  West  East
+    """)
+}
+
 test "changes quotes names, and in a tie gives the first row the lowest ward" with scenarios {
   proposed = """
     ward,"Town, Old",Mill,"Mill, East"
@@ -91,6 +118,16 @@ test "changes stops at the refusal of any other proposal" with scenarios {
   for proposed in incomplete_proposals {
     expect run_changes(square, proposed, each("1", "3")) == run_rank(square, proposed)
   }
+}
+
+test "a number is checked against the maps only if changes goes on past the refusal"
+    with scenarios {
+  expect run_changes(millbrook, boards_map.replace("Ironworks,", ""), "99") == refused([
+    "Ironworks isn't in any ward.",
+    "Ward South has 3,600 people, which is 315 below the minimum of 3,915.",
+  ])
+  expect run_changes(millbrook, outdated_map, "18")
+    == problem("there's no map 18: the maps are numbered from 1 to 17")
 }
 
 test "a bad number is the same mistake in changes as in map" with scenarios {

@@ -90,6 +90,33 @@ test "a valid ward that would cut off the rest is listed, in no maps" with scena
   expect run_count(chain).stdout.ends_with("3\nWards that fit into a map: 2\nMaps: 1\n")
 }
 
+test "list has the valid wards even if a neighborhood is in none of them" with scenarios {
+  suburb = """
+    wards,3
+    tolerance,50%
+    neighborhood,Abbey,100
+    neighborhood,Brook,150
+    neighborhood,Cross,150
+    neighborhood,Downtown,500
+    border,Abbey,Brook,1
+    border,Brook,Cross,1
+    border,Cross,Downtown,1
+    """
+  expect run_list(suburb) == printed("""
+    4 neighborhoods, 900 people, 3 wards.
+    A ward needs 150 to 450 people, to be within 50% of an equal share.
+
+    People  Maps  Neighborhoods
+       250     0  Abbey, Brook
+       400     0  Abbey, Brook, Cross
+       150     0  Brook
+       300     0  Brook, Cross
+       150     0  Cross
+
+    5 valid wards, 0 maps.
+    """)
+}
+
 test "pairs prints every pair, even those that are never together" with scenarios {
   expect run_pairs(square) == printed("""
     {square_heading}

@@ -1,6 +1,6 @@
 // How the commands read their files, and report the mistakes in them.
 import server/scenarios
-import ../main { printed, problem, run_count, run_map, run_rank, run_tool }
+import ../main { printed, problem, run_changes, run_count, run_map, run_rank, run_tool }
 import ./samples { boards_map, millbrook, square }
 
 test "a file that can't be used is named, with the line if there is one" with scenarios {
@@ -8,6 +8,13 @@ test "a file that can't be used is named, with the line if there is one" with sc
     == problem(`typo, line 8: the suburb has no neighborhood named "Ceder"`)
   expect run_tool("list empty", [("empty", "")]) == problem("empty: there's no neighborhood row")
   expect run_tool("list missing", []) == problem("missing: no such file or folder")
+}
+
+test "a mistake in the suburb comes before one in the proposal or the number" with scenarios {
+  no_suburb = problem("suburb: there's no neighborhood row")
+  expect run_map("", "first") == no_suburb and run_changes("", "road", "first") == no_suburb
+  expect run_changes(square, "road", "first")
+    == problem("proposal, line 1: expected ward,NAME,NEIGHBORHOOD,...")
 }
 
 test "a proposal that can't be read is a mistake in its file" with scenarios {
@@ -34,10 +41,39 @@ test "a comment doesn't hide the rows after it, in a file whose lines end in CR"
   expect run_map(added, "1").stdout.ends_with("split: 2 of 2 (North, South)\n")
 }
 
+test "line endings may be mixed, and names match in any case and sort by character" with scenarios {
+  suburb = "wards,2\rtolerance,0%\r\nneighborhood,Écluse,300\rneighborhood,Tract 2,200\n"
+    + "neighborhood,Tract 10,100\rneighborhood,Zed,400\r# In a line\rborder,éCLUSE,tract 2,1\r"
+    + "border,Tract 2,Tract 10,2.5\rborder,Tract 10,Zed,1\r"
+  expect run_map(suburb, "1") == printed("""
+    Map 1 of 1
+
+    Ward  People  Neighborhoods
+    1        500  Tract 10, Zed
+    2        500  Tract 2, Écluse
+
+    Boundary length: 2.5
+    Communities split: 0 of 0
+    """)
+}
+
 test "a comment's cell may have line breaks, as a spreadsheet saves them" with scenarios {
   comment = each("\"# The square\nfrom the census\",,", "# Source,\"The census,\nas revised\",")
   noted = "{comment}\n{square}"
   expect run_count(noted) == run_count(square)
+}
+
+test "a comment's cell may have a line that looks like a row" with scenarios {
+  comment =
+    "# Dropped,\"the board withdrew this:\ntogether,Ironworks,Juniper\nat its last meeting\""
+  expect run_count("{millbrook}{comment}\n") == printed("""
+    12 neighborhoods, 13,050 people, 3 wards.
+    A ward needs 3,915 to 4,785 people, to be within 10% of an equal share.
+
+    Valid wards: 59
+    Wards that fit into a map: 30
+    Maps: 17
+    """)
 }
 
 // It could be one comment from a spreadsheet, or two typed ones with a real border between them.

@@ -62,6 +62,18 @@ test "a group that touches only at a corner isn't a ward" with scenarios {
   ])
 }
 
+test "a group that touches only at a corner can be linked by others in its ward" with scenarios {
+  expect run_count(millbrook_keeping(["Ashgrove,Fairview"])) == printed("""
+    12 neighborhoods, 13,050 people, 3 wards.
+    A ward needs 3,915 to 4,785 people, to be within 10% of an equal share.
+    Kept together: Ashgrove, Fairview.
+
+    Valid wards: 31
+    Wards that fit into a map: 12
+    Maps: 6
+    """)
+}
+
 const quarry = """
   together,park,"mill, east"
   wards,2
