@@ -31,8 +31,7 @@ fn check_better(suburb: Suburb, maps: [List<Area>], seed: u64) {
 
 test "the better maps and their table are the model's" (seed: u64, other_seed: u64) {
   set_time_limit(120s)
-  plain = model.random_suburb(seed)
-  suburb = each(plain, model.with_groups(plain, seed))
+  suburb = model.each_random_suburb(seed)
   check_better(suburb, model.valid_maps(suburb), other_seed)
 }
 
@@ -54,8 +53,7 @@ fn check_nearest(suburb: Suburb, maps: [List<Area>], seed: u64) {
 
 test "the nearest map is the model's" (seed: u64, other_seed: u64) {
   set_time_limit(120s)
-  plain = model.random_suburb(seed)
-  suburb = each(plain, model.with_groups(plain, seed))
+  suburb = model.each_random_suburb(seed)
   check_nearest(suburb, model.valid_maps(suburb), other_seed)
 }
 

@@ -2,27 +2,28 @@ import ./areas { Place }
 import ./model
 import ./suburb { Tolerance }
 
+// Returns the maps in the order of their numbers. Each one's wards are sorted, as the model's are.
+pub fn numbered_maps(atlas: Atlas) -> List<List<Area>> {
+  List.filled_by(atlas.map_count(), index => {
+    (atlas.map_numbered(index + 1) else panic("the number is in range")).sorted()
+  })
+}
+
 test "there are as many maps as the model finds" (seed: u64) {
-  plain = model.random_suburb(seed)
-  suburb = each(plain, model.with_groups(plain, seed))
+  suburb = model.each_random_suburb(seed)
   expect Atlas.new(suburb).map_count() == model.valid_maps(suburb).size
 }
 
 test "the numbers give each of the model's maps once" (seed: u64) {
-  plain = model.random_suburb(seed)
-  suburb = each(plain, model.with_groups(plain, seed))
+  suburb = model.each_random_suburb(seed)
   atlas = Atlas.new(suburb)
-  numbered = List.filled_by(atlas.map_count(), index => {
-    (atlas.map_numbered(index + 1) else panic("the number is in range")).sorted()
-  })
-
+  numbered = numbered_maps(atlas)
   expect numbered.sorted() == model.valid_maps(suburb).sorted()
   expect atlas.map_numbered(0) is none and atlas.map_numbered(numbered.size + 1) is none
 }
 
 test "a map has the same number whatever the order of its wards" (seed: u64) {
-  plain = model.random_suburb(seed)
-  suburb = each(plain, model.with_groups(plain, seed))
+  suburb = model.each_random_suburb(seed)
   atlas = Atlas.new(suburb)
   valid = Set.of(model.valid_maps(suburb))
   for wards in model.divisions(suburb) {
@@ -34,8 +35,7 @@ test "a map has the same number whatever the order of its wards" (seed: u64) {
 }
 
 test "each ward is in as many maps as in the model" (seed: u64) {
-  plain = model.random_suburb(seed)
-  suburb = each(plain, model.with_groups(plain, seed))
+  suburb = model.each_random_suburb(seed)
   var expected = Map<Area, Int>()
   for wards in model.valid_maps(suburb) {
     for ward in wards { expected.increment(ward) }
@@ -176,8 +176,7 @@ test "and groups often rule out some of their maps, but not all" {
 }
 
 test "a count is given up to the limit, and refused only above it" (seed: u64) {
-  plain = model.random_suburb(seed)
-  suburb = each(plain, model.with_groups(plain, seed))
+  suburb = model.each_random_suburb(seed)
   maps = model.valid_maps(suburb).size
   expect Atlas.new(suburb, max_maps: max(maps, 1)).map_count() == maps
   if maps > 1 {

@@ -211,6 +211,16 @@ pub fn with_groups(take suburb: Suburb, seed: u64) -> Suburb {
   Suburb { ..suburb, groups: suburb.groups.sorted_by(group => members(suburb, group)) }
 }
 
+// A test that calls this runs twice: on the suburb as it is, and with some groups.
+pub fn with_and_without_groups(suburb: Suburb, seed: u64) -> Suburb {
+  each(suburb, with_groups(suburb, seed))
+}
+
+// So does one that calls this.
+pub fn each_random_suburb(seed: u64) -> Suburb {
+  with_and_without_groups(random_suburb(seed), seed)
+}
+
 // Equal squares, with borders of length 1 and their corners listed too.
 pub fn grid(width: Int, height: Int, ward_count: WardCount, tolerance: Tolerance) -> Suburb {
   var neighborhoods = List<Neighborhood>(), borders = List<Border>()

@@ -1,8 +1,7 @@
 import ./model
 
 test "each pair is together in as many maps as in the model" (seed: u64) {
-  plain = model.random_suburb(seed)
-  suburb = each(plain, model.with_groups(plain, seed))
+  suburb = model.each_random_suburb(seed)
   maps = model.valid_maps(suburb)
   var expected = List<Pair>()
   for b in 0..suburb.neighborhoods.size {

@@ -1,6 +1,6 @@
 // Every figure for a town of a real size, compared with one that's worked out map by map.
 import random
-import ./atlas { Atlas }
+import ./atlas { Atlas, numbered_maps }
 import ./measures { Measure }
 import ./model
 import ./pairs
@@ -9,12 +9,6 @@ import ./suburb { Border, Distance, Suburb }
 import ./suburb_file
 import ./ward_search
 import ./town
-
-fn numbered_maps(atlas: Atlas) -> List<List<u32>> {
-  List.filled_by(atlas.map_count(), index => {
-    (atlas.map_numbered(index + 1) else panic("the number is in range")).sorted()
-  })
-}
 
 // Returns the number of maps.
 fn check_every_figure(suburb: Suburb) -> Int {
@@ -119,8 +113,7 @@ fn varied_file(take suburb: Suburb, change: Irrelevant, seed: u64) -> Text {
 
 test "only the stated facts affect a map's number" (seed: u64, size: TownSize) {
   set_time_limit(120s)
-  plain = town.random_town(seed, size)
-  suburb = each(plain, model.with_groups(plain, seed))
+  suburb = model.with_and_without_groups(town.random_town(seed, size), seed)
   maps = numbered_maps(Atlas.new(suburb))
   for change in Irrelevant.all {
     expect numbered_maps(Atlas.new(suburb_file.read(varied_file(suburb, change, seed)))) == maps
@@ -128,7 +121,6 @@ test "only the stated facts affect a map's number" (seed: u64, size: TownSize) {
 }
 
 test "a town's file reads back as the same town" (seed: u64, size: TownSize) {
-  plain = town.random_town(seed, size)
-  suburb = each(plain, model.with_groups(plain, seed))
+  suburb = model.with_and_without_groups(town.random_town(seed, size), seed)
   expect suburb_file.read(town.rows(suburb).join("\n")) == suburb
 }

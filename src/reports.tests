@@ -14,8 +14,7 @@ test "only never is shown as 0%, and only always as 100%" {
 
 // These proposals are any sets at all, so their wards overlap, leave gaps and are often empty.
 test "a refusal has a line for each rule that the model says is broken" (seed: u64, drawn: [u8]) {
-  plain = model.random_suburb(seed)
-  suburb = each(plain, model.with_groups(plain, seed))
+  suburb = model.each_random_suburb(seed)
   wards = drawn.map(bits => u32(bits) & suburb.everywhere())
   proposed = Proposal { names: List.filled_by(wards.size, index => Name("W{index}")), wards }
 
@@ -110,8 +109,7 @@ test "each pair's share is of all the maps" {
 }
 
 test "count ends by naming those that the model has in no valid ward, if any" (seed: u64) {
-  plain = model.random_suburb(seed)
-  suburb = each(plain, model.with_groups(plain, seed))
+  suburb = model.each_random_suburb(seed)
   names = model.in_no_ward(suburb, model.valid_wards(suburb)).map(place => "N{place}")
   ending = if names.is_empty() {
     "Maps: {model.valid_maps(suburb).size.with_commas()}"

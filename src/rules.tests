@@ -6,8 +6,7 @@ fn faults_in(suburb: Suburb, wards: [Area]) -> List<Fault> {
 }
 
 test "exactly the model's maps are approved" (seed: u64) {
-  plain = model.random_suburb(seed)
-  suburb = each(plain, model.with_groups(plain, seed))
+  suburb = model.each_random_suburb(seed)
   approved = model.divisions(suburb).filter(wards => faults_in(suburb, wards).is_empty())
   expect approved == model.valid_maps(suburb)
 }

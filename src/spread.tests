@@ -1,3 +1,4 @@
+import ./atlas { numbered_maps }
 import ./measures { Measure }
 import ./model
 import ./suburb { Distance }
@@ -24,9 +25,8 @@ test "a spread over 25 neighborhoods is the same as scoring each of its maps" {
   }
 
   atlas = Atlas.new(suburb)
-  scores = List.filled_by(4006, index => {
-    model.boundary_length(suburb, atlas.map_numbered(index + 1) else panic("it's in range"))
-  })
+  scores = numbered_maps(atlas).map(map => model.boundary_length(suburb, map))
+  expect scores.size == 4006
 
   spread = Spread.new(atlas, Measure.boundary.bonds(suburb))
   for score in spread.lowest()..spread.highest() by 97 {

@@ -2,8 +2,7 @@ import ./measures { Measure }
 import ./model
 
 test "a map's standing is the model's" (seed: u64, measure: Measure, choice: u16) {
-  plain = model.random_suburb(seed)
-  suburb = each(plain, model.with_groups(plain, seed))
+  suburb = model.each_random_suburb(seed)
   scores = model.valid_maps(suburb).map(wards => model.score(suburb, wards, measure))
   if scores.is_empty() { return }
 

@@ -104,8 +104,7 @@ pub fn names_in(suburb: Suburb, area: u32) -> List<Text> {
 }
 
 test "on small suburbs, this finds what trying everything does" (seed: u64) {
-  plain = model.random_suburb(seed)
-  suburb = each(plain, model.with_groups(plain, seed))
+  suburb = model.each_random_suburb(seed)
   expect valid_wards(suburb) == model.valid_wards(suburb)
   expect valid_maps(suburb) == model.valid_maps(suburb).sorted()
 }

@@ -7,8 +7,7 @@ fn valid_wards(suburb: Suburb) -> List<Area> {
 }
 
 test "the valid wards are the model's, each once" (seed: u64) {
-  plain = model.random_suburb(seed)
-  suburb = each(plain, model.with_groups(plain, seed))
+  suburb = model.each_random_suburb(seed)
   expect valid_wards(suburb) == model.valid_wards(suburb)
 }
 
