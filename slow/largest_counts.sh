@@ -2,6 +2,7 @@
 # Tries counts on each side of the largest Int. It takes about a minute and 3 GB. Set PROGRAM to
 # the built program.
 set -eu
+. "$(dirname "$0")/../test/helpers.sh"
 
 folder=$(mktemp -d)
 trap 'rm -r "$folder"' EXIT
@@ -16,10 +17,6 @@ suburb() {
       for (j = 0; j < i; j++) printf "border,N%02d,N%02d,1\n", i, j
     }
   }'
-}
-
-expect_equal() {
-  [ "$2" = "$3" ] || { echo "$1: expected $3, but got $2"; exit 1; }
 }
 
 # 13 pairs and 6 singles can be chosen in 32! / (2^13 13! 6!) ways, which just fits. Any two

@@ -2,6 +2,7 @@
 # With no population limits, a 5 by 5 grid's maps for every number of wards add up to a published
 # figure, A145835 in the OEIS. It takes up to two minutes. Set PROGRAM to the built program.
 set -eu
+. "$(dirname "$0")/../test/helpers.sh"
 
 folder=$(mktemp -d)
 trap 'rm -r "$folder"' EXIT
@@ -20,4 +21,4 @@ for wards in $(seq 1 25); do
   total=$((total + $(sed -n 's/^Maps: //p' "$folder/count" | tr -d ,)))
 done
 
-[ "$total" = 19719299768 ] || { echo "expected 19719299768 maps, but got $total"; exit 1; }
+expect_equal "maps" "$total" 19719299768

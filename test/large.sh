@@ -1,6 +1,7 @@
 #!/bin/sh
 # Runs each command of the built program, $PROGRAM, on 25 neighborhoods. It runs in an empty folder.
 set -eu
+. "$(dirname "$0")/helpers.sh"
 
 # Prints a 5 by 5 suburb, with a diagonal border across each block and a very loose tolerance.
 suburb() {
@@ -16,10 +17,6 @@ suburb() {
         if (i % 5 == 1) printf "community,C%d,N%02d,N%02d,N%02d\n", i, i, i + 1, i + 2
       }
     }'
-}
-
-expect_equal() {
-  [ "$2" = "$3" ] || { echo "$1: expected $3, but got $2"; exit 1; }
 }
 
 suburb > dense.csv
@@ -40,7 +37,8 @@ sed -n 's/^\([0-9]\)  *[0-9,]*  N/ward,\1,N/p' map > proposal.csv
 "$PROGRAM" rank dense.csv proposal.csv > rank
 expect_equal "verdict" "$(head -n 1 rank | tr -d ,)" "The proposal is valid. It's map $maps of $maps."
 
-# A suburb with no together rows keeps the answers and map numbers that it had before those existed.
+# A board may cite a map by its number, so no edit to the program should renumber the maps or reorder
+# the list. This pins every byte of the five reports.
 expect_equal "checksum" "$(cat count list pairs map rank | cksum)" "2511062113 23122660"
 
 # Keeping two together leaves just the wards with both or neither, and the maps that `pairs` counted.

@@ -2,6 +2,7 @@
 # The built program, $PROGRAM, has to compare a proposal with two million maps of 32 neighborhoods
 # in seconds. It runs in an empty folder.
 set -eu
+. "$(dirname "$0")/helpers.sh"
 
 # Prints a suburb that's six blocks wide, with this many wards and this tolerance.
 suburb() {
@@ -19,19 +20,10 @@ suburb() {
     }'
 }
 
-# Takes the exit code to expect, and then the program's arguments.
-in_seconds() {
-  expected_code=$1
-  shift
-  code=0
-  timeout 15 "$PROGRAM" "$@" || code=$?
-  [ "$code" = "$expected_code" ] || { echo "$*: gave exit code $code" >&2; exit 1; }
-}
-
 # Takes the exit code to expect, a map's number, and the people that `better` said it moves.
 expect_moved() {
-  in_seconds "$1" changes suburb.csv proposal.csv "$2" > changes
-  grep -qx "People moved: $3" changes || { echo "map $2 should move $3: $(cat changes)"; exit 1; }
+  in_seconds "$1" changes suburb.csv proposal.csv "$2"
+  grep -qx "People moved: $3" out || { echo "map $2 should move $3: $(cat out)"; exit 1; }
 }
 
 # Takes a number, the label of a figure, and the report that has it.
@@ -48,7 +40,8 @@ check() {
 
   # Most maps are better than this proposal, and any of those could be in the table.
   "$PROGRAM" map suburb.csv "$3" | sed -n 's/^\([0-9]*\)  *[0-9,]*  N/ward,\1,N/p' > proposal.csv
-  in_seconds 0 better suburb.csv proposal.csv > better
+  in_seconds 0 better suburb.csv proposal.csv
+  mv out better
   expect_at_least 1000000 'Better maps' better
   expect_moved 0 $(sed -n 9p better)
   expect_moved 0 $(tail -n 1 better)
@@ -58,8 +51,8 @@ check() {
     for (i = 0; i < 32; i++) members[i % wards] = members[i % wards] sprintf(",N%02d", i * 7 % 32)
     for (ward = 0; ward < wards; ward++) print "ward,W" ward members[ward]
   }' > proposal.csv
-  in_seconds 1 better suburb.csv proposal.csv > better
-  expect_moved 1 $(sed -n 's/^The nearest valid map is map \(.*\), which moves/\1/p' better)
+  in_seconds 1 better suburb.csv proposal.csv
+  expect_moved 1 $(sed -n 's/^The nearest valid map is map \(.*\), which moves/\1/p' out)
 }
 
 check 4 24% 1,300,000

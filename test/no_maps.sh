@@ -2,6 +2,7 @@
 # If a neighborhood is in no valid ward, each command of the built program, $PROGRAM, has to answer
 # in seconds. It runs in an empty folder.
 set -eu
+. "$(dirname "$0")/helpers.sh"
 
 # Prints a flat town of 32 that spirals around Downtown, given the populations of Downtown and N4.
 town() {
@@ -17,25 +18,26 @@ town() {
   }'
 }
 
-# Takes the exit code and the last line to expect, and then the program's arguments.
-in_seconds() {
-  expected="$1 $2"
-  shift 2
-  code=0
-  timeout 15 "$PROGRAM" "$@" > out 2>&1 || code=$?
-  [ "$code $(tail -n 1 out)" = "$expected" ] || { echo "$*: gave $code: $(cat out)"; exit 1; }
+# Takes the last line that the latest command should have printed.
+expect_ending() {
+  expect_equal "last line" "$(cat out err | tail -n 1)" "$1"
 }
 
 # Takes the neighborhoods that are in no valid ward.
 check() {
-  in_seconds 0 "These are in no valid ward: $1." count town.csv
+  in_seconds 0 count town.csv
+  expect_ending "These are in no valid ward: $1."
   grep -qx 'Maps: 0' out
-  in_seconds 0 'There are no valid maps, so no pairs to count.' pairs town.csv
-  in_seconds 1 'There are no valid maps.' better town.csv proposal.csv
+  in_seconds 0 pairs town.csv
+  expect_ending 'There are no valid maps, so no pairs to count.'
+  in_seconds 1 better town.csv proposal.csv
+  expect_ending 'There are no valid maps.'
 
   no_map="wards: there's no map 1: this suburb has no valid maps"
-  in_seconds 2 "$no_map" map town.csv 1
-  in_seconds 2 "$no_map" changes town.csv proposal.csv 1
+  in_seconds 2 map town.csv 1
+  expect_ending "$no_map"
+  in_seconds 2 changes town.csv proposal.csv 1
+  expect_ending "$no_map"
 
   # The whole list has millions of lines, so this only waits for it to start.
   timeout 15 "$PROGRAM" list town.csv 2> err | head -n 6 > out
