@@ -23,6 +23,25 @@ type Command =
 
 Command is cli.Cli
 
+table Exit    | code: u8 {
+  done        | 0
+  refused     | 1
+  problem     | 2
+  output_lost | 3
+}
+
+// Another program may rely on these to tell a valid proposal from one that's refused.
+claim Exit.done.code == 0 and Exit.refused.code == 1
+
+// What a command prints, and how it then ends.
+data Answer { report: Text, exit: Exit = :done }
+
+// What a command asks about a proposal.
+type Question = rank | better | changes(MapNumber)
+
+// A message about the number gives it as it was typed.
+data MapNumber { value: Int, typed: Text }
+
 // The command couldn't be carried out, for the reason in `message`.
 data Problem { message: Text }
 
@@ -49,134 +68,116 @@ fn find_maps(suburb: Suburb, max_maps: Int = Int.max_value()) -> Atlas {
 }
 
 // The number may have commas, since that's how it's printed.
-fn read_number(typed: Str) -> Int {
-  numbers.parse(typed) else fail Problem { message: "\"{typed}\" isn't a map's number" }
+fn read_number(typed: Str) -> MapNumber {
+  value = numbers.parse(typed) else fail Problem { message: "\"{typed}\" isn't a map's number" }
+  MapNumber { value, typed }
 }
 
-fn find_map(suburb: Suburb, atlas: Atlas, number: Int, typed: Str) -> ValidMap {
-  wards = atlas.map_numbered(number) else {
+fn find_map(suburb: Suburb, atlas: Atlas, number: MapNumber) -> ValidMap {
+  wards = atlas.map_numbered(number.value) else {
     known = if atlas.map_count() == 0 {
       "this suburb has no valid maps"
     } else {
       "the maps are numbered from 1 to {atlas.map_count().with_commas()}"
     }
 
-    fail Problem { message: "there's no map {typed}: {known}" }
+    fail Problem { message: "there's no map {number.typed}: {known}" }
   }
 
   rules.approve(suburb, wards) catch _ { panic("the search only finds valid maps") }
 }
 
-fn show_map(suburb: Suburb, typed: Str) -> Text {
-  number = read_number(typed)
+fn show_map(suburb: Suburb, number: MapNumber) -> Text {
   atlas = find_maps(suburb)
-  reports.map(suburb, atlas, number, find_map(suburb, atlas, number, typed))
+  reports.map(suburb, atlas, number.value, find_map(suburb, atlas, number))
 }
 
-// Returns the report and the exit code. A refusal doesn't wait for the search.
-fn rank(suburb: Suburb, proposed: Proposal) -> (Text, u8) {
+fn show_changes(suburb: Suburb, proposed: Proposal, number: MapNumber) -> Text {
+  atlas = find_maps(suburb)
+  reports.changes(suburb, atlas, proposed, number.value, find_map(suburb, atlas, number))
+}
+
+// Every command that takes a proposal has it judged here.
+fn answer_about(suburb: Suburb, proposed: Proposal, question: Question) -> Answer {
+  spec is_valid = rules.is_valid_map(suburb, proposed.wards)
   claim if succeeds {
-    (result.1 == 0) == rules.is_valid_map(suburb, proposed.wards)
+    result.exit == if is_valid { Exit.done } else { Exit.refused }
   }
 
-  claim if not rules.is_valid_map(suburb, proposed.wards) { reports.ranking never called }
-  claim if not rules.is_valid_map(suburb, proposed.wards) { succeeds and Atlas.new never called }
-  claim if succeeds and result.1 != 0 {
+  claim if not is_valid { reports.ranking never called and reports.better never called }
+
+  // A refusal from `rank` gives all of the faults and nothing else, and doesn't wait for a search.
+  claim if question is :rank and not is_valid { succeeds and Atlas.new never called }
+  claim if question is :rank and succeeds and result.exit is not :done {
     any reports.refusal(_, _, faults) returned report {
-      report == result.0 and rules.are_the_faults(faults, suburb, proposed.wards)
+      report == result.report and rules.are_the_faults(faults, suburb, proposed.wards)
     }
   }
 
   approved = rules.approve(suburb, proposed.wards) catch refusal {
-    return (reports.refusal(suburb, proposed, refusal.faults), 1)
+    var report = reports.refusal(suburb, proposed, refusal.faults)
+    if after_refusal(suburb, proposed, question) is some(more) { report.add("\n{more}") }
+    return Answer { report, exit: :refused }
   }
 
-  (reports.ranking(suburb, find_maps(suburb), proposed.names, approved), 0)
+  report = match question {
+    :rank => reports.ranking(suburb, find_maps(suburb), proposed.names, approved)
+    :better => reports.better(suburb, find_maps(suburb), approved)
+    :changes(number) => show_changes(suburb, proposed, number)
+  }
+
+  Answer { report }
 }
 
-// Returns the report and the exit code.
-fn show_better(suburb: Suburb, proposed: Proposal) -> (Text, u8) {
-  claim if succeeds {
-    result.1 == if rules.is_valid_map(suburb, proposed.wards) { 0 } else { 1 }
+// Returns the report that follows a refusal, or none if the command stops there.
+fn after_refusal(suburb: Suburb, proposed: Proposal, question: Question) -> Text? {
+  if not rules.is_complete(suburb, proposed.wards) { return none }
+  match question {
+    :rank => none
+    :better => reports.nearest(suburb, find_maps(suburb), proposed)
+    :changes(number) => show_changes(suburb, proposed, number)
   }
-
-  claim if not rules.is_valid_map(suburb, proposed.wards) { reports.better never called }
-
-  approved = rules.approve(suburb, proposed.wards) catch refusal {
-    reasons = reports.refusal(suburb, proposed, refusal.faults)
-    if not rules.is_complete(suburb, proposed.wards) { return (reasons, 1) }
-    return ("{reasons}\n{reports.nearest(suburb, find_maps(suburb), proposed)}", 1)
-  }
-
-  (reports.better(suburb, find_maps(suburb), approved), 0)
 }
 
-// Returns the report and the exit code.
-fn show_changes(suburb: Suburb, proposed: Proposal, typed: Str) -> (Text, u8) {
-  claim if succeeds {
-    result.1 == if rules.is_valid_map(suburb, proposed.wards) { 0 } else { 1 }
+fn Command.suburb_file(self) -> cli.File {
+  match self {
+    :count(file) | :list(file) | :pairs(file) | :map(file, _) => file
+    :rank(file, _) | :better(file, _) | :changes(file, _, _) => file
   }
-
-  number = read_number(typed)
-  var opening = "", code: u8 = 0
-  _ = rules.approve(suburb, proposed.wards) catch refusal {
-    reasons = reports.refusal(suburb, proposed, refusal.faults)
-    if not rules.is_complete(suburb, proposed.wards) { return (reasons, 1) }
-    (opening, code) = ("{reasons}\n", 1)
-  }
-
-  atlas = find_maps(suburb)
-  chosen = find_map(suburb, atlas, number, typed)
-  (opening + reports.changes(suburb, atlas, proposed, number, chosen), code)
 }
 
-fn run(command: Command, print: fn([u8]) fails io.Error) -> u8 {
-  match command {
-    :count(file) => {
-      suburb = read_suburb(file)
-      print(reports.count(suburb, find_maps(suburb)))
-    }
-    :list(file) => {
-      suburb = read_suburb(file)
+fn run(command: Command, print: fn([u8]) fails io.Error) -> Exit {
+  suburb = read_suburb(command.suburb_file())
+  answer = match command {
+    :count(_) => Answer { report: reports.count(suburb, find_maps(suburb)) }
+    :list(_) => {
+      // This report can be too long to hold, so it's printed as it's made.
       reports.list(suburb, find_maps(suburb), print)
+      return :done
     }
-    :pairs(file) => {
-      suburb = read_suburb(file)
-      print(reports.pair_table(suburb, find_maps(suburb)))
-    }
-    :rank(file, proposal_file) => {
-      suburb = read_suburb(file)
-      (report, code) = rank(suburb, read_proposal(proposal_file, suburb))
-      print(report)
-      return code
-    }
-    :map(file, number) => print(show_map(read_suburb(file), number))
-    :better(file, proposal_file) => {
-      suburb = read_suburb(file)
-      (report, code) = show_better(suburb, read_proposal(proposal_file, suburb))
-      print(report)
-      return code
-    }
-    :changes(file, proposal_file, number) => {
-      suburb = read_suburb(file)
-      (report, code) = show_changes(suburb, read_proposal(proposal_file, suburb), number)
-      print(report)
-      return code
-    }
+    :pairs(_) => Answer { report: reports.pair_table(suburb, find_maps(suburb)) }
+    :map(_, number) => Answer { report: show_map(suburb, read_number(number)) }
+    :rank(_, file) => answer_about(suburb, read_proposal(file, suburb), :rank)
+    :better(_, file) => answer_about(suburb, read_proposal(file, suburb), :better)
+    :changes(_, file, number) =>
+      answer_about(suburb, read_proposal(file, suburb), :changes(read_number(number)))
   }
 
-  0
+  print(answer.report)
+  answer.exit
 }
 
 fn main() -> u8 {
   command = cli.read<Command>("wards") catch e { return cli.report(e) }
-  var code: u8 = 0
-  io.with_stdout(print => code = run(command, print)) catch failure {
+  var exit = Exit.done
+  io.with_stdout(print => exit = run(command, print)) catch failure {
     return match failure {
-      Problem(problem) => io.report(2, "wards: {system.unquoted_line(problem.message)}")
-      io.Error(reason) => io.report(3, "wards: the output is incomplete: {reason}")
+      Problem(problem) =>
+        io.report(Exit.problem.code, "wards: {system.unquoted_line(problem.message)}")
+      io.Error(reason) =>
+        io.report(Exit.output_lost.code, "wards: the output is incomplete: {reason}")
     }
   }
 
-  code
+  exit.code
 }
