@@ -3,11 +3,12 @@ import cli
 import io
 import system
 import ./atlas { Atlas }
+import ./judge { ValidMap }
 import ./numbers
 import ./proposal { Proposal }
 import ./reports
 import ./rows { Mistake }
-import ./rules { ValidMap }
+import ./rules
 import ./suburb { Suburb }
 import ./suburb_file
 
@@ -84,7 +85,7 @@ fn find_map(suburb: Suburb, atlas: Atlas, number: MapNumber) -> ValidMap {
     fail Problem { message: "there's no map {number.typed}: {known}" }
   }
 
-  rules.approve(suburb, wards) catch _ { panic("the search only finds valid maps") }
+  judge.approve(suburb, wards) catch _ { panic("the search only finds valid maps") }
 }
 
 fn show_map(suburb: Suburb, number: MapNumber) -> Text {
@@ -114,7 +115,7 @@ fn answer_about(suburb: Suburb, proposed: Proposal, question: Question) -> Answe
     }
   }
 
-  approved = rules.approve(suburb, proposed.wards) catch refusal {
+  approved = judge.approve(suburb, proposed.wards) catch refusal {
     var report = reports.refusal(suburb, proposed, refusal.faults)
     if after_refusal(suburb, proposed, question) is some(more) { report.add("\n{more}") }
     return Answer { report, exit: :refused }
@@ -131,7 +132,7 @@ fn answer_about(suburb: Suburb, proposed: Proposal, question: Question) -> Answe
 
 // Returns the report that follows a refusal, or none if the command stops there.
 fn after_refusal(suburb: Suburb, proposed: Proposal, question: Question) -> Text? {
-  if not rules.is_complete(suburb, proposed.wards) { return none }
+  if not judge.is_complete(suburb, proposed.wards) { return none }
   match question {
     :rank => none
     :better => reports.nearest(suburb, find_maps(suburb), proposed)

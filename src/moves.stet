@@ -1,9 +1,9 @@
 // What it takes to turn a proposal into a map.
 import ./areas { Area, Place }
+import ./judge
 import ./pairing
 import ./proofs/pairings
 import ./proofs/shapes
-import ./rules
 import ./suburb { Suburb }
 import ./terrain { Terrain }
 
@@ -30,7 +30,7 @@ pub spec fn after_moves(ward: Area, index: Int, moves: [Move]) -> Area {
 }
 
 pub fn Changes.new(suburb: Suburb, proposed: [Area], map: [Area]) -> Changes {
-  require rules.is_complete(suburb, proposed), rules.is_complete(suburb, map)
+  require judge.is_complete(suburb, proposed), judge.is_complete(suburb, map)
   claim pairing.is_best(suburb, proposed, map, result.wards)
   claim pairing.is_fewest(suburb, proposed, map, result.people)
 

@@ -2,9 +2,9 @@
 // A pairing is the map's wards in another order, with each at the position of its partner.
 import ./areas { Area }
 import ./assignment
+import ./judge
 import ./proofs/pairings { charge, floor_at, total_cost, weight }
 import ./proofs/shapes
-import ./rules
 import ./suburb { Suburb }
 import ./terrain { Terrain }
 
@@ -239,7 +239,7 @@ pub type Gauge {
   }
 
 pub fn Gauge.new(suburb: Suburb, proposed: [Area]) -> Gauge {
-  require rules.is_complete(suburb, proposed)
+  require judge.is_complete(suburb, proposed)
   claim result.terrain.suburb == suburb and result.proposed == proposed
 
   Gauge {

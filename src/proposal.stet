@@ -1,5 +1,6 @@
 // A proposed map as the clerk wrote it, and the reasons for refusing one in the clerk's own names.
 import ./areas { Area, Place }
+import ./judge
 import ./rows
 import ./rules { Fault }
 import ./suburb { Name, Suburb }
@@ -7,7 +8,7 @@ import ./suburb_file
 
 pub data Proposal { names: List<Name>, wards: List<Area> } where names.size == wards.size
 
-// The wards needn't obey any of the rules for a map, since it's `rules.approve` that judges those.
+// The wards needn't obey any of the rules for a map, since it's `judge.approve` that judges those.
 pub fn read(text: Str, suburb: Suburb) -> Proposal {
   var names = List<Name>(), wards = List<Area>(), taken = Set<Text>()
   for row in rows.read(text) {
@@ -47,7 +48,7 @@ fn Proposal.homes_of(self, place: Place) -> List<Text> {
 fn pieces_text(suburb: Suburb, ward: Area) -> Text {
   var pieces = List<Area>(), rest = ward
   while rest != 0 {
-    piece = rules.first_piece(suburb.borders, rest)
+    piece = judge.first_piece(suburb.borders, rest)
     pieces.push(piece)
     rest ^= piece
   }

@@ -3,11 +3,12 @@ import unicode
 import ./alternatives
 import ./areas { Area }
 import ./atlas { Atlas }
+import ./judge { ValidMap }
 import ./measures { Measure }
 import ./moves { Changes }
 import ./pairs
 import ./proposal { Proposal }
-import ./rules { Fault, ValidMap }
+import ./rules { Fault }
 import ./standing { Band, Standing }
 import ./suburb { Name, Suburb }
 import ./ward_search
@@ -127,7 +128,7 @@ pub fn changes(
   proved require atlas.suburb == suburb
 
   found = Changes.new(suburb, proposed.wards, chosen.wards)
-  paired = rules.approve(suburb, found.wards) catch _ { panic("a map is valid in any order") }
+  paired = judge.approve(suburb, found.wards) catch _ { panic("a map is valid in any order") }
   var text = named_map(suburb, atlas, number, proposed.names, paired)
   text.add("\nPeople moved: {found.people.with_commas()}\n")
   if found.moves.is_empty() { return text }

@@ -47,7 +47,7 @@ test "a refusal has a line for each rule that the model says is broken" (seed: u
     expected.push("- These must stay together, but no ward has them all: {names}.")
   }
 
-  _ = rules.approve(suburb, wards) catch refused {
+  _ = judge.approve(suburb, wards) catch refused {
     text = refusal(suburb, proposed, refused.faults)
     reasons = text.lines()[1..].map(line => "{line}")
     expect reasons.size == expected.size
