@@ -11,7 +11,7 @@ import ./proofs/divisions { is_division }
 import ./proofs/listings { has_more_than, leads_to_maps, lists_all, lists_only, times_listed }
 import ./proofs/paths { are_in_range, is_layered, is_linked, through_any, ways_through }
 import ./proofs/usage { uses, uses_from }
-import ./rules { are_all_the_maps, fits_a_map, is_in_a_valid_ward, is_map }
+import ./rules { are_all_the_maps, fits_a_map, is_in_a_valid_ward, is_valid_map }
 import ./suburb { Suburb }
 import ./ward_table { WardTable }
 
@@ -93,7 +93,7 @@ pub fn Atlas.map_count(self) -> Int {
 pub fn Atlas.map_numbered(self, number: Int) -> List<Area>? {
   claim (result is not none) == (1 <= number <= @maps().size)
   claim if result is some(wards) { is_permutation(wards, @maps()[number - 1]) }
-  claim if result is some(wards) { is_map(@suburb, wards) }
+  claim if result is some(wards) { is_valid_map(@suburb, wards) }
 
   if not (1 <= number <= @map_count()) { return none }
 
@@ -104,7 +104,7 @@ pub fn Atlas.map_numbered(self, number: Int) -> List<Area>? {
 
 // Returns the number of the map that has these wards in any order, or none if there's no such map.
 pub fn Atlas.number_of(self, wards: [Area]) -> Int? {
-  spec is_valid = is_map(@suburb, wards)
+  spec is_valid = is_valid_map(@suburb, wards)
   claim if is_valid { result is some(number) and 1 <= number <= @maps().size }
   claim every index, map in @maps() {
     if is_valid { (result == index + 1) == is_permutation(map, wards) }
@@ -138,10 +138,10 @@ pub fn Atlas.number_of(self, wards: [Area]) -> Int? {
 
 // A board can't get another map, or another number, by calling its wards something else.
 pub proof fn renaming_changes_nothing(atlas: Atlas, wards: [Area], renamed: [Area]) {
-  require is_map(atlas.suburb, wards), is_permutation(wards, renamed)
+  require is_valid_map(atlas.suburb, wards), is_permutation(wards, renamed)
   claim atlas.number_of(wards) == atlas.number_of(renamed)
 
-  prove is_map(atlas.suburb, renamed)
+  prove is_valid_map(atlas.suburb, renamed)
 }
 
 // Nobody is left without a ward, or given two votes, by any map that's counted.
@@ -280,6 +280,7 @@ spec fn is_answer(
 fn Search.find_stage(edit self, open: Area, wards_left: Int) -> u32? {
   spec suburb = old @planner.terrain.suburb
   proved require 0 <= wards_left < @layers.size, leads_to_maps(suburb, open, wards_left)
+  proved require areas.is_within(open, suburb.everywhere())
   claim if fails { has_more_than(suburb, open, wards_left, @max_maps) }
   claim @planner == old @planner and @max_maps == old @max_maps and @layers.size == old @layers.size
   claim (old @table.wards).is_prefix_of(@table.wards)
@@ -304,6 +305,7 @@ fn Search.find_stage(edit self, open: Area, wards_left: Int) -> u32? {
 fn Search.new_stage(edit self, open: Area, wards_left: Int) -> Stage? {
   spec suburb = old @planner.terrain.suburb
   proved require 1 <= wards_left < @layers.size, open != 0, leads_to_maps(suburb, open, wards_left)
+  proved require areas.is_within(open, suburb.everywhere())
   claim if fails { has_more_than(suburb, open, wards_left, @max_maps) }
   claim @planner == old @planner and @max_maps == old @max_maps and @layers.size == old @layers.size
   claim (old @table.wards).is_prefix_of(@table.wards)

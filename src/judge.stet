@@ -3,8 +3,8 @@
 import ./areas { Area, Place }
 import ./groups { separates }
 import ./rules {
-  Fault, are_the_faults, is_connected, is_cut_off, is_kept_whole, is_placed_once, is_sound,
-  is_true_of, is_valid_map, leads_out, places_each_once,
+  Fault, are_the_faults, is_connected, is_cut_off, is_kept_whole, is_true_of, is_valid_map,
+  leads_out, places_each_once,
 }
 import ./suburb { Border, Suburb }
 
@@ -29,16 +29,17 @@ pub fn is_complete(suburb: Suburb, wards: [Area]) -> Bool {
   claim result == (wards.size == suburb.ward_count and places_each_once(suburb, wards))
 
   wards.size == suburb.ward_count
-    and placement_faults(suburb, wards).is_empty()
     and wards.all(ward => areas.is_within(ward, suburb.everywhere()))
+    and placement_faults(suburb, wards).is_empty()
 }
 
 fn find_faults(suburb: Suburb, wards: [Area]) -> List<Fault> {
+  proved require every ward in wards { areas.is_within(ward, suburb.everywhere()) }
   claim result.is_empty() == is_valid_map(suburb, wards)
   claim every fault: Fault { result.has(fault) == is_true_of(fault, suburb, wards) }
 
   prove every group in suburb.groups {
-    if wards.size > 0 and is_placed_once(suburb, wards) {
+    if wards.size > 0 and places_each_once(suburb, wards) {
       is_kept_whole(group, wards) == every ward in wards { not separates(ward, group) }
     }
   } by {
@@ -54,7 +55,8 @@ fn find_faults(suburb: Suburb, wards: [Area]) -> List<Fault> {
 }
 
 fn placement_faults(suburb: Suburb, wards: [Area]) -> List<Fault> {
-  claim result.is_empty() == is_placed_once(suburb, wards)
+  proved require every ward in wards { areas.is_within(ward, suburb.everywhere()) }
+  claim result.is_empty() == places_each_once(suburb, wards)
   claim every fault: Fault {
     result.has(fault)
       == (fault is :in_no_ward(_) | :in_several_wards(_) and is_true_of(fault, suburb, wards))
@@ -79,7 +81,12 @@ fn placement_faults(suburb: Suburb, wards: [Area]) -> List<Fault> {
 }
 
 fn ward_faults(suburb: Suburb, wards: [Area]) -> List<Fault> {
-  claim result.is_empty() == every ward in wards { is_sound(suburb, ward) }
+  claim result.is_empty() == every ward in wards {
+    ward != 0
+      and is_connected(suburb.borders, ward)
+      and suburb.is_within_tolerance(suburb.residents(ward))
+  }
+
   claim every fault: Fault {
     result.has(fault)
       == (fault is :empty(_) | :in_pieces(_) | :unbalanced(_) and is_true_of(fault, suburb, wards))
@@ -172,7 +179,7 @@ proof fn growing_keeps_whole(border: Border, piece: Area, ward: Area) {
 
 // This ties the rule for a proposal to the rule for a ward.
 proof fn is_whole_unless_separated(suburb: Suburb, wards: [Area], group: Area) {
-  require wards.size > 0, is_placed_once(suburb, wards), suburb.groups.has(group)
+  require wards.size > 0, places_each_once(suburb, wards), suburb.groups.has(group)
   claim is_kept_whole(group, wards) == every ward in wards { not separates(ward, group) }
 
   prove every place: Place {

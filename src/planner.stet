@@ -33,7 +33,7 @@ pub spec fn are_rivals(wards: [Area]) -> Bool {
 // Returns the wards that may come next. It leaves out most of those that can't be part of a map.
 pub fn Planner.next_wards(self, open: Area, wards_left: Int) -> List<Area> {
   spec suburb = @terrain.suburb
-  proved require open != 0, wards_left >= 1
+  proved require open != 0, areas.is_within(open, suburb.everywhere()), wards_left >= 1
   claim every ward in result { is_valid_ward(suburb, ward) and (ward & ~open) == 0 }
   claim are_rivals(result)
 
@@ -192,7 +192,9 @@ fn Planner.leaves_room(self, draft: Draft, open: Area, others: Int) -> Bool {
 fn Planner.may_divide(self, open: Area, wards: Int) -> Bool {
   spec suburb = @terrain.suburb
   claim if can_divide(suburb, open, wards, wards) { result }
-  claim if result and wards == 1 { is_valid_ward(suburb, open) }
+  claim if result and wards == 1 and areas.is_within(open, suburb.everywhere()) {
+    is_valid_ward(suburb, open)
+  }
 
   prove every finish: List<Area> {
     if finish.size == wards and is_division(suburb, open, finish) {
@@ -304,6 +306,7 @@ pub fn Planner.can_place_all(self, open: Area, wards: Int) -> Bool {
 // to a large ward. This tries adding them first.
 fn Planner.first_ward(self, draft: Draft, open: Area, others: Int) -> Area? {
   spec suburb = @terrain.suburb
+  proved require areas.is_within(open, suburb.everywhere())
   proved require draft.is_inside(open), rules.is_connected(suburb.borders, draft.ward)
   claim if result is some(ward) { is_valid_ward(suburb, ward) and areas.is_within(ward, open) }
   claim every ward: Area {
@@ -355,6 +358,7 @@ fn Planner.first_ward(self, draft: Draft, open: Area, others: Int) -> Area? {
     prove narrowed.is_inside(open)
     shapes.has_an_exit(suburb.borders, draft.ward, ward)
     shapes.stays_on_one_side(suburb.borders, ward, reach, open & ~left_out)
+    prove (ward & ~reach) == 0
     shapes.part_has_fewer(suburb, ward, reach)
   }
 

@@ -4,17 +4,27 @@ import ./areas { Area, Place }
 import ./groups { keeps_together }
 import ./suburb { Border, Suburb }
 
-// A border leads out of `part` if it's more than a corner, and has one end in `part` and the other
-// in the rest of `ward`.
-pub spec fn leads_out(border: Border, part: Area, ward: Area) -> Bool {
-  border.length > 0
-    and areas.has(ward, border.a)
-    and areas.has(ward, border.b)
-    and areas.has(part, border.a) != areas.has(part, border.b)
+// A group doesn't hold a ward together. Only borders do.
+pub spec fn is_valid_ward(suburb: Suburb, ward: Area) -> Bool {
+  ward != 0
+    and areas.is_within(ward, suburb.everywhere())
+    and is_connected(suburb.borders, ward)
+    and suburb.is_within_tolerance(suburb.residents(ward))
+    and keeps_together(suburb.groups, ward)
 }
 
-pub spec fn is_cut_off(borders: [Border], part: Area, ward: Area) -> Bool {
-  every border in borders { not leads_out(border, part, ward) }
+pub spec fn is_valid_map(suburb: Suburb, wards: [Area]) -> Bool {
+  wards.size == suburb.ward_count
+    and places_each_once(suburb, wards)
+    and every ward in wards { is_valid_ward(suburb, ward) }
+}
+
+// The wards have each of the suburb's places once, and no others.
+pub spec fn places_each_once(suburb: Suburb, wards: [Area]) -> Bool {
+  (every ward in wards { areas.is_within(ward, suburb.everywhere()) })
+    and every place in 0..suburb.neighborhoods.size {
+      wards.count(ward => areas.has(ward, place)) == 1
+    }
 }
 
 // However the ward is divided in two, a border joins the two parts.
@@ -26,46 +36,33 @@ pub spec fn is_connected(borders: [Border], ward: Area) -> Bool {
   }
 }
 
-// A group doesn't hold a ward together. Only borders do.
-pub spec fn is_valid_ward(suburb: Suburb, ward: Area) -> Bool {
-  is_sound(suburb, ward) and keeps_together(suburb.groups, ward)
+pub spec fn is_cut_off(borders: [Border], part: Area, ward: Area) -> Bool {
+  every border in borders { not leads_out(border, part, ward) }
+}
+
+// A border leads out of `part` if it's more than a corner, and has one end in `part` and the other
+// in the rest of `ward`.
+pub spec fn leads_out(border: Border, part: Area, ward: Area) -> Bool {
+  border.length > 0
+    and areas.has(ward, border.a)
+    and areas.has(ward, border.b)
+    and areas.has(part, border.a) != areas.has(part, border.b)
 }
 
 // The ward needn't fit into any map.
 pub spec fn is_in_a_valid_ward(suburb: Suburb, place: Place) -> Bool {
-  any ward: Area {
-    areas.has(ward, place)
-      and areas.is_within(ward, suburb.everywhere())
-      and is_valid_ward(suburb, ward)
+  any ward: Area { areas.has(ward, place) and is_valid_ward(suburb, ward) }
+}
+
+pub spec fn fits_a_map(suburb: Suburb, ward: Area) -> Bool {
+  any wards: List<Area> { is_valid_map(suburb, wards) and wards.has(ward) }
+}
+
+// The list has only valid maps, and has each of them once, whatever the order of its wards.
+pub spec fn are_all_the_maps(suburb: Suburb, maps: [List<Area>]) -> Bool {
+  (every map in maps { is_valid_map(suburb, map) }) and every wards: List<Area> {
+    if is_valid_map(suburb, wards) { maps.count(map => is_permutation(map, wards)) == 1 }
   }
-}
-
-// The rules for a ward that a proposal is told of ward by ward.
-pub spec fn is_sound(suburb: Suburb, ward: Area) -> Bool {
-  ward != 0
-    and is_connected(suburb.borders, ward)
-    and suburb.is_within_tolerance(suburb.residents(ward))
-}
-
-pub spec fn is_placed_once(suburb: Suburb, wards: [Area]) -> Bool {
-  every place in 0..suburb.neighborhoods.size { wards.count(ward => areas.has(ward, place)) == 1 }
-}
-
-// The wards have each of the suburb's places once, and no others.
-pub spec fn places_each_once(suburb: Suburb, wards: [Area]) -> Bool {
-  is_placed_once(suburb, wards)
-    and every ward in wards { areas.is_within(ward, suburb.everywhere()) }
-}
-
-pub spec fn is_valid_map(suburb: Suburb, wards: [Area]) -> Bool {
-  wards.size == suburb.ward_count
-    and is_placed_once(suburb, wards)
-    and every ward in wards { is_valid_ward(suburb, ward) }
-}
-
-// A valid map, whose wards have no places but the suburb's.
-pub spec fn is_map(suburb: Suburb, wards: [Area]) -> Bool {
-  is_valid_map(suburb, wards) and every ward in wards { areas.is_within(ward, suburb.everywhere()) }
 }
 
 pub spec fn are_together(wards: [Area], a: Place, b: Place) -> Bool {
@@ -76,18 +73,7 @@ pub spec fn is_kept_whole(area: Area, wards: [Area]) -> Bool {
   any ward in wards { areas.is_within(area, ward) }
 }
 
-pub spec fn fits_a_map(suburb: Suburb, ward: Area) -> Bool {
-  any wards: List<Area> { is_map(suburb, wards) and wards.has(ward) }
-}
-
-// The list has only valid maps, and has each of them once, whatever the order of its wards.
-pub spec fn are_all_the_maps(suburb: Suburb, maps: [List<Area>]) -> Bool {
-  (every map in maps { is_map(suburb, map) }) and every wards: List<Area> {
-    if is_map(suburb, wards) { maps.count(map => is_permutation(map, wards)) == 1 }
-  }
-}
-
-// `ward` is a position in the list of wards that was judged.
+// The ways to break the rules. `ward` is a position in the list of wards that was judged.
 pub type Fault =
   | wrong_ward_count
   | in_no_ward(place: Place)

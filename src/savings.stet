@@ -56,7 +56,7 @@ proof fn one_more_ward(first: Area, others: [Area], bonds: [Bond]) {
 }
 
 pub proof fn scores_of_maps(suburb: Suburb, maps: [List<Area>], bonds: [Bond]) {
-  require every map in maps { rules.is_map(suburb, map) }
+  require every map in maps { rules.is_valid_map(suburb, map) }
   claim every map in maps {
     weight_split(bonds, map) == bonds.sum(bond => bond.weight) - saved_by(bonds, map)
   }

@@ -164,14 +164,10 @@ fn WardSearch.branch(edit self, draft: Draft) {
   }
 }
 
-spec fn is_listed(suburb: Suburb, ward: Area) -> Bool {
-  (ward & ~suburb.everywhere()) == 0 and is_valid_ward(suburb, ward)
-}
-
 // Visits each valid ward, whether or not any map has it. Returns the places that are in none.
 pub fn each_valid_ward<E>(suburb: Suburb, visit: fn(Area) fails E) -> Area {
   claim every ward: Area {
-    if succeeds { report(ward).calls.size == Int(is_listed(suburb, ward)) }
+    if succeeds { report(ward).calls.size == Int(is_valid_ward(suburb, ward)) }
   }
 
   claim every place: Place {
@@ -185,13 +181,13 @@ pub fn each_valid_ward<E>(suburb: Suburb, visit: fn(Area) fails E) -> Area {
   limits = suburb.limits()
   var open = suburb.everywhere(), placed: Area = 0
   prove every ward: Area {
-    is_listed(suburb, ward) == (ward != 0 and is_wanted(suburb, ward, open, limits))
+    is_valid_ward(suburb, ward) == (ward != 0 and is_wanted(suburb, ward, open, limits))
   }
 
   while open != 0 {
     invariant (open & ~suburb.everywhere()) == 0
     invariant every ward: Area {
-      report(ward).calls.size == Int(is_listed(suburb, ward) and (ward & ~open) != 0)
+      report(ward).calls.size == Int(is_valid_ward(suburb, ward) and (ward & ~open) != 0)
     }
 
     invariant every ward: Area {
@@ -205,8 +201,8 @@ pub fn each_valid_ward<E>(suburb: Suburb, visit: fn(Area) fails E) -> Area {
 
     // This search finds the wards whose first place is the seed.
     prove every ward: Area {
-      Int(is_listed(suburb, ward) and (ward & ~open) != 0) + search.finds(ward)
-        == Int(is_listed(suburb, ward) and (ward & ~(open ^ seed)) != 0)
+      Int(is_valid_ward(suburb, ward) and (ward & ~open) != 0) + search.finds(ward)
+        == Int(is_valid_ward(suburb, ward) and (ward & ~(open ^ seed)) != 0)
     } by {
       prove ((ward & ~(open ^ seed)) != 0) == ((ward & ~open) != 0 or (ward & seed) != 0)
       cases (ward & ~open) != 0
@@ -215,7 +211,7 @@ pub fn each_valid_ward<E>(suburb: Suburb, visit: fn(Area) fails E) -> Area {
     while search.next(_ => true) is some(found) {
       invariant every ward: Area {
         report(ward).calls.size + search.finds(ward)
-          == Int(is_listed(suburb, ward) and (ward & ~(open ^ seed)) != 0)
+          == Int(is_valid_ward(suburb, ward) and (ward & ~(open ^ seed)) != 0)
       }
 
       invariant every ward: Area {
@@ -225,8 +221,8 @@ pub fn each_valid_ward<E>(suburb: Suburb, visit: fn(Area) fails E) -> Area {
       invariant are_in_valid_wards(suburb, placed)
 
       prove report(found).calls.size
-        < Int(is_listed(suburb, found) and (found & ~(open ^ seed)) != 0)
-      prove is_listed(suburb, found)
+        < Int(is_valid_ward(suburb, found) and (found & ~(open ^ seed)) != 0)
+      prove is_valid_ward(suburb, found)
       proof adding_a_ward(suburb, placed, found)
       report(found, visit)
       placed |= found
@@ -235,7 +231,7 @@ pub fn each_valid_ward<E>(suburb: Suburb, visit: fn(Area) fails E) -> Area {
     open ^= seed
   }
 
-  prove every ward: Area { report(ward).calls.size == Int(is_listed(suburb, ward)) }
+  prove every ward: Area { report(ward).calls.size == Int(is_valid_ward(suburb, ward)) }
   prove has_every_ward(suburb, placed)
   proof the_rest_have_no_ward(suburb, placed)
   suburb.everywhere() & ~placed
@@ -252,12 +248,12 @@ spec fn are_in_valid_wards(suburb: Suburb, area: Area) -> Bool {
 
 spec fn has_every_ward(suburb: Suburb, area: Area) -> Bool {
   every ward: Area {
-    if is_listed(suburb, ward) { (ward & ~area) == 0 }
+    if is_valid_ward(suburb, ward) { (ward & ~area) == 0 }
   }
 }
 
 proof fn adding_a_ward(suburb: Suburb, placed: Area, ward: Area) {
-  claim if are_in_valid_wards(suburb, placed) and is_listed(suburb, ward) {
+  claim if are_in_valid_wards(suburb, placed) and is_valid_ward(suburb, ward) {
     are_in_valid_wards(suburb, placed | ward)
   }
 }

@@ -137,6 +137,8 @@ proof fn has_enough_leaders(suburb: Suburb, leaders: Area, open: Area, wards: [A
 
   if wards.first() is some(first) {
     has_enough_leaders(suburb, leaders, open ^ first, wards[1..])
+    prove (first & leaders) != 0 and (first & ~open) == 0
+    prove ((open ^ first) & leaders).count_ones() < (open & leaders).count_ones()
   }
 }
 

@@ -1,7 +1,7 @@
 // Lists of divisions, and how those of the smaller areas make up the list for a larger one.
 import ../areas { Area }
 import ../planner { are_rivals }
-import ../rules { are_all_the_maps, fits_a_map, is_map, is_valid_ward }
+import ../rules { are_all_the_maps, fits_a_map, is_valid_map, is_valid_ward }
 import ../suburb { Suburb }
 import ./divisions { is_division }
 
@@ -96,7 +96,7 @@ proof fn division_by_places(suburb: Suburb, open: Area, wards: [Area]) {
 
 // This ties divisions to the words of the rules.
 pub proof fn map_is_a_division(suburb: Suburb, wards: [Area]) {
-  claim is_map(suburb, wards)
+  claim is_valid_map(suburb, wards)
     == (wards.size == suburb.ward_count and is_division(suburb, suburb.everywhere(), wards))
 
   division_by_places(suburb, suburb.everywhere(), wards)
@@ -110,7 +110,9 @@ pub proof fn lists_the_maps(suburb: Suburb, listing: [List<Area>]) {
   require lists_all(suburb, suburb.everywhere(), suburb.ward_count, listing)
   claim are_all_the_maps(suburb, listing)
 
-  prove every wards in listing { is_map(suburb, wards) } by { map_is_a_division(suburb, wards) }
+  prove every wards in listing { is_valid_map(suburb, wards) } by {
+    map_is_a_division(suburb, wards)
+  }
 }
 
 proof fn has_at_most_one(suburb: Suburb, open: Area, wards: [Area], rivals: [Area]) {
@@ -176,7 +178,7 @@ pub proof fn start_leads_to_maps(suburb: Suburb) {
 
   prove every wards: List<Area> {
     if wards.size == suburb.ward_count and is_division(suburb, suburb.everywhere(), wards) {
-      is_map(suburb, wards)
+      is_valid_map(suburb, wards)
     }
   } by {
     map_is_a_division(suburb, wards)

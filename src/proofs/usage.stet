@@ -53,7 +53,7 @@ proof fn has_no_ward_twice(suburb: Suburb, open: Area, wards: [Area], ward: Area
 }
 
 pub proof fn used_once_per_map(suburb: Suburb, maps: [List<Area>], ward: Area) {
-  require every map in maps { rules.is_map(suburb, map) }
+  require every map in maps { rules.is_valid_map(suburb, map) }
   claim uses(maps, ward) == maps.count(map => map.has(ward))
 
   prove every map in maps { map.count_of(ward) == Int(map.has(ward)) } by {
@@ -99,7 +99,7 @@ pub proof fn has_every_ward(atlas: Atlas) {
 
   layer_draws_from(atlas.wards, atlas.layers, atlas.layers.size - 1)
   prove every wards: List<Area> {
-    if rules.is_map(atlas.suburb, wards) {
+    if rules.is_valid_map(atlas.suburb, wards) {
       every ward in wards { atlas.wards.has(ward) }
     }
   }
