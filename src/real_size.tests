@@ -13,9 +13,12 @@ import ./town
 // Returns the number of maps.
 fn check_every_figure(suburb: Suburb) -> Int {
   var wards = List<u32>()
-  unplaced = ward_search.each_valid_ward(suburb, ward => wards.push(ward))
+  ward_search.each_valid_ward(suburb, ward => wards.push(ward))
   expect wards.sorted() == town.valid_wards(suburb)
-  expect model.members(suburb, unplaced) == model.in_no_ward(suburb, wards)
+
+  survey = ward_search.survey(suburb)
+  expect survey.valid_wards == wards.size
+  expect model.members(suburb, survey.unplaced) == model.in_no_ward(suburb, wards)
 
   atlas = Atlas.new(suburb)
   maps = numbered_maps(atlas)

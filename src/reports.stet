@@ -11,7 +11,7 @@ import ./proposal { Proposal }
 import ./rules { Fault }
 import ./standing { Band, Standing }
 import ./suburb { Name, Suburb }
-import ./ward_search
+import ./ward_search { Survey }
 
 fn heading(suburb: Suburb) -> Text {
   limits = suburb.limits()
@@ -45,11 +45,10 @@ fn percent(part: Int, whole: Int) -> Text {
 pub fn count(suburb: Suburb, atlas: Atlas) -> Text {
   proved require atlas.suburb == suburb
 
-  var valid = 0
-  unplaced = ward_search.each_valid_ward(suburb, _ => valid += 1)
+  Survey { valid_wards, unplaced } = ward_search.survey(suburb)
   var text = """
     {heading(suburb)}
-    Valid wards: {valid.with_commas()}
+    Valid wards: {valid_wards.with_commas()}
     Wards that fit into a map: {atlas.wards.size.with_commas()}
     Maps: {atlas.map_count().with_commas()}
 
@@ -76,7 +75,7 @@ pub fn list<E>(suburb: Suburb, atlas: Atlas, print: fn([u8]) fails E) {
   // Each name is quoted once, and not again for every ward that has it.
   names = suburb.names(suburb.everywhere())
   var listed = 0
-  _ = ward_search.each_valid_ward(suburb, ward => {
+  ward_search.each_valid_ward(suburb, ward => {
     population = suburb.population(ward).with_commas().pad_start(people_width)
     maps = (maps_with.get(ward) else 0).with_commas().pad_start(maps_width)
     print("{population}  {maps}  {areas.places(ward).map(place => names[place]).join(", ")}\n")

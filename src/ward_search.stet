@@ -53,6 +53,29 @@ pub fn WardSearch.new(terrain: Terrain, seed: Area, open: Area, limits: Limits) 
   WardSearch { terrain, open, limits, drafts: [Draft { ward: seed, left_out: 0 }] }
 }
 
+// Starts a search for all of a suburb's valid wards, in the order of their first places.
+fn WardSearch.for_valid_wards(suburb: Suburb, terrain: Terrain) -> WardSearch {
+  proved require terrain.suburb == suburb
+  claim every ward: Area { result.finds(ward) == Int(is_valid_ward(suburb, ward)) }
+
+  // Each draft leaves out the places before its own. The last one that's pushed is tried first.
+  var drafts = List<Draft>()
+  for place in reverse 0..suburb.neighborhoods.size {
+    invariant every draft in drafts {
+      draft.is_inside(suburb.everywhere()) and is_single(draft.ward)
+    }
+
+    invariant every ward: Area {
+      drafts.count(draft => draft.can_become(ward))
+        == Int((ward & suburb.everywhere()) != 0 and (ward & areas.first(place)) == 0)
+    }
+
+    drafts.push(Draft { ward: areas.only(place), left_out: areas.first(place) })
+  }
+
+  WardSearch { terrain, open: suburb.everywhere(), limits: suburb.limits(), drafts }
+}
+
 // Returns the next ward, or none if there are no more. A draft that isn't promising is dropped,
 // with all that could grow from it.
 pub fn WardSearch.next(edit self, is_promising: fn(Draft) -> Bool) -> Area? {
@@ -164,105 +187,53 @@ fn WardSearch.branch(edit self, draft: Draft) {
   }
 }
 
-// Visits each valid ward, whether or not any map has it. Returns the places that are in none.
-pub fn each_valid_ward<E>(suburb: Suburb, visit: fn(Area) fails E) -> Area {
+// Visits each valid ward, whether or not any map has it.
+pub fn each_valid_ward<E>(suburb: Suburb, visit: fn(Area) fails E) {
   claim every ward: Area {
     if succeeds { report(ward).calls.size == Int(is_valid_ward(suburb, ward)) }
   }
 
-  claim every place: Place {
-    if succeeds {
-      areas.has(result, place)
-        == (place < suburb.neighborhoods.size and not is_in_a_valid_ward(suburb, place))
-    }
-  }
-
   terrain = Terrain.new(suburb)
-  limits = suburb.limits()
-  var open = suburb.everywhere(), placed: Area = 0
-  prove every ward: Area {
-    is_valid_ward(suburb, ward) == (ward != 0 and is_wanted(suburb, ward, open, limits))
-  }
-
-  while open != 0 {
-    invariant (open & ~suburb.everywhere()) == 0
+  var search = WardSearch.for_valid_wards(suburb, terrain)
+  while search.next(_ => true) is some(found) {
     invariant every ward: Area {
-      report(ward).calls.size == Int(is_valid_ward(suburb, ward) and (ward & ~open) != 0)
+      report(ward).calls.size + search.finds(ward) == Int(is_valid_ward(suburb, ward))
     }
 
-    invariant every ward: Area {
-      if report(ward).calls.size > 0 { (ward & ~placed) == 0 }
-    }
-
-    invariant are_in_valid_wards(suburb, placed)
-
-    seed = areas.lowest(open)
-    var search = WardSearch.new(terrain, seed, open, limits)
-
-    // This search finds the wards whose first place is the seed.
-    prove every ward: Area {
-      Int(is_valid_ward(suburb, ward) and (ward & ~open) != 0) + search.finds(ward)
-        == Int(is_valid_ward(suburb, ward) and (ward & ~(open ^ seed)) != 0)
-    } by {
-      prove ((ward & ~(open ^ seed)) != 0) == ((ward & ~open) != 0 or (ward & seed) != 0)
-      cases (ward & ~open) != 0
-    }
-
-    while search.next(_ => true) is some(found) {
-      invariant every ward: Area {
-        report(ward).calls.size + search.finds(ward)
-          == Int(is_valid_ward(suburb, ward) and (ward & ~(open ^ seed)) != 0)
-      }
-
-      invariant every ward: Area {
-        if report(ward).calls.size > 0 { (ward & ~placed) == 0 }
-      }
-
-      invariant are_in_valid_wards(suburb, placed)
-
-      prove report(found).calls.size
-        < Int(is_valid_ward(suburb, found) and (found & ~(open ^ seed)) != 0)
-      prove is_valid_ward(suburb, found)
-      proof adding_a_ward(suburb, placed, found)
-      report(found, visit)
-      placed |= found
-    }
-
-    open ^= seed
+    report(found, visit)
   }
-
-  prove every ward: Area { report(ward).calls.size == Int(is_valid_ward(suburb, ward)) }
-  prove has_every_ward(suburb, placed)
-  proof the_rest_have_no_ward(suburb, placed)
-  suburb.everywhere() & ~placed
 }
 
 // A claim can count the calls of a named function, but not those of a parameter.
 fn report<E>(ward: Area, visit: fn(Area) fails E) { visit(ward) }
 
-spec fn are_in_valid_wards(suburb: Suburb, area: Area) -> Bool {
-  every place: Place {
-    if areas.has(area, place) { is_in_a_valid_ward(suburb, place) }
-  }
-}
+// How many valid wards there are, and the places that are in none of them.
+pub data Survey { valid_wards: Int, unplaced: Area }
 
-spec fn has_every_ward(suburb: Suburb, area: Area) -> Bool {
-  every ward: Area {
-    if is_valid_ward(suburb, ward) { (ward & ~area) == 0 }
-  }
-}
-
-proof fn adding_a_ward(suburb: Suburb, placed: Area, ward: Area) {
-  claim if are_in_valid_wards(suburb, placed) and is_valid_ward(suburb, ward) {
-    are_in_valid_wards(suburb, placed | ward)
-  }
-}
-
-proof fn the_rest_have_no_ward(suburb: Suburb, placed: Area) {
+pub fn survey(suburb: Suburb) -> Survey {
   claim every place: Place {
-    if are_in_valid_wards(suburb, placed) and has_every_ward(suburb, placed) {
-      areas.has(suburb.everywhere() & ~placed, place)
-        == (place < suburb.neighborhoods.size and not is_in_a_valid_ward(suburb, place))
-    }
+    areas.has(result.unplaced, place)
+      == (place < suburb.neighborhoods.size and not is_in_a_valid_ward(suburb, place))
   }
+
+  terrain = Terrain.new(suburb)
+  var search = WardSearch.for_valid_wards(suburb, terrain), valid_wards = 0, placed: Area = 0
+  while search.next(_ => true) is some(found) {
+    invariant every ward: Area {
+      if search.finds(ward) > 0 { is_valid_ward(suburb, ward) }
+    }
+
+    invariant every ward: Area {
+      if is_valid_ward(suburb, ward) { search.finds(ward) > 0 or (ward & ~placed) == 0 }
+    }
+
+    invariant every place: Place {
+      if areas.has(placed, place) { is_in_a_valid_ward(suburb, place) }
+    }
+
+    valid_wards += 1
+    placed |= found
+  }
+
+  Survey { valid_wards, unplaced: suburb.everywhere() & ~placed }
 }

@@ -2,7 +2,7 @@ import ./model
 
 fn valid_wards(suburb: Suburb) -> List<Area> {
   var found = List<Area>()
-  _ = each_valid_ward(suburb, ward => found.push(ward))
+  each_valid_ward(suburb, ward => found.push(ward))
   found.sorted()
 }
 
