@@ -315,25 +315,18 @@ fn Planner.first_ward(self, draft: Draft, open: Area, others: Int) -> Area? {
     }
   }
 
-  filled = groups.fill_out(@terrain.groups, draft.ward)
-  people = @terrain.population(filled)
-  prove every ward: Area {
-    if is_valid_ward(suburb, ward) and draft.can_become(ward) {
-      (filled & ~ward) == 0 and people <= @limits.most
-    }
-  } by {
-    shapes.part_has_fewer(suburb, filled, ward)
-  }
-
-  if people > @limits.most { return none }
-  if filled == draft.ward and people >= @limits.fewest { return draft.ward }
+  outlook = try draft.outlook(@terrain, open, @limits)
+  if outlook.is_ward(@limits) { return draft.ward }
+  filled = outlook.filled.ward
 
   // The ward can only grow through places that it has room for.
-  too_large = @terrain.larger_than(@limits.most - people) & open & ~filled
+  too_large = @terrain.larger_than(@limits.most - outlook.people) & open & ~filled
   left_out = draft.left_out | too_large
   narrowed = Draft { ward: filled, left_out }
   prove every ward: Area {
-    if is_valid_ward(suburb, ward) and draft.can_become(ward) { narrowed.can_become(ward) }
+    if is_wanted(suburb, ward, open, @limits) and draft.can_become(ward) {
+      narrowed.can_become(ward)
+    }
   } by {
     shapes.part_has_fewer(suburb, filled, ward)
     if (ward & too_large) != 0 {
@@ -372,9 +365,11 @@ fn Planner.first_ward(self, draft: Draft, open: Area, others: Int) -> Area? {
   next = areas.lowest(choices)
   with_next = Draft { ward: draft.ward | next, left_out }
   without_next = Draft { ward: draft.ward, left_out: left_out | next }
+  prove (draft.ward & left_out) == 0
+  prove with_next.is_inside(open) and without_next.is_inside(open)
   proof shapes.neighbors_keep_it_connected(suburb.borders, draft.ward, next)
   prove every ward: Area {
-    if is_valid_ward(suburb, ward) and draft.can_become(ward) {
+    if is_wanted(suburb, ward, open, @limits) and draft.can_become(ward) {
       with_next.can_become(ward) or without_next.can_become(ward)
     }
   } by {

@@ -1,15 +1,18 @@
 // A suburb's borders, populations and groups in the form that searches need.
 import ./areas { Area, Place }
-import ./groups { fill_out, keeps_together }
+import ./groups { keeps_together }
 import ./proofs/shapes { beside, is_closed, is_single }
 import ./rules { is_connected }
 import ./suburb { Border, Suburb }
+
+// The people of up to 32 neighborhoods. With this range, adding them up needs no test for overflow.
+type Residents = Int where 0 <= it <= 32_000_000_000
 
 // Each table has an entry for every value of each of an area's four bytes, so any area takes four
 // lookups.
 pub type Terrain {
   neighbors: [Area; 1024],
-  populations: [Int; 1024],
+  populations: [Residents; 1024],
   pub readonly groups: List<Area>,
   pub readonly suburb: ProofOnly<Suburb>,
 }
@@ -22,7 +25,7 @@ pub type Terrain {
 pub fn Terrain.new(suburb: Suburb) -> Terrain {
   claim result.suburb == suburb
 
-  var neighbors: [Area; 1024] = [0; 1024], populations = [0; 1024]
+  var neighbors: [Area; 1024] = [0; 1024], populations: [Residents; 1024] = [0; 1024]
   for entry in 0..1024 {
     neighbors[entry] = neighbors_of(suburb.borders, area_for(entry))
     populations[entry] = suburb.population(area_for(entry))
@@ -115,11 +118,21 @@ pub fn Terrain.around(self, area: Area) -> Area {
   found
 }
 
-// Searches ask this at every step, so a suburb with no groups gets its answer from one test.
+// Returns what the area lacks of the groups that it has some of. Searches ask this at every step,
+// so a suburb with no groups gets its answer from one test.
+pub fn Terrain.rest_of_groups(self, area: Area) -> Area {
+  claim (result & area) == 0 and (result == 0) == keeps_together(@suburb.groups, area)
+  claim every ward: Area {
+    if (area & ~ward) == 0 and keeps_together(@suburb.groups, ward) { (result & ~ward) == 0 }
+  }
+
+  if @groups.is_empty() { 0 } else { groups.fill_out(@groups, area) ^ area }
+}
+
 pub fn Terrain.separates_a_group(self, area: Area) -> Bool {
   claim result != keeps_together(@suburb.groups, area)
 
-  not @groups.is_empty() and fill_out(@groups, area) != area
+  @rest_of_groups(area) != 0
 }
 
 // Returns all that can be reached from `seed` without leaving `open`.

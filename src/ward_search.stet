@@ -17,6 +17,50 @@ pub spec fn Draft.is_inside(self, open: Area) -> Bool {
   @ward != 0 and ((@ward | @left_out) & ~open) == 0 and (@ward & @left_out) == 0
 }
 
+// A draft grows along borders, so it may have just part of a group. It isn't a ward until it has
+// the rest, but it's judged as if it had. `filled` has what's `missing`, and `people` live in that.
+pub data Outlook { missing: Area, filled: Draft, people: Int }
+
+// Whether the draft will do as it is.
+pub fn Outlook.is_ward(self, limits: Limits) -> Bool { @people >= limits.fewest and @missing == 0 }
+
+// Returns none if the draft can't take in the rest of its groups, or would have too many people.
+pub fn Draft.outlook(self, terrain: Terrain, open: Area, limits: Limits) -> Outlook? {
+  spec suburb = terrain.suburb
+  proved require @is_inside(open), is_connected(suburb.borders, @ward)
+  claim every ward: Area {
+    if @can_become(ward) and is_wanted(suburb, ward, open, limits) {
+      result is some(outlook) and outlook.filled.can_become(ward)
+    }
+  }
+
+  claim if result is some(outlook) {
+    outlook.filled.is_inside(open)
+      and (@ward & ~outlook.filled.ward) == 0
+      and outlook.people == suburb.residents(outlook.filled.ward)
+      and outlook.is_ward(limits) == is_wanted(suburb, @ward, open, limits)
+  }
+
+  // The two parts are counted separately because that's quicker when nothing is missing.
+  missing = terrain.rest_of_groups(@ward)
+  var people = terrain.population(@ward)
+  if missing != 0 {
+    if (missing & (@left_out | ~open)) != 0 { return none }
+    people += terrain.population(missing)
+  }
+
+  filled = Draft { ..self, ward: @ward | missing }
+  proof shapes.residents_add_up(suburb, @ward, missing)
+  prove every ward: Area {
+    if filled.can_become(ward) { people <= suburb.residents(ward) }
+  } by {
+    shapes.part_has_fewer(suburb, filled.ward, ward)
+  }
+
+  if people > limits.most { return none }
+  Outlook { missing, filled, people }
+}
+
 pub type WardSearch {
   pub readonly terrain: read Terrain,
   pub readonly open: Area,
@@ -101,36 +145,10 @@ pub fn WardSearch.next(edit self, is_promising: fn(Draft) -> Bool) -> Area? {
       }
     }
 
-    // A draft that has just part of a group isn't a ward yet, and is judged as if it had the rest.
-    if @terrain.separates_a_group(draft.ward) {
-      filled = Draft { ..draft, ward: groups.fill_out(@terrain.groups, draft.ward) }
-      prove filled.is_inside(@open) == ((filled.ward & (draft.left_out | ~@open)) == 0)
-      prove every ward: Area {
-        if draft.can_become(ward) and is_wanted(@terrain.suburb, ward, @open, @limits) {
-          filled.can_become(ward)
-            and filled.is_inside(@open)
-            and @terrain.suburb.residents(filled.ward) <= @limits.most
-        }
-      } by {
-        shapes.part_has_fewer(@terrain.suburb, filled.ward, ward)
-      }
-
-      is_possible = (filled.ward & (draft.left_out | ~@open)) == 0
-        and @terrain.population(filled.ward) <= @limits.most
-      if is_possible and is_promising(filled) { @branch(draft) }
-      continue
-    }
-
-    people = @terrain.population(draft.ward)
-    prove every ward: Area {
-      if draft.can_become(ward) { people <= @terrain.suburb.residents(ward) }
-    } by {
-      shapes.part_has_fewer(@terrain.suburb, draft.ward, ward)
-    }
-
-    if people > @limits.most or not is_promising(draft) { continue }
+    outlook = draft.outlook(@terrain, @open, @limits) else continue
+    if not is_promising(outlook.filled) { continue }
     @branch(draft)
-    if people >= @limits.fewest { return draft.ward }
+    if outlook.is_ward(@limits) { return draft.ward }
   }
 
   none
