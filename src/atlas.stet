@@ -5,6 +5,7 @@
 // How a map can be finished depends only on what's open and how many wards are left, which is a
 // *stage*. The maps are then the paths from the first stage to the last.
 import ./areas { Area }
+import ./early_check
 import ./map_reader { MapReader }
 import ./planner { Planner }
 import ./proofs/divisions { is_division }
@@ -61,7 +62,7 @@ pub fn Atlas.new(suburb: Suburb, max_maps: Int = Int.max_value()) -> Atlas {
   var layers = List.filled(suburb.ward_count + 1, List<Stage>())
   layers[0].push(Stage { maps: 1, steps: [], finishes: proof_only([[]]) })
   planner = Planner.new(suburb)
-  if not planner.can_place_all(suburb.everywhere(), suburb.ward_count) {
+  if not early_check.can_place_all(suburb, planner) {
     return Atlas { wards: [], layers, suburb: proof_only(suburb) }
   }
 

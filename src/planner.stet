@@ -1,17 +1,17 @@
 // Chooses the wards that a map could go on with, and drops dead ends early.
-import ./areas { Area, Place }
+import ./areas { Area }
 import ./groups { keeps_together }
 import ./proofs/divisions {
   are_limits_of, can_divide, has_one_of_every_ward, home_of, is_division, wards_in,
 }
 import ./proofs/shapes
-import ./rules { is_in_a_valid_ward, is_valid_ward }
+import ./rules { is_valid_ward }
 import ./suburb { Limits, Suburb }
 import ./terrain { Terrain }
 import ./ward_search { Draft, WardSearch, is_wanted }
 
 // `leaders` has the first place of each group, and each place that's in no group.
-pub type Planner { pub readonly terrain: Terrain, limits: Limits, leaders: Area }
+pub type Planner { pub readonly terrain: Terrain, pub readonly limits: Limits, leaders: Area }
   claim are_limits_of(@limits, @terrain.suburb)
   claim has_one_of_every_ward(@leaders, @terrain.suburb)
 
@@ -122,7 +122,7 @@ fn Planner.promising_wards(
 }
 
 // The draft can become this ward, and what's then left of `open` divides into `others` wards.
-spec fn can_lead_to(suburb: Suburb, draft: Draft, ward: Area, open: Area, others: Int) -> Bool {
+pub spec fn can_lead_to(suburb: Suburb, draft: Draft, ward: Area, open: Area, others: Int) -> Bool {
   draft.is_inside(open)
     and draft.can_become(ward)
     and (ward & ~open) == 0
@@ -132,7 +132,7 @@ spec fn can_lead_to(suburb: Suburb, draft: Draft, ward: Area, open: Area, others
 // As a draft grows, the pieces around it can only shrink or split. So each piece that has a place
 // that's left out will need one of the `others` wards, and enough people for it. Each of those
 // wards needs a group or a lone place too, which a loose tolerance doesn't see to.
-fn Planner.leaves_room(self, draft: Draft, open: Area, others: Int) -> Bool {
+pub fn Planner.leaves_room(self, draft: Draft, open: Area, others: Int) -> Bool {
   spec suburb = @terrain.suburb
   claim never panics
   claim terminates
@@ -189,7 +189,7 @@ fn Planner.leaves_room(self, draft: Draft, open: Area, others: Int) -> Bool {
 // No ward spans two pieces, so each piece takes a whole number of the wards, and of the groups. A
 // false is always right. A true is certain only for one ward, and otherwise means that it's worth
 // searching.
-fn Planner.may_divide(self, open: Area, wards: Int) -> Bool {
+pub fn Planner.may_divide(self, open: Area, wards: Int) -> Bool {
   spec suburb = @terrain.suburb
   claim if can_divide(suburb, open, wards, wards) { result }
   claim if result and wards == 1 and areas.is_within(open, suburb.everywhere()) {
@@ -259,122 +259,4 @@ fn Planner.may_divide(self, open: Area, wards: Int) -> Bool {
   }
 
   needed <= wards <= possible
-}
-
-// A search may only come to a place that fits no ward after it has divided the rest in every way.
-// So this looks for one ward for each place first. A false is always right, and a true means that
-// it's worth searching.
-pub fn Planner.can_place_all(self, open: Area, wards: Int) -> Bool {
-  spec suburb = @terrain.suburb
-  proved require open == suburb.everywhere(), wards >= 1
-  claim if can_divide(suburb, open, wards, wards) { result }
-  claim every place: Place {
-    if result and areas.has(open, place) { is_in_a_valid_ward(suburb, place) }
-  }
-
-  if not @may_divide(open, wards) { return false }
-
-  var unplaced = open
-  while unplaced != 0 {
-    invariant (unplaced & ~open) == 0
-
-    // Each ward that's found does for all of its places, and not just the one that it grew from.
-    invariant every place: Place {
-      if areas.has(open & ~unplaced, place) { is_in_a_valid_ward(suburb, place) }
-    }
-
-    draft = Draft { ward: @terrain.most_remote(unplaced), left_out: 0 }
-    found = @first_ward(draft, open, wards - 1)
-    prove every finish: List<Area> {
-      if finish.size == wards and is_division(suburb, open, finish) { found is not none }
-    } by {
-      at = home_of(draft.ward, finish)
-      divisions.has_a_home(suburb, open, finish, draft.ward)
-      divisions.others_divide_the_rest(suburb, open, finish, at)
-      prove can_lead_to(suburb, draft, finish[at], open, wards - 1)
-    }
-
-    ward = found else return false
-    unplaced &= ~ward
-  }
-
-  true
-}
-
-// Returns a valid ward that the draft can become, or none if it can't be part of a map. A
-// WardSearch tries leaving places out first, so it may go through billions of areas before it gets
-// to a large ward. This tries adding them first.
-fn Planner.first_ward(self, draft: Draft, open: Area, others: Int) -> Area? {
-  spec suburb = @terrain.suburb
-  proved require areas.is_within(open, suburb.everywhere())
-  proved require draft.is_inside(open), rules.is_connected(suburb.borders, draft.ward)
-  claim if result is some(ward) { is_valid_ward(suburb, ward) and areas.is_within(ward, open) }
-  claim every ward: Area {
-    if is_valid_ward(suburb, ward) and can_lead_to(suburb, draft, ward, open, others) {
-      result is not none
-    }
-  }
-
-  outlook = try draft.outlook(@terrain, open, @limits)
-  if outlook.is_ward(@limits) { return draft.ward }
-  filled = outlook.filled.ward
-
-  // The ward can only grow through places that it has room for.
-  too_large = @terrain.larger_than(@limits.most - outlook.people) & open & ~filled
-  left_out = draft.left_out | too_large
-  narrowed = Draft { ward: filled, left_out }
-  prove every ward: Area {
-    if is_wanted(suburb, ward, open, @limits) and draft.can_become(ward) {
-      narrowed.can_become(ward)
-    }
-  } by {
-    shapes.part_has_fewer(suburb, filled, ward)
-    if (ward & too_large) != 0 {
-      place = (ward & too_large).trailing_zeros()
-      shapes.part_has_fewer(suburb, areas.only(place), ward ^ filled)
-    }
-
-    prove (ward & too_large) == 0
-  }
-
-  reach = @terrain.piece(areas.lowest(draft.ward), open & ~left_out)
-  choices = @terrain.around(draft.ward) & open & ~draft.ward & ~left_out
-  prove every ward: Area {
-    if is_valid_ward(suburb, ward) and can_lead_to(suburb, draft, ward, open, others) {
-      choices != 0
-        and areas.is_within(filled, reach)
-        and suburb.residents(reach) >= @limits.fewest
-        and can_lead_to(suburb, narrowed, ward, open, others)
-    }
-  } by {
-    prove narrowed.can_become(ward)
-    prove narrowed.is_inside(open)
-    shapes.has_an_exit(suburb.borders, draft.ward, ward)
-    shapes.stays_on_one_side(suburb.borders, ward, reach, open & ~left_out)
-    prove (ward & ~reach) == 0
-    shapes.part_has_fewer(suburb, ward, reach)
-  }
-
-  if choices == 0
-      or not areas.is_within(filled, reach)
-      or @terrain.population(reach) < @limits.fewest
-      or not @leaves_room(narrowed, open, others) {
-    return none
-  }
-
-  next = areas.lowest(choices)
-  with_next = Draft { ward: draft.ward | next, left_out }
-  without_next = Draft { ward: draft.ward, left_out: left_out | next }
-  prove (draft.ward & left_out) == 0
-  prove with_next.is_inside(open) and without_next.is_inside(open)
-  proof shapes.neighbors_keep_it_connected(suburb.borders, draft.ward, next)
-  prove every ward: Area {
-    if is_wanted(suburb, ward, open, @limits) and draft.can_become(ward) {
-      with_next.can_become(ward) or without_next.can_become(ward)
-    }
-  } by {
-    prove narrowed.can_become(ward)
-  }
-
-  @first_ward(with_next, open, others) else @first_ward(without_next, open, others)
 }
