@@ -41,35 +41,35 @@ spec fn times_in(groups: [Area], place: Place) -> Int {
   groups.count(group => areas.has(group, place))
 }
 
-// Makes one group of any wishes that share a neighborhood, even through others. The result is in
-// the order of the groups' first neighborhoods.
-pub fn merge(wishes: [Area]) -> List<Area> {
-  claim every ward: Area { keeps_together(result, ward) == keeps_together(wishes, ward) }
+// Takes the neighborhoods of each `together` row, and makes one group of any rows that share one,
+// even through others. The result is in the order of the groups' first neighborhoods.
+pub fn merge(rows: [Area]) -> List<Area> {
+  claim every ward: Area { keeps_together(result, ward) == keeps_together(rows, ward) }
   claim every place: Place { times_in(result, place) <= 1 }
 
   var merged = List<Area>()
-  for done, wish in wishes {
+  for done, row in rows {
     invariant every ward: Area {
-      keeps_together(merged, ward) == keeps_together(wishes[..done], ward)
+      keeps_together(merged, ward) == keeps_together(rows[..done], ward)
     }
 
-    var joined = wish, others = List<Area>()
+    var joined = row, others = List<Area>()
     for at, group in merged {
-      invariant (wish & ~joined) == 0
+      invariant (row & ~joined) == 0
       invariant every ward: Area {
         (keeps_together(others, ward) and not separates(ward, joined))
-          == (keeps_together(merged[..at], ward) and not separates(ward, wish))
+          == (keeps_together(merged[..at], ward) and not separates(ward, row))
       }
 
       invariant every place: Place {
-        if areas.has(wish, place) {
+        if areas.has(row, place) {
           times_in(others, place) == 0
         } else {
           times_in(others, place) + Int(areas.has(joined, place)) <= times_in(merged[..at], place)
         }
       }
 
-      if areas.overlap(group, wish) {
+      if areas.overlap(group, row) {
         proof joining_asks_no_more(joined, group)
         joined |= group
       } else {

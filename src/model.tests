@@ -54,15 +54,15 @@ pub fn in_no_ward(suburb: Suburb, wards: [u32]) -> List<Int> {
     .filter(place => not wards.any(ward => has(ward, place)))
 }
 
-// Returns every way to sort the neighborhoods into unnamed groups, in which no group is empty.
+// Returns every way to sort the neighborhoods into unnamed wards, valid or not, with none empty.
 pub fn divisions(suburb: Suburb) -> List<List<u32>> {
   var found: List<List<u32>> = [[]]
   for place in 0..suburb.neighborhoods.size {
     var longer = List<List<u32>>()
-    for groups in found {
-      longer.push(groups + [u32(1 << place)])
-      for index in 0..groups.size {
-        var joined = copy groups
+    for wards in found {
+      longer.push(wards + [u32(1 << place)])
+      for index in 0..wards.size {
+        var joined = copy wards
         joined[index] += u32(1 << place)
         longer.push(joined.sorted())
       }

@@ -90,7 +90,7 @@ fn count_pairs(atlas: Atlas) -> Grid {
     }
   }
 
-  proof usage.has_every_ward(atlas)
+  proof usage.has_the_wards_that_fit(atlas)
   together
 }
 

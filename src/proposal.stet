@@ -13,7 +13,7 @@ pub fn read(text: Str, suburb: Suburb) -> Proposal {
   var names = List<Name>(), wards = List<Area>(), taken = Set<Text>()
   for row in rows.read(text) {
     if row.kind != "ward" { fail row.mistake("expected ward,NAME,NEIGHBORHOOD,...") }
-    (name, ward) = suburb_file.read_group(row, suburb.neighborhoods, edit taken)
+    (name, ward) = suburb_file.read_named_area(row, suburb.neighborhoods, edit taken)
     names.push(name)
     wards.push(ward)
   }

@@ -112,7 +112,7 @@ pub fn map(suburb: Suburb, atlas: Atlas, number: Int, chosen: ValidMap) -> Text 
 
 fn named_map(suburb: Suburb, atlas: Atlas, number: Int, names: [Name], chosen: ValidMap) -> Text {
   var text = "Map {number.with_commas()} of {atlas.map_count().with_commas()}\n\n"
-  text.add("{ward_table(suburb, names, chosen)}\n")
+  text.add("{wards_text(suburb, names, chosen)}\n")
   for measure in Measure.all { text.add("{score_line(suburb, measure, chosen)}\n") }
   text
 }
@@ -192,7 +192,7 @@ pub fn ranking(suburb: Suburb, atlas: Atlas, names: [Name], approved: ValidMap) 
   proved require atlas.suburb == suburb
 
   total = atlas.map_count()
-  var text = "{approval(atlas, approved)}\n{ward_table(suburb, names, approved)}"
+  var text = "{approval(atlas, approved)}\n{wards_text(suburb, names, approved)}"
   for measure in Measure.all {
     text.add("\n{score_line(suburb, measure, approved)}\n")
     if measure is :communities and suburb.communities.is_empty() { continue }
@@ -242,7 +242,7 @@ fn chart(measure: Measure, bands: [Band], score: Int) -> Text {
   unicode.format_table(rows, [:left, :right, :right])
 }
 
-fn ward_table(suburb: Suburb, names: [Name], chosen: ValidMap) -> Text {
+fn wards_text(suburb: Suburb, names: [Name], chosen: ValidMap) -> Text {
   var rows: List<List<Text>> = [["Ward", "People", "Neighborhoods"]]
   for index, ward in chosen.wards {
     population = suburb.population(ward).with_commas()

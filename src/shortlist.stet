@@ -73,22 +73,22 @@ fn sift(choices: [Choice]) -> List<Choice> {
   claim is_a_table(result) and every row in result { choices.has(row) }
   claim every choice in choices { is_covered(choice, result) }
 
-  // The leaders have the lowest scores so far. No two of them split as many communities.
-  var rows = List<Choice>(), leaders = List<Choice>()
+  // The front has the rows with the lowest scores so far. No two of them split as many communities.
+  var rows = List<Choice>(), front = List<Choice>()
   in_order = choices.sorted_by(each => each.order())
   for at, choice in in_order {
     invariant every row in rows { in_order[..at].has(row) }
-    invariant every leader in leaders { rows.has(leader) }
+    invariant every ahead in front { rows.has(ahead) }
     invariant every row in rows {
-      any leader in leaders { leader.scores_no_higher(row) }
+      any ahead in front { ahead.scores_no_higher(row) }
     }
 
     invariant every done in 0..at { is_covered(in_order[done], rows) }
 
-    if leaders.any(leader => leader.scores_no_higher(choice)) { continue }
+    if front.any(ahead => ahead.scores_no_higher(choice)) { continue }
 
-    leaders.retain(leader => not choice.scores_no_higher(leader))
-    leaders.push(choice)
+    front.retain(ahead => not choice.scores_no_higher(ahead))
+    front.push(choice)
     rows.push(choice)
   }
 

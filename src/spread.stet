@@ -13,7 +13,7 @@ import ./proofs/halves {
 import ./proofs/paths { is_linked }
 import ./savings { Savings }
 import ./tally {
-  Bucket, Limit, Question, Tally, add_paths, finished_below, is_rising, paths_below, scores_below,
+  Bucket, Cutoff, Question, Tally, add_paths, finished_below, is_rising, paths_below, scores_below,
 }
 
 // For each stage in the middle layer, the paths that lead to it and the paths that finish from it.
@@ -46,20 +46,21 @@ pub fn Spread.new(atlas: Atlas, bonds: [Bond]) -> Spread {
 
   spec scores = scores_of(atlas.maps(), bonds)
   proof savings.scores_of_maps(atlas.suburb, atlas.maps(), bonds)
-  prove every limit: Limit {
-    whole_below(heads, atlas.layers[top], bonds, limit.value) == scores_below(scores, limit.value)
+  prove every cutoff: Cutoff {
+    whole_below(heads, atlas.layers[top], bonds, cutoff.value) == scores_below(scores, cutoff.value)
   } by {
-    unfold whole_below(heads, atlas.layers[top], bonds, limit.value) 2
-    prove scores_below(rests_of(atlas.maps(), bonds), limit.value - total)
-      == scores_below(scores, limit.value)
+    unfold whole_below(heads, atlas.layers[top], bonds, cutoff.value) 2
+    prove scores_below(rests_of(atlas.maps(), bonds), cutoff.value - total)
+      == scores_below(scores, cutoff.value)
   }
 
   while top > bottom {
     invariant 0 <= bottom <= top < atlas.layers.size
     invariant are_tails_of(tails, atlas.layers[bottom], bonds)
     invariant heads.size == atlas.layers[top].size and every head in heads { is_rising(head) }
-    invariant every limit: Limit {
-      whole_below(heads, atlas.layers[top], bonds, limit.value) == scores_below(scores, limit.value)
+    invariant every cutoff: Cutoff {
+      whole_below(heads, atlas.layers[top], bonds, cutoff.value)
+        == scores_below(scores, cutoff.value)
     }
 
     upper = atlas.layers[top]
@@ -73,10 +74,10 @@ pub fn Spread.new(atlas: Atlas, bonds: [Bond]) -> Spread {
     }
   }
 
-  prove every limit: Limit {
-    all_joined_below(heads, tails, limit.value) == scores_below(scores, limit.value)
+  prove every cutoff: Cutoff {
+    all_joined_below(heads, tails, cutoff.value) == scores_below(scores, cutoff.value)
   } by {
-    halves.halves_meet(heads, tails, atlas.layers[top], bonds, limit.value)
+    halves.halves_meet(heads, tails, atlas.layers[top], bonds, cutoff.value)
   }
 
   Spread { heads, tails, maps: proof_only(atlas.maps()), bonds: proof_only(bonds) }
@@ -96,46 +97,46 @@ fn extend_heads(heads: [Tally], layer: [Stage], below: [Stage], amounts: Savings
   proved require heads.size == layer.size,
     every stage in layer { is_linked(stage, amounts.wards, below) }
   claim result.size == below.size and every head in result { is_rising(head) }
-  claim every limit: Limit {
-    whole_below(result, below, amounts.bonds, limit.value)
-      == whole_below(heads, layer, amounts.bonds, limit.value)
+  claim every cutoff: Cutoff {
+    whole_below(result, below, amounts.bonds, cutoff.value)
+      == whole_below(heads, layer, amounts.bonds, cutoff.value)
   }
 
   var arrivals = List.filled(below.size, List<Arrival>())
-  prove every limit: Limit {
-    all_arriving_below(arrivals, heads, below, amounts, limit.value) == 0
+  prove every cutoff: Cutoff {
+    all_arriving_below(arrivals, heads, below, amounts, cutoff.value) == 0
   } by {
-    halves.none_arriving(arrivals, heads, below, amounts, limit.value)
+    halves.none_arriving(arrivals, heads, below, amounts, cutoff.value)
   }
 
   for position, stage in layer {
     invariant arrivals.size == below.size
-    invariant every limit: Limit {
-      all_arriving_below(arrivals, heads, below, amounts, limit.value)
-        == whole_below(heads[..position], layer, amounts.bonds, limit.value)
+    invariant every cutoff: Cutoff {
+      all_arriving_below(arrivals, heads, below, amounts, cutoff.value)
+        == whole_below(heads[..position], layer, amounts.bonds, cutoff.value)
     }
 
     proof unfold is_linked(stage, amounts.wards, below)
     prove heads[..position + 1][..position] == heads[..position]
     for at, step in stage.steps {
       invariant arrivals.size == below.size
-      invariant every limit: Limit {
-        all_arriving_below(arrivals, heads, below, amounts, limit.value)
-          == whole_below(heads[..position], layer, amounts.bonds, limit.value) + finished_below(
+      invariant every cutoff: Cutoff {
+        all_arriving_below(arrivals, heads, below, amounts, cutoff.value)
+          == whole_below(heads[..position], layer, amounts.bonds, cutoff.value) + finished_below(
             heads[position],
             rests_through(stage.steps[..at], below, amounts),
-            limit.value,
+            cutoff.value,
           )
       }
 
       spec before = arrivals
       arrivals[step.next].push((u32(position), step.ward))
-      prove every limit: Limit {
-        all_arriving_below(arrivals, heads, below, amounts, limit.value)
-          == whole_below(heads[..position], layer, amounts.bonds, limit.value) + finished_below(
+      prove every cutoff: Cutoff {
+        all_arriving_below(arrivals, heads, below, amounts, cutoff.value)
+          == whole_below(heads[..position], layer, amounts.bonds, cutoff.value) + finished_below(
             heads[position],
             rests_through(stage.steps[..at + 1], below, amounts),
-            limit.value,
+            cutoff.value,
           )
       } by {
         halves.one_more_arriving(
@@ -143,21 +144,21 @@ fn extend_heads(heads: [Tally], layer: [Stage], below: [Stage], amounts: Savings
           heads,
           below,
           amounts,
-          limit.value,
+          cutoff.value,
           step.next,
           (u32(position), step.ward),
         )
-        halves.head_through_one_more(heads[position], stage.steps, below, amounts, at, limit.value)
+        halves.head_through_one_more(heads[position], stage.steps, below, amounts, at, cutoff.value)
       }
     }
   }
 
   lower = arrivals.map(steps => head_from(steps, heads, amounts))
-  prove every limit: Limit {
-    whole_below(lower, below, amounts.bonds, limit.value)
-      == all_arriving_below(arrivals, heads, below, amounts, limit.value)
+  prove every cutoff: Cutoff {
+    whole_below(lower, below, amounts.bonds, cutoff.value)
+      == all_arriving_below(arrivals, heads, below, amounts, cutoff.value)
   } by {
-    halves.all_have_arrived(lower, arrivals, heads, below, amounts, limit.value)
+    halves.all_have_arrived(lower, arrivals, heads, below, amounts, cutoff.value)
   }
 
   lower
@@ -166,8 +167,8 @@ fn extend_heads(heads: [Tally], layer: [Stage], below: [Stage], amounts: Savings
 fn head_from(arrivals: [Arrival], heads: [Tally], amounts: Savings) -> Tally {
   claim is_rising(result)
   claim every asked: Question {
-    finished_below(result, asked.rests, asked.limit)
-      == arriving_below(arrivals, heads, amounts, asked.rests, asked.limit)
+    finished_below(result, asked.rests, asked.cutoff)
+      == arriving_below(arrivals, heads, amounts, asked.rests, asked.cutoff)
   }
 
   var buckets = List<Bucket>()
@@ -185,11 +186,11 @@ fn tail_from(stage: Stage, below: [Stage], tails: [Tally], amounts: Savings) -> 
     invariant is_tail_of(buckets, rests_through(stage.steps[..at], below, amounts))
 
     add_paths(edit buckets, tails[step.next], amounts.per_ward[step.ward])
-    prove every limit: Limit {
-      paths_below(buckets, limit.value)
-        == scores_below(rests_through(stage.steps[..at + 1], below, amounts), limit.value)
+    prove every cutoff: Cutoff {
+      paths_below(buckets, cutoff.value)
+        == scores_below(rests_through(stage.steps[..at + 1], below, amounts), cutoff.value)
     } by {
-      halves.rests_of_one_more(stage.steps, below, amounts, at, limit.value)
+      halves.rests_of_one_more(stage.steps, below, amounts, at, cutoff.value)
     }
   }
 

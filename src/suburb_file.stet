@@ -31,9 +31,13 @@ pub fn read(text: Str) -> Suburb {
   }
 }
 
-// Reads a row that names a group of neighborhoods and then lists them. `taken` has the keys of the
-// names that earlier groups used.
-pub fn read_group(row: Row, neighborhoods: [Neighborhood], edit taken: Set<Text>) -> (Name, Area) {
+// Reads a community's or a ward's row, which has a name and then neighborhoods. `taken` has the
+// keys of the names that earlier rows used.
+pub fn read_named_area(
+  row: Row,
+  neighborhoods: [Neighborhood],
+  edit taken: Set<Text>,
+) -> (Name, Area) {
   name = row.cells.first() else fail row.mistake("expected {row.kind},NAME,NEIGHBORHOOD,...")
   take_name(row, name, edit taken)
   (Name(name), read_members(row, row.cells[1..], neighborhoods))
@@ -155,7 +159,7 @@ fn parse_length(cell: Str) -> Length? { Length.of(try Distance.read(cell)) }
 fn read_communities(found: [Row], neighborhoods: [Neighborhood]) -> List<Community> {
   var communities = List<Community>(), taken = Set<Text>()
   for row in found {
-    (name, members) = read_group(row, neighborhoods, edit taken)
+    (name, members) = read_named_area(row, neighborhoods, edit taken)
 
     // Otherwise a row with no name, like a together row, would lose its first neighborhood.
     if place_named(Str(name), neighborhoods) is some(place) and not areas.has(members, place) {
@@ -176,14 +180,14 @@ fn read_communities(found: [Row], neighborhoods: [Neighborhood]) -> List<Communi
 }
 
 fn read_together(found: [Row], neighborhoods: [Neighborhood]) -> List<Area> {
-  var wishes = List<Area>()
+  var row_members = List<Area>()
   for row in found {
     if row.cells.size < 2 {
       fail row.mistake("a together row needs at least two neighborhoods")
     }
 
-    wishes.push(read_members(row, row.cells, neighborhoods))
+    row_members.push(read_members(row, row.cells, neighborhoods))
   }
 
-  groups.merge(wishes)
+  groups.merge(row_members)
 }

@@ -119,13 +119,13 @@ test "any other comma in a population is a mistake" {
     == Mistake { line: 4, message: "a population must be a whole number from 0 to 1000000000" }
 }
 
-// One to three digits that don't begin with 0, and then groups of exactly three.
+// One to three digits that don't begin with 0, and then exactly three after each comma.
 fn is_in_threes(cell: Str) -> Bool {
-  groups = cell.split(',').list()
-  groups.all(group => group.bytes.all(byte => byte.is_digit()))
-    and 1 <= groups[0].size <= 3
+  parts = cell.split(',').list()
+  parts.all(part => part.bytes.all(byte => byte.is_digit()))
+    and 1 <= parts[0].size <= 3
     and not cell.starts_with("0")
-    and groups[1..].all(group => group.size == 3)
+    and parts[1..].all(part => part.size == 3)
 }
 
 test "a short cell that has a comma is a population exactly if its digits are in threes" {

@@ -10,38 +10,40 @@ pub spec fn is_rising(tally: [Bucket]) -> Bool {
   }
 }
 
-// A limit of any size, so that a proof can add to it.
-pub spec data Limit { value: Int }
+// A cutoff of any size, so that a proof can add to it.
+pub spec data Cutoff { value: Int }
 
-// The scores of some ways to finish a path, and a limit on the whole path's score.
-pub spec data Question { rests: List<Int>, limit: Int }
+// The scores of some ways to finish a path, and a cutoff on the whole path's score.
+pub spec data Question { rests: List<Int>, cutoff: Int }
 
-pub spec fn scores_below(scores: [Int], limit: Int) -> Int { scores.count(score => score < limit) }
-
-pub spec fn paths_below(tally: [Bucket], limit: Int) -> Int {
-  tally.sum(bucket => if bucket.score < limit { bucket.paths } else { 0 })
+pub spec fn scores_below(scores: [Int], cutoff: Int) -> Int {
+  scores.count(score => score < cutoff)
 }
 
-// How many ways there are to finish one of the tally's paths and stay below the limit.
-pub spec fn finished_below(tally: [Bucket], rests: [Int], limit: Int) -> Int {
-  tally.sum(bucket => bucket.paths * scores_below(rests, limit - bucket.score))
+pub spec fn paths_below(tally: [Bucket], cutoff: Int) -> Int {
+  tally.sum(bucket => if bucket.score < cutoff { bucket.paths } else { 0 })
+}
+
+// How many ways there are to finish one of the tally's paths and stay below the cutoff.
+pub spec fn finished_below(tally: [Bucket], rests: [Int], cutoff: Int) -> Int {
+  tally.sum(bucket => bucket.paths * scores_below(rests, cutoff - bucket.score))
 }
 
 // The same, if the ways to finish are tallied too.
-pub spec fn joined_below(head: [Bucket], tail: [Bucket], limit: Int) -> Int {
-  head.sum(bucket => bucket.paths * paths_below(tail, limit - bucket.score))
+pub spec fn joined_below(head: [Bucket], tail: [Bucket], cutoff: Int) -> Int {
+  head.sum(bucket => bucket.paths * paths_below(tail, cutoff - bucket.score))
 }
 
 pub fn add_paths(edit buckets: List<Bucket>, tally: Tally, saving: Int) {
-  claim every limit: Limit {
-    paths_below(buckets, limit.value)
-      == paths_below(old buckets, limit.value) + paths_below(tally, limit.value + saving)
+  claim every cutoff: Cutoff {
+    paths_below(buckets, cutoff.value)
+      == paths_below(old buckets, cutoff.value) + paths_below(tally, cutoff.value + saving)
   }
 
   claim every asked: Question {
-    finished_below(buckets, asked.rests, asked.limit)
-      == finished_below(old buckets, asked.rests, asked.limit)
-        + finished_below(tally, asked.rests, asked.limit + saving)
+    finished_below(buckets, asked.rests, asked.cutoff)
+      == finished_below(old buckets, asked.rests, asked.cutoff)
+        + finished_below(tally, asked.rests, asked.cutoff + saving)
   }
 
   for bucket in tally {
@@ -52,26 +54,26 @@ pub fn add_paths(edit buckets: List<Bucket>, tally: Tally, saving: Int) {
 // Merges the buckets that have the same score.
 pub fn of(take buckets: List<Bucket>) -> Tally {
   claim is_rising(result)
-  claim every limit: Limit {
-    paths_below(result, limit.value) == paths_below(buckets, limit.value)
+  claim every cutoff: Cutoff {
+    paths_below(result, cutoff.value) == paths_below(buckets, cutoff.value)
   }
 
   claim every asked: Question {
-    finished_below(result, asked.rests, asked.limit)
-      == finished_below(buckets, asked.rests, asked.limit)
+    finished_below(result, asked.rests, asked.cutoff)
+      == finished_below(buckets, asked.rests, asked.cutoff)
   }
 
   buckets.sort_by_int(bucket => bucket.score)
   var tally = List<Bucket>()
   for at, bucket in buckets {
-    invariant every limit: Limit {
-      paths_below(tally, limit.value) == paths_below(buckets[..at], limit.value)
+    invariant every cutoff: Cutoff {
+      paths_below(tally, cutoff.value) == paths_below(buckets[..at], cutoff.value)
     }
 
     invariant if tally.last() is some(last) { at > 0 and last.score == buckets[at - 1].score }
     invariant every asked: Question {
-      finished_below(tally, asked.rests, asked.limit)
-        == finished_below(buckets[..at], asked.rests, asked.limit)
+      finished_below(tally, asked.rests, asked.cutoff)
+        == finished_below(buckets[..at], asked.rests, asked.cutoff)
     }
 
     if edit tally.last() is some(last) and last.score == bucket.score {
@@ -110,13 +112,13 @@ pub fn count_joined_below(head: Tally, tail: Tally, score: Int) -> Int {
   joined
 }
 
-proof fn only_the_first_are_below(tally: [Bucket], count: Int, limit: Int) {
+proof fn only_the_first_are_below(tally: [Bucket], count: Int, cutoff: Int) {
   require 0 <= count <= tally.size,
-    every at, bucket in tally { (bucket.score < limit) == (at < count) }
-  claim paths_below(tally, limit) == tally[..count].sum(bucket => bucket.paths)
+    every at, bucket in tally { (bucket.score < cutoff) == (at < count) }
+  claim paths_below(tally, cutoff) == tally[..count].sum(bucket => bucket.paths)
 
   if tally.size > count {
-    only_the_first_are_below(tally[..tally.size - 1], count, limit)
+    only_the_first_are_below(tally[..tally.size - 1], count, cutoff)
   }
 }
 

@@ -4,7 +4,8 @@ import ../atlas { Stage, Step }
 import ../measures { Bond }
 import ../savings { Savings, saved, saved_by }
 import ../tally {
-  Bucket, Limit, Tally, finished_below, has_sum, is_rising, joined_below, paths_below, scores_below,
+  Bucket, Cutoff, Tally, finished_below, has_sum, is_rising, joined_below, paths_below,
+  scores_below,
 }
 import ./paths { are_in_range, through_any }
 import ./listings
@@ -19,8 +20,8 @@ pub spec fn rests_through(steps: [Step], below: [Stage], amounts: Savings) -> [I
 }
 
 pub spec fn is_tail_of(tail: [Bucket], rests: [Int]) -> Bool {
-  every limit: Limit {
-    paths_below(tail, limit.value) == scores_below(rests, limit.value)
+  every cutoff: Cutoff {
+    paths_below(tail, cutoff.value) == scores_below(rests, cutoff.value)
   }
 }
 
@@ -30,19 +31,19 @@ pub spec fn are_tails_of(tails: [Tally], layer: [Stage], bonds: [Bond]) -> Bool 
   }
 }
 
-// How many whole paths are below the limit, if `heads` lead to the layer's stages.
-pub spec fn whole_below(heads: [Tally], layer: [Stage], bonds: [Bond], limit: Int) -> Int {
+// How many whole paths are below the cutoff, if `heads` lead to the layer's stages.
+pub spec fn whole_below(heads: [Tally], layer: [Stage], bonds: [Bond], cutoff: Int) -> Int {
   if heads.size == 0 or heads.size > layer.size { return 0 }
   at = heads.size - 1
-  whole_below(heads[..at], layer, bonds, limit)
-    + finished_below(heads[at], rests_of(layer[at].finishes, bonds), limit)
+  whole_below(heads[..at], layer, bonds, cutoff)
+    + finished_below(heads[at], rests_of(layer[at].finishes, bonds), cutoff)
 }
 
 // The same, with tails in place of the ways to finish.
-pub spec fn all_joined_below(heads: [Tally], tails: [Tally], limit: Int) -> Int {
+pub spec fn all_joined_below(heads: [Tally], tails: [Tally], cutoff: Int) -> Int {
   if heads.size == 0 or heads.size > tails.size { return 0 }
   at = heads.size - 1
-  all_joined_below(heads[..at], tails, limit) + joined_below(heads[at], tails[at], limit)
+  all_joined_below(heads[..at], tails, cutoff) + joined_below(heads[at], tails[at], cutoff)
 }
 
 // A step lowers the score of each way through it by what its ward saves.
@@ -51,30 +52,30 @@ pub proof fn rests_of_one_more(
   below: [Stage],
   amounts: Savings,
   at: Int,
-  limit: Int,
+  cutoff: Int,
 ) {
   require are_in_range(steps, amounts.wards, below), 0 <= at < steps.size
-  claim scores_below(rests_through(steps[..at + 1], below, amounts), limit)
-    == scores_below(rests_through(steps[..at], below, amounts), limit) + scores_below(
+  claim scores_below(rests_through(steps[..at + 1], below, amounts), cutoff)
+    == scores_below(rests_through(steps[..at], below, amounts), cutoff) + scores_below(
       rests_of(below[steps[at].next].finishes, amounts.bonds),
-      limit + amounts.per_ward[steps[at].ward],
+      cutoff + amounts.per_ward[steps[at].ward],
     )
 
   rests_starting_with(
     amounts.wards[steps[at].ward],
     below[steps[at].next].finishes,
     amounts.bonds,
-    limit,
+    cutoff,
   )
 }
 
-proof fn rests_starting_with(ward: Area, finishes: [List<Area>], bonds: [Bond], limit: Int) {
-  claim scores_below(rests_of(listings.starting_with(ward, finishes), bonds), limit)
-    == scores_below(rests_of(finishes, bonds), limit + saved(bonds, ward))
+proof fn rests_starting_with(ward: Area, finishes: [List<Area>], bonds: [Bond], cutoff: Int) {
+  claim scores_below(rests_of(listings.starting_with(ward, finishes), bonds), cutoff)
+    == scores_below(rests_of(finishes, bonds), cutoff + saved(bonds, ward))
 
   if finishes.last() is some(last) {
     earlier = finishes[..finishes.size - 1]
-    rests_starting_with(ward, earlier, bonds, limit)
+    rests_starting_with(ward, earlier, bonds, cutoff)
     prove listings.starting_with(ward, finishes)
       == listings.starting_with(ward, earlier) + [[ward] + last]
     prove finishes == earlier + [last]
@@ -87,19 +88,19 @@ pub proof fn head_through_one_more(
   below: [Stage],
   amounts: Savings,
   at: Int,
-  limit: Int,
+  cutoff: Int,
 ) {
   require are_in_range(steps, amounts.wards, below), 0 <= at < steps.size
-  claim finished_below(head, rests_through(steps[..at + 1], below, amounts), limit)
-    == finished_below(head, rests_through(steps[..at], below, amounts), limit) + finished_below(
+  claim finished_below(head, rests_through(steps[..at + 1], below, amounts), cutoff)
+    == finished_below(head, rests_through(steps[..at], below, amounts), cutoff) + finished_below(
       head,
       rests_of(below[steps[at].next].finishes, amounts.bonds),
-      limit + amounts.per_ward[steps[at].ward],
+      cutoff + amounts.per_ward[steps[at].ward],
     )
 
   if head.last() is some(last) {
-    head_through_one_more(head[..head.size - 1], steps, below, amounts, at, limit)
-    rests_of_one_more(steps, below, amounts, at, limit - last.score)
+    head_through_one_more(head[..head.size - 1], steps, below, amounts, at, cutoff)
+    rests_of_one_more(steps, below, amounts, at, cutoff - last.score)
   }
 }
 
@@ -111,13 +112,13 @@ pub spec fn arriving_below(
   heads: [Tally],
   amounts: Savings,
   rests: [Int],
-  limit: Int,
+  cutoff: Int,
 ) -> Int {
   arrivals.sum(((from, ward)) => {
     if from >= heads.size or ward >= amounts.per_ward.size {
       0
     } else {
-      finished_below(heads[from], rests, limit + amounts.per_ward[ward])
+      finished_below(heads[from], rests, cutoff + amounts.per_ward[ward])
     }
   })
 }
@@ -127,16 +128,16 @@ pub spec fn all_arriving_below(
   heads: [Tally],
   below: [Stage],
   amounts: Savings,
-  limit: Int,
+  cutoff: Int,
 ) -> Int {
   if arrivals.size == 0 or arrivals.size > below.size { return 0 }
   at = arrivals.size - 1
-  all_arriving_below(arrivals[..at], heads, below, amounts, limit) + arriving_below(
+  all_arriving_below(arrivals[..at], heads, below, amounts, cutoff) + arriving_below(
     arrivals[at],
     heads,
     amounts,
     rests_of(below[at].finishes, amounts.bonds),
-    limit,
+    cutoff,
   )
 }
 
@@ -145,13 +146,13 @@ pub proof fn none_arriving(
   heads: [Tally],
   below: [Stage],
   amounts: Savings,
-  limit: Int,
+  cutoff: Int,
 ) {
   require every each in arrivals { each.size == 0 }
-  claim all_arriving_below(arrivals, heads, below, amounts, limit) == 0
+  claim all_arriving_below(arrivals, heads, below, amounts, cutoff) == 0
 
   if arrivals.size > 0 {
-    none_arriving(arrivals[..arrivals.size - 1], heads, below, amounts, limit)
+    none_arriving(arrivals[..arrivals.size - 1], heads, below, amounts, cutoff)
   }
 }
 
@@ -160,7 +161,7 @@ pub proof fn one_more_arriving(
   heads: [Tally],
   below: [Stage],
   amounts: Savings,
-  limit: Int,
+  cutoff: Int,
   at: Int,
   arrival: Arrival,
 ) {
@@ -170,19 +171,19 @@ pub proof fn one_more_arriving(
     heads,
     below,
     amounts,
-    limit,
+    cutoff,
   )
-    == all_arriving_below(arrivals, heads, below, amounts, limit) + arriving_below(
+    == all_arriving_below(arrivals, heads, below, amounts, cutoff) + arriving_below(
       [arrival],
       heads,
       amounts,
       rests_of(below[at].finishes, amounts.bonds),
-      limit,
+      cutoff,
     )
 
   last = arrivals.size - 1
   if at < last {
-    one_more_arriving(arrivals[..last], heads, below, amounts, limit, at, arrival)
+    one_more_arriving(arrivals[..last], heads, below, amounts, cutoff, at, arrival)
   }
 }
 
@@ -192,22 +193,22 @@ pub proof fn all_have_arrived(
   heads: [Tally],
   below: [Stage],
   amounts: Savings,
-  limit: Int,
+  cutoff: Int,
 ) {
   require lower.size == arrivals.size <= below.size
   require every at, head in lower {
     every asked: tally.Question {
-      finished_below(head, asked.rests, asked.limit)
-        == arriving_below(arrivals[at], heads, amounts, asked.rests, asked.limit)
+      finished_below(head, asked.rests, asked.cutoff)
+        == arriving_below(arrivals[at], heads, amounts, asked.rests, asked.cutoff)
     }
   }
 
-  claim whole_below(lower, below, amounts.bonds, limit)
-    == all_arriving_below(arrivals, heads, below, amounts, limit)
+  claim whole_below(lower, below, amounts.bonds, cutoff)
+    == all_arriving_below(arrivals, heads, below, amounts, cutoff)
 
   if lower.size > 0 {
     at = lower.size - 1
-    all_have_arrived(lower[..at], arrivals[..at], heads, below, amounts, limit)
+    all_have_arrived(lower[..at], arrivals[..at], heads, below, amounts, cutoff)
   }
 }
 
@@ -216,14 +217,14 @@ pub proof fn halves_meet(
   tails: [Tally],
   layer: [Stage],
   bonds: [Bond],
-  limit: Int,
+  cutoff: Int,
 ) {
   require are_tails_of(tails, layer, bonds), heads.size <= layer.size
-  claim all_joined_below(heads, tails, limit) == whole_below(heads, layer, bonds, limit)
+  claim all_joined_below(heads, tails, cutoff) == whole_below(heads, layer, bonds, cutoff)
 
   if heads.size > 0 {
     at = heads.size - 1
-    halves_meet(heads[..at], tails, layer, bonds, limit)
+    halves_meet(heads[..at], tails, layer, bonds, cutoff)
   }
 }
 
@@ -245,8 +246,8 @@ proof fn rises_at_a_score(heads: [Tally], tails: [Tally], score: Int) {
 }
 
 pub spec fn are_halves_of(heads: [Tally], tails: [Tally], scores: [Int]) -> Bool {
-  heads.size == tails.size and every limit: Limit {
-    all_joined_below(heads, tails, limit.value) == scores_below(scores, limit.value)
+  heads.size == tails.size and every cutoff: Cutoff {
+    all_joined_below(heads, tails, cutoff.value) == scores_below(scores, cutoff.value)
   }
 }
 

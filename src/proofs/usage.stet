@@ -88,7 +88,7 @@ proof fn layer_draws_from(wards: [Area], layers: [List<Stage>], left: Int) {
 }
 
 // An atlas has exactly the wards that fit into a map.
-pub proof fn has_every_ward(atlas: Atlas) {
+pub proof fn has_the_wards_that_fit(atlas: Atlas) {
   claim every map in atlas.maps() {
     every ward in map { atlas.wards.has(ward) }
   }
