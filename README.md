@@ -1,24 +1,34 @@
 # All the Possible Wards
 
-`wards` counts every way to divide a small suburb into connected wards of similar population, and
-shows how unusual a proposed map is among them. Nothing is sampled or estimated.
+`wards` is for a suburban board that has been handed a ward map, and wonders what the alternatives
+were. It counts every way to divide the suburb into connected wards of similar population, and shows
+how unusual the proposed map is among them. Nothing is sampled or estimated.
+
+A *valid ward* has at least one neighborhood, is connected by more than corners, has a population
+within the tolerance, and has all or none of each group of neighborhoods that must stay together. A
+*valid map* has the right number of valid wards, with every neighborhood in exactly one.
+
+## Ranking a proposal
+
+You need two files, whose rows are described under [The files](#the-files):
+- **The suburb** gives the neighborhoods, their populations and borders, the number of wards and the
+  tolerance. It may also name communities that would like to stay in one ward.
+  examples/millbrook.csv is a suburb of 12 neighborhoods.
+- **The proposal** lists each ward's neighborhoods. examples/proposal.csv divides Millbrook in three.
+
+Build the program and rank that proposal, from this folder:
 
     stet build -o tmp/wards
-
-    tmp/wards count examples/millbrook.csv    # how many valid wards and maps there are
-    tmp/wards list examples/millbrook.csv     # each valid ward, and how many maps have it
-    tmp/wards pairs examples/millbrook.csv    # how often each pair of neighborhoods stays together
-    tmp/wards map examples/millbrook.csv 16   # any map, by its number
     tmp/wards rank examples/millbrook.csv examples/proposal.csv
-    tmp/wards better examples/millbrook.csv examples/proposal.csv      # what to adopt instead
-    tmp/wards changes examples/millbrook.csv examples/proposal.csv 16  # who a map would move
 
-If any neighborhoods are in no valid ward, `count` names them after "Maps: 0". There can also be no
-maps when each has a ward, if the wards don't fit together.
+The second command prints this:
 
-    These are in no valid ward: Downtown.
+    The proposal is valid. It's map 15 of 17.
 
-`rank` reports on boundary length and on communities split, with a chart of each. Part of it reads:
+    Ward     People  Neighborhoods
+    North     4,200  Ashgrove, Beacon Hill, Cedar Park, Dunmore
+    Central   4,570  Fairview, Glebe, Harbor, Lakeside
+    South     4,280  Elmstead, Ironworks, Juniper, Kingsmead
 
     Boundary length: 8.8
     Rank 10 of 17 maps:
@@ -27,12 +37,59 @@ maps when each has a ward, if the wards don't fit together.
       7  41.2%  longer
     The maps range from 5.4 to 10.8. Map 16 has the lowest.
 
+          5 to 5.4  1  ######
+        5.5 to 5.9  0
+          6 to 6.4  1  ######
+        6.5 to 6.9  1  ######
+          7 to 7.4  2  ############
+        7.5 to 7.9  0
+          8 to 8.4  2  ############
+        8.5 to 8.9  5  ############################## <- the proposal
+          9 to 9.4  2  ############
+        9.5 to 9.9  1  ######
+        10 to 10.4  0
+      10.5 to 10.9  2  ############
+
+    Communities split: 3 of 4 (Old Town, Waterfront, North School)
+    Rank 9 of 17 maps:
+      8  47.1%  fewer
+      7  41.2%  tied, including the proposal
+      2  11.8%  more
+    The maps range from 1 to 4. Map 10 has the lowest.
+
+      1  2  #########
+      2  6  ##########################
+      3  7  ############################## <- the proposal
+      4  2  #########
+
+So Millbrook has 17 valid maps. Nine of them have a shorter boundary than the proposal, and eight split
+fewer communities. Each chart shows how many maps have each score.
+
 A map's boundary length is the total length of the borders between its wards, without the suburb's
 outer edge. A community is split if it isn't all in one ward. Rank 1 is the lowest, and maps that tie
 share a rank.
 
+A proposal that isn't a valid map gets the reasons in place of a ranking, and exit code 1. In any
+command, a mistake in a file or an argument gives exit code 2, and output that couldn't be written
+gives 3.
+
+## The other commands
+
+| Command | What it shows |
+|-|-|
+| `wards count SUBURB` | How many valid wards and maps there are. |
+| `wards list SUBURB` | Each valid ward, and how many maps have it, even if none do. |
+| `wards pairs SUBURB` | How often each pair of neighborhoods stays together. |
+| `wards map SUBURB NUMBER` | The map that has that number. |
+| `wards better SUBURB PROPOSAL` | What the board could adopt in place of the proposal. |
+| `wards changes SUBURB PROPOSAL NUMBER` | Who would move if it adopted that map. |
+
+If any neighborhoods are in no valid ward, `count` names them after "Maps: 0". There can also be no
+maps when each has a ward, if the wards don't fit together.
+
 `better` counts the maps that are no higher than the proposal by either measure, and lower by at
-least one. Its table leaves out any that another beats once the people moved are counted too:
+least one. Its table leaves out any that another beats once the people moved are counted too, and of
+maps that tie, it gives the lowest number. For Millbrook's proposal, its report ends like this:
 
     Better maps: 9 of 17 (52.9%)
 
@@ -43,16 +100,18 @@ least one. Its table leaves out any that another beats once the people moved are
 
 `changes` shows any valid map with the proposal's names for its wards, and then each neighborhood
 that would move. Both commands pair the proposal's wards with the map's so that the fewest people
-move, and a neighborhood moves if it isn't in the ward that's paired with its old one.
+move, and a neighborhood moves if it isn't in the ward that's paired with its old one. If pairings
+tie, the one that moves the fewest neighborhoods is used. If they still tie, each of the proposal's
+rows in turn takes the lowest ward number that it can, as `map` numbers them.
+
+These two commands can go on after a refusal, if the proposal has the right number of wards and every
+neighborhood in exactly one, as an old map does after a census. `changes` then gives its usual report,
+and `better` gives the valid map that moves the fewest people, or the first of several that tie. The
+exit code is still 1.
 
 In every report, the name of a neighborhood, a community or a ward goes in double quotes if it has a
 comma or a double quote, and each double quote inside it is doubled. So `"Mill, East", Park` is two
 neighborhoods, and The "Flats" is shown as `"The ""Flats"""`.
-
-A proposal that breaks a rule gets the reasons instead, and exit code 1. If it has the right number
-of wards and every neighborhood in exactly one, as an old map does after a census, `changes` then
-gives its usual report, and `better` gives the valid map that moves the fewest people. A mistake in a
-file or an argument gives 2, and output that couldn't be written gives 3.
 
 ## The files
 
@@ -105,7 +164,8 @@ Ranking a proposal in a suburb of 25 neighborhoods and 56 borders took:
 
 More borders or neighborhoods cost more. With 8 wards, a suburb of 25 neighborhoods and 60 borders
 took 3 GB at 100%, and one of 32 neighborhoods and 79 borders took 7.5 GB at 50%. If the memory runs
-out, the program stops with no answer, and gives exit code 102 unless the system kills it first.
+out, the program stops with no warning or answer, and gives exit code 102 unless the system kills it
+first. It can count up to 9,223,372,036,854,775,807 maps.
 
 `better` also visits every map, and **prints nothing until it's done.** That can take minutes even
 with 25 neighborhoods, at a very wide tolerance. With 32 neighborhoods and two million maps, it took
@@ -117,85 +177,55 @@ If a neighborhood is in no valid ward, every command answers within seconds, apa
 find the valid wards and to print a long `list`. In a town of 32 with 24 million valid wards, `count`
 took under half a second.
 
-## How sure it is
+## What is proved, and what is only tested
 
-A valid ward has at least one neighborhood, is connected, is within the tolerance, and has all of
-each `together` group or none of it. A valid map has the right number of valid wards, with every
-neighborhood in exactly one. src/rules.stet says that in the words that the proofs use.
+The compiler proves the rules below for every suburb and proposal, once their files have been read.
+src/rules.stet defines a valid ward and a valid map in the words that the proofs use, and is the file
+to read first if you doubt them. `stet prove --list-claims` lists every claim.
 
-**Proved,** for any suburb and proposal once their files have been read:
-- Two neighborhoods in a group are never separated by a valid ward, and so never by a map that's
-  counted, shown or ranked.
-- Corners never hold a ward together, and the population limits allow exactly the whole numbers that
-  are within the tolerance.
-- A proposal is accepted exactly when it's a valid map. Otherwise it's never ranked, and `rank`
-  refuses it for all of its faults and no others, without searching for maps.
-- The search for wards finds each valid ward once, and nothing else.
-- The neighborhoods that are found to be in no valid ward are exactly those that are in none. If there
-  are any, the search for maps is never started.
-- Every map that's counted is valid, and every valid map is counted once. Its wards' populations add
-  up to the suburb's.
-- Each number from 1 to the count gives a different valid map, and no other number gives one. A valid
-  proposal gets the number of its own map, whatever the order of its wards.
-- The wards that are said to fit into a map are exactly those that do. The count for each of them,
-  and for each pair of neighborhoods, is taken over all of the valid maps. Each pair is given once.
-- A map's scores are its boundary length and its communities split. A proposal's rank, the numbers of
-  better, tied and worse maps, the range, the first map with the lowest score and the count in each
-  band of a chart are all exact, and are taken over all of the valid maps.
-- The count of better maps is exact. Each row of their table is a better map with its true figures,
-  and every better map is equaled or beaten by a row. If maps tie, the row has the lowest number. No
-  row equals or beats another, and they're in order of people moved and then boundary length.
-- If any map is valid, a nearest one is found. It moves the fewest people, and has the lowest number
-  of any that tie.
-- The moves turn the proposal into exactly the chosen map. No neighborhood is listed twice or moved to
-  its own ward, and their people add up to the people moved.
-- The search gives up for too many maps only if there are more than 9,223,372,036,854,775,807.
+### Proved
+- **The verdict is right.** A proposal is accepted exactly when it's a valid map. Otherwise it's never
+  ranked, and `rank` refuses it for all of its faults and no others.
+- **Every valid map is counted once, and nothing else is.** Each has its own number, whatever its
+  wards are called. So no map leaves anyone out, relies on a corner, misses the tolerance or separates
+  a group.
+- **The ranking is exact.** The proposal's scores are right, and every figure that compares it with
+  other maps, including the charts, is taken over all of the valid maps.
+- **No better map is missed.** Their count is exact, and each is equaled or beaten by a row of the
+  table. Each row is a better map with its true figures, and no row equals or beats another. If any
+  map is valid, the nearest one to a refused proposal is found.
+- **The listed moves turn the proposal into exactly the chosen map,** and their people add up to the
+  people moved.
+- **The wards and pairs are right.** Each valid ward is found once, and the counts of maps for each
+  ward and each pair are exact. The neighborhoods that are found to be in no valid ward are exactly
+  those that are in none.
+- **The search gives up only past the largest count.** It isn't started for a proposal that `rank`
+  refuses, or if a neighborhood is in no valid ward.
 
-Two parts of reading are proved too. A population from 0 to a billion, or a map's number, is read as
-that number, with its thousands separators or without them. And merging the `together` rows leaves no
-neighborhood in two groups, and allows exactly the wards that the rows themselves allow.
+The proofs stop short in three ways. They don't show that every row of a file is read, so a group is
+sure to be kept only if the heading of `count` names it. They end at the figures, before those are put
+into words and tables. And they're about runs that finish, so they don't rule out a crash, or running
+out of time or memory.
 
-**Where the proofs stop.** They don't show that every row of a file is read, so a group is sure to be
-kept only if the heading of `count` names it. They end at the figures, before those are put into words
-and tables. They're about runs that finish, so they don't rule out a crash, or running out of time or
-memory. They don't say which map gets which number.
+### Checked on every run
+The solver that pairs a proposal's wards with a map's isn't proved, so each of its answers is checked.
+It's proved that an answer that passes moves the fewest people, and settles ties as described above.
+The program also checks that no sum overflows, that a proposal has only the suburb's neighborhoods,
+and that a number's commas are in the right places. If the solver or a sum were wrong, it would stop
+with no report.
 
-**Checked on every run:**
-- People moved is the fewest that any pairing of the wards gives. The solver that pairs them isn't
-  proved, so each of its answers is checked, and the program would stop with no report if one failed.
-  It's proved that an answer that passes moves the fewest people, whatever the order of the wards, and
-  so is the same in `better` and `changes`. It's also proved that ties go to the fewest neighborhoods,
-  and then, for each of the proposal's rows in turn, to the ward whose first neighborhood comes first.
-- No sum overflows unnoticed, and a proposal's wards have only the suburb's own neighborhoods.
-- A population or a map's number that has a comma is accepted only if writing the number back with
-  separators gives the same text.
+### Only tested
+- **Reading the files and the arguments** is only tested, along with the exit codes for mistakes and
+  lost output. Two parts of it are proved: a population or a map's number is read correctly with or
+  without its separators, and merging `together` rows into groups doesn't change what they allow.
+- **Printing the reports** is only tested. That covers their wording, percentages, quoted names, the
+  order of most rows, counting the valid wards that were found, and putting each figure in its place.
+- **Which map gets which number** is only tested, as is the way that `map` numbers its wards. Random
+  towns show that the order of the rows, the borders' lengths and the communities don't affect it.
+- **That the program finishes in good time,** and that the solver passes its check, is only tested, on
+  suburbs of up to 32 neighborhoods.
 
-**Only tested:**
-- The rest of reading the files and the arguments, such as telling rows from comments, matching
-  names and the rule for a community's name, and the exit codes for mistakes and lost output. That
-  byte-order marks at the starts of lines change nothing is tried on random files.
-- The reports: their wording, percentages, order of rows and widths of bands, listing and counting
-  the valid wards that were found, naming the neighborhoods that are in none, and putting each figure
-  in the right place.
-- That the answer comes quickly when a neighborhood is in no valid ward, on suburbs of 32.
-- That the solver's answers do pass their check, on random tables of up to 32 wards.
-- What `better` and `changes` print after a refusal, and that `map` numbers wards by their first
-  neighborhoods, as the rule for ties assumes.
-- The order of the groups, and that the order of their rows doesn't affect them. That a suburb with no
-  groups has the answers and map numbers that it always had is checked on one large suburb.
-- How names are quoted, and that a ward's list reads back as exactly its neighborhoods. Both are tried
-  on random names.
-- That a map's number doesn't depend on the order of the rows, the borders' directions or lengths,
-  the corners or the communities. That's tried on random towns of up to 25 neighborhoods.
-- That the program does finish. Its figures are compared with a slow, obvious version on random
-  suburbs of up to 8 neighborhoods, with a plain search on towns of up to 32 whose populations all
-  differ, and with published counts for grids of up to 25. The random suburbs, and towns of up to 25,
-  are tried with groups too. People moved is compared with trying every pairing, and with a library's
-  solver for up to 32 wards.
-- The message for too many maps, with a small limit.
-
-The scripts in slow/ are run by hand, with `PROGRAM` set to the built program. One checks a published
-total, and the other tries a count on each side of the real limit.
-
-The claims are on the functions that they're about. Their lemmas are beside them or in src/proofs/,
-and `stet prove --list-claims` lists them.
+The tests also compare the figures with a slow, obvious version on random suburbs of up to 8
+neighborhoods, with a plain search on towns of up to 32, and with published counts for grids of up to
+25. `stet test --scripts` runs them. The scripts in slow/ are run by hand, with `PROGRAM` set to the
+built program. One checks a published total, and the other tries a count on each side of the limit.
