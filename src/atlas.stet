@@ -10,7 +10,7 @@ import ./map_reader { MapReader }
 import ./planner { Planner }
 import ./proofs/divisions { is_division }
 import ./proofs/listings { has_more_than, leads_to_maps, lists_all, lists_only, times_listed }
-import ./proofs/paths { are_in_range, is_layered, is_linked, through_any, ways_through }
+import ./proofs/paths { is_layered, is_linked, through_any, ways_through }
 import ./proofs/usage { uses, uses_from }
 import ./rules { are_all_the_maps, fits_a_map, is_in_a_valid_ward, is_valid_map }
 import ./suburb { Suburb }
@@ -76,6 +76,8 @@ pub fn Atlas.new(suburb: Suburb, max_maps: Int = Int.max_value()) -> Atlas {
 
   proof listings.start_leads_to_maps(suburb)
   _start = search.find_stage(suburb.everywhere(), suburb.ward_count)
+
+  // The top layer has just the stage that was found, if there's one.
   prove maps_in(search.layers) == finishes_at(search.layers[suburb.ward_count], _start)
   proof listings.lists_the_maps(suburb, maps_in(search.layers))
   Atlas { wards: search.table.wards, layers: take search.layers, suburb: proof_only(suburb) }
@@ -323,16 +325,12 @@ fn Search.new_stage(edit self, open: Area, wards_left: Int) -> Stage? {
   spec var finishes = List<List<Area>>()
   choices = @planner.next_wards(open, wards_left)
   for at, ward in choices {
-    invariant @planner == old @planner
-      and @max_maps == old @max_maps
-      and @layers.size == old @layers.size
-    invariant (old @table.wards).is_prefix_of(@table.wards)
-    invariant every left in wards_left..@layers.size { @layers[left] == (old @layers)[left] }
-    invariant are_in_range(steps, @table.wards, @layers[wards_left - 1])
     invariant every step in steps { choices[..at].has(@table.wards[step.ward]) }
     invariant paths.are_rival_steps(steps, @table.wards)
     invariant finishes == through_any(steps, @table.wards, @layers[wards_left - 1])
     invariant maps == finishes.size and lists_only(suburb, open, wards_left, finishes)
+
+    // A way to finish has been listed once for each of the choices so far that it has.
     invariant every finish: List<Area> {
       if finish.size == wards_left and is_division(suburb, open, finish) {
         times_listed(finishes, finish) == choices[..at].count(choice => finish.has(choice))
@@ -347,7 +345,6 @@ fn Search.new_stage(edit self, open: Area, wards_left: Int) -> Stage? {
     proof listings.after_drawing(suburb, open, wards_left, ward, rests)
     spec finishes = finishes + listings.starting_with(ward, rests)
     proof paths.steps_stay(steps, wards, below, @table.wards, @layers[wards_left - 1])
-    prove every step in steps { @table.wards[step.ward] == wards[step.ward] }
     next = found else continue
 
     more = @layers[wards_left - 1][next].maps
@@ -360,14 +357,12 @@ fn Search.new_stage(edit self, open: Area, wards_left: Int) -> Stage? {
     prove is_division(suburb, open, finishes[maps - 1]) and finishes[maps - 1][0] == ward
     position = @position_of(ward)
     proof paths.steps_stay(steps, wards, below, @table.wards, @layers[wards_left - 1])
-    prove every step in steps { @table.wards[step.ward] == wards[step.ward] }
     steps.push(Step { ward: position, next })
   }
 
   proof listings.has_one_rival(suburb, open, wards_left, choices, finishes)
   if maps == 0 { return none }
   stage = Stage { maps, steps, finishes: proof_only(finishes) }
-  proof unfold is_linked(stage, @table.wards, @layers[wards_left - 1])
   stage
 }
 

@@ -237,6 +237,7 @@ pub fn survey(suburb: Suburb) -> Survey {
   terrain = Terrain.new(suburb)
   var search = WardSearch.for_valid_wards(suburb, terrain), valid_wards = 0, placed: Area = 0
   while search.next(_ => true) is some(found) {
+    // Only valid wards are still to come, and those that have come are within `placed`.
     invariant every ward: Area {
       if search.finds(ward) > 0 { is_valid_ward(suburb, ward) }
     }
@@ -247,6 +248,11 @@ pub fn survey(suburb: Suburb) -> Survey {
 
     invariant every place: Place {
       if areas.has(placed, place) { is_in_a_valid_ward(suburb, place) }
+    }
+
+    // This ward does for all of its places.
+    prove is_valid_ward(suburb, found) and every place: Place {
+      if areas.has(found, place) { is_in_a_valid_ward(suburb, place) }
     }
 
     valid_wards += 1

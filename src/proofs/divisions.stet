@@ -82,7 +82,6 @@ pub proof fn splits_at(suburb: Suburb, open: Area, wards: [Area], part: Area) {
       prove ((open ^ first) & part) == ((open & part) ^ first)
       prove ((open ^ first) & ~part) == (open & ~part)
     } else {
-      prove (first & ~part) != 0
       prove ((open ^ first) & ~part) == ((open & ~part) ^ first)
       prove ((open ^ first) & part) == (open & part)
     }

@@ -81,17 +81,7 @@ proof fn division_by_places(suburb: Suburb, open: Area, wards: [Area]) {
       wards.count(ward => areas.has(ward, place)) == Int(areas.has(open, place))
     })
 
-  if wards.first() is some(first) {
-    division_by_places(suburb, open ^ first, wards[1..])
-    prove every place in 0..32 {
-      wards.count(ward => areas.has(ward, place))
-        == Int(areas.has(first, place)) + wards[1..].count(ward => areas.has(ward, place))
-    }
-
-    prove every place in 0..32 {
-      areas.has(open ^ first, place) == (areas.has(open, place) != areas.has(first, place))
-    }
-  }
+  if wards.first() is some(first) { division_by_places(suburb, open ^ first, wards[1..]) }
 }
 
 // This ties divisions to the words of the rules.
