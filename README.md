@@ -196,9 +196,9 @@ to read first if you doubt them. `stet prove --list-claims` lists every claim.
   map is valid, the nearest one to a refused proposal is found.
 - **The listed moves turn the proposal into exactly the chosen map,** and their people add up to the
   people moved.
-- **The wards and pairs are right.** Each valid ward is found once, and the counts of maps for each
-  ward and each pair are exact. The neighborhoods that are found to be in no valid ward are exactly
-  those that are in none.
+- **The wards and pairs are right.** Each valid ward is found and counted once. The wards that fit
+  into a map, the neighborhoods that are in no valid ward, and the counts of maps for each ward and
+  each pair are all exact.
 - **The search gives up only past the largest count.** It isn't started for a proposal that `rank`
   refuses, or if a neighborhood is in no valid ward.
 
@@ -219,7 +219,7 @@ with no report.
   lost output. Two parts of it are proved: a population or a map's number is read correctly with or
   without its separators, and merging `together` rows into groups doesn't change what they allow.
 - **Printing the reports** is only tested. That covers their wording, percentages, quoted names, the
-  order of most rows, counting the valid wards that were found, and putting each figure in its place.
+  order of most rows, the total at the end of `list`, and putting each figure in its place.
 - **Which map gets which number** is only tested, as is the way that `map` numbers its wards. Random
   towns show that the order of the rows, the borders' lengths and the communities don't affect it.
 - **That the program finishes in good time,** and that the solver passes its check, is only tested, on

@@ -228,7 +228,18 @@ fn report<E>(ward: Area, visit: fn(Area) fails E) { visit(ward) }
 // How many valid wards there are, and the places that are in none of them.
 pub data Survey { valid_wards: Int, unplaced: Area }
 
+// Unlike a list in code, this can be of any size.
+pub spec data WardList { items: List<Area> }
+
+pub spec fn are_the_valid_wards(suburb: Suburb, wards: [Area]) -> Bool {
+  every ward: Area { wards.count_of(ward) == Int(is_valid_ward(suburb, ward)) }
+}
+
 pub fn survey(suburb: Suburb) -> Survey {
+  claim any list: WardList {
+    are_the_valid_wards(suburb, list.items) and list.items.size == result.valid_wards
+  }
+
   claim every place: Place {
     areas.has(result.unplaced, place)
       == (place < suburb.neighborhoods.size and not is_in_a_valid_ward(suburb, place))
@@ -236,10 +247,11 @@ pub fn survey(suburb: Suburb) -> Survey {
 
   terrain = Terrain.new(suburb)
   var search = WardSearch.for_valid_wards(suburb, terrain), valid_wards = 0, placed: Area = 0
+  spec var seen = WardList { items: [] }
   while search.next(_ => true) is some(found) {
-    // Only valid wards are still to come, and those that have come are within `placed`.
-    invariant every ward: Area {
-      if search.finds(ward) > 0 { is_valid_ward(suburb, ward) }
+    // Each valid ward has been seen or is still to come, and those that were seen are in `placed`.
+    invariant seen.items.size == valid_wards and every ward: Area {
+      seen.items.count_of(ward) + search.finds(ward) == Int(is_valid_ward(suburb, ward))
     }
 
     invariant every ward: Area {
@@ -255,9 +267,11 @@ pub fn survey(suburb: Suburb) -> Survey {
       if areas.has(found, place) { is_in_a_valid_ward(suburb, place) }
     }
 
+    spec seen = WardList { items: seen.items + [found] }
     valid_wards += 1
     placed |= found
   }
 
+  prove are_the_valid_wards(suburb, seen.items)
   Survey { valid_wards, unplaced: suburb.everywhere() & ~placed }
 }
