@@ -132,7 +132,7 @@ pub spec fn can_lead_to(suburb: Suburb, draft: Draft, ward: Area, open: Area, ot
 // As a draft grows, the pieces around it can only shrink or split. So each piece that has a place
 // that's left out will need one of the `others` wards, and enough people for it. Each of those
 // wards needs a group or a lone place too, which a loose tolerance doesn't see to.
-pub fn Planner.leaves_room(self, draft: Draft, open: Area, others: Int) -> Bool {
+pub inline fn Planner.leaves_room(self, draft: Draft, open: Area, others: Int) -> Bool {
   spec suburb = @terrain.suburb
   claim never panics
   claim terminates

@@ -41,24 +41,28 @@ pub fn Draft.outlook(self, terrain: Terrain, open: Area, limits: Limits) -> Outl
       and outlook.is_ward(limits) == is_wanted(suburb, @ward, open, limits)
   }
 
-  // The two parts are counted separately because that's quicker when nothing is missing.
-  missing = terrain.rest_of_groups(@ward)
+  prove every ward: Area {
+    every part: Area {
+      if (part & ~ward) == 0 { suburb.residents(part) <= suburb.residents(ward) }
+    }
+  } by {
+    shapes.part_has_fewer(suburb, part, ward)
+  }
+
+  // The two parts are counted separately because that's quicker for the many drafts that are
+  // already too large, or miss nothing.
   var people = terrain.population(@ward)
+  if people > limits.most { return none }
+
+  missing = terrain.rest_of_groups(@ward)
   if missing != 0 {
     if (missing & (@left_out | ~open)) != 0 { return none }
     people += terrain.population(missing)
+    proof shapes.residents_add_up(suburb, @ward, missing)
+    if people > limits.most { return none }
   }
 
-  filled = Draft { ..self, ward: @ward | missing }
-  proof shapes.residents_add_up(suburb, @ward, missing)
-  prove every ward: Area {
-    if filled.can_become(ward) { people <= suburb.residents(ward) }
-  } by {
-    shapes.part_has_fewer(suburb, filled.ward, ward)
-  }
-
-  if people > limits.most { return none }
-  Outlook { missing, filled, people }
+  Outlook { missing, filled: Draft { ..self, ward: @ward | missing }, people }
 }
 
 pub type WardSearch {
