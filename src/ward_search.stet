@@ -41,6 +41,7 @@ pub fn Draft.outlook(self, terrain: Terrain, open: Area, limits: Limits) -> Outl
       and outlook.is_ward(limits) == is_wanted(suburb, @ward, open, limits)
   }
 
+  // A draft that has too many people can only grow into wards that do.
   prove every ward: Area {
     every part: Area {
       if (part & ~ward) == 0 { suburb.residents(part) <= suburb.residents(ward) }
